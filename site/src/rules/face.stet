@@ -1,0 +1,50 @@
+// A face is a level for each of its nine features.
+import json { Json }
+
+pub const feature_count = 9
+pub const max_level = 10
+
+// Zero is the feature at rest.
+pub type Level = Int where -max_level <= it <= max_level
+
+pub table Feature | label: Str    | low: Str   | high: Str | low_look: Str      | high_look: Str {
+  brow_height     | "Brow height" | "lower"    | "higher"  | "lowered brows"    | "raised brows"
+  brow_slant      | "Brow slant"  | "sterner"  | "softer"  | "stern brows"      | "soft brows"
+  eyes            | "Eyes"        | "sleepier" | "wider"   | "sleepy eyes"      | "wide eyes"
+  gaze            | "Gaze"        | "left"     | "right"   | "a glance left"    | "a glance right"
+  blush           | "Blush"       | "paler"    | "rosier"  | "pale cheeks"      | "rosy cheeks"
+  smile           | "Smile"       | "sadder"   | "happier" | "a frown"          | "a smile"
+  lips            | "Lips"        | "tighter"  | "looser"  | "tight lips"       | "an open mouth"
+  smirk           | "Smirk"       | "left"     | "right"   | "a smirk left"     | "a smirk right"
+  tilt            | "Head tilt"   | "left"     | "right"   | "a head tilt left" | "a head tilt right"
+}
+
+// How the feature looks on this level's side of rest, as in "raised brows".
+pub fn Feature.look(self, level: Int) -> Str {
+  if level < 0 { @low_look } else { @high_look }
+}
+
+pub data Face { levels: [Level; feature_count] = [0; feature_count] }
+pub Face is Json
+
+pub fn Face.level(self, feature: Feature) -> Level { @levels[Int(feature)] }
+
+pub fn Face.set(edit self, feature: Feature, level: Level) {
+  claim every other: Feature {
+    @level(other) == (if other == feature { level } else { (old self).level(other) })
+  }
+
+  @levels[Int(feature)] = level
+}
+
+// A face that's at rest, apart from the features that are listed.
+pub fn posed(levels: [(Feature, Level)]) -> Face {
+  var face = Face {}
+  for (feature, level) in levels { face.set(feature, level) }
+  face
+}
+
+pub fn nearest_level(level: Int) -> Level { level.clamp(-max_level, max_level) }
+
+expect Feature.all.size == feature_count
+expect posed([(:eyes, -4), (:tilt, 10)]).levels == [0, 0, -4, 0, 0, 0, 0, 0, 10]

@@ -1,0 +1,125 @@
+// What the photographer secretly wants, and how far a face falls short of it.
+import random
+import ./face { Face, Feature, Level }
+
+// How far from rest both features of a pair have to be for her to be wholly pleased.
+pub const pair_level = 6
+
+pub type Weight = Int where 1 <= it <= 9
+pub type Percent = Int where 0 <= it <= 100
+
+pub type Liking = alone(Feature) | together(Feature, Feature)
+pub data Wish { liking: Liking, weight: Weight }
+
+// She doesn't care about a feature that no wish names.
+pub data Taste { ideal: Face, wishes: List<Wish> }
+
+// Of two faces, she prefers the one with less of this.
+pub fn Taste.displeasure(self, face: Face) -> Int {
+  claim result >= 0
+  claim if face == @ideal { result == 0 }
+
+  @wishes.sum(wish => @displeasure_over(wish, face))
+}
+
+pub fn Taste.displeasure_over(self, wish: Wish, face: Face) -> Int {
+  claim result >= 0
+  claim if face == @ideal { result == 0 }
+
+  wish.weight * match wish.liking {
+    :alone(feature) => miss_alone((face.level(feature) - @ideal.level(feature)).abs())
+    :together(first, second) => miss_together(@progress(first, face), @progress(second, face))
+  }
+}
+
+// She forgives a near miss. Further off, each step costs the same, so that one wild feature doesn't
+// hide all the others.
+fn miss_alone(distance: Int) -> Int {
+  if distance <= 3 { distance * distance } else { 6 * distance - 9 }
+}
+
+// How far one feature of a pair has come from rest toward her ideal. It's negative if the feature
+// went the other way.
+type Progress = Int where -pair_level <= it <= pair_level
+
+fn Taste.progress(self, feature: Feature, face: Face) -> Progress {
+  (wanted, level) = (@ideal.level(feature), face.level(feature))
+  shortfall = if wanted < 0 { level - wanted } else { wanted - level }
+  pair_level - shortfall.clamp(0, 2 * pair_level)
+}
+
+// A product is what makes her like two features only together: while either is at rest, the other
+// makes no difference. Reversing both pleases her half as much, and reversing just one jars.
+fn miss_together(first: Progress, second: Progress) -> Int {
+  claim result >= 0
+  claim (result == 0) == (first == pair_level and second == pair_level)
+  claim if first == 0 or second == 0 { result == pair_level * pair_level }
+
+  harmony = first * second
+  pair_level * pair_level - (if first < 0 and second < 0 { harmony / 2 } else { harmony })
+}
+
+// Marks a portrait, from 0 for one that's no better than a blank face to 100 for a perfect one.
+pub fn Taste.grade(self, portrait: Face) -> Percent {
+  claim (result == 100) == (@displeasure(portrait) == 0)
+
+  percent_won(@displeasure(Face {}), @displeasure(portrait))
+}
+
+// The same mark, for just one of her wishes.
+pub fn Taste.grade_of(self, wish: Wish, portrait: Face) -> Percent {
+  percent_won(@displeasure_over(wish, Face {}), @displeasure_over(wish, portrait))
+}
+
+fn percent_won(at_rest: Int, left: Int) -> Percent {
+  require left >= 0
+
+  if left == 0 { return 100 }
+  if left >= at_rest { return 0 }
+  100 * (at_rest - left) / at_rest
+}
+
+// A portrait that she prefers never gets the lower mark.
+pub proof fn grades_follow_taste(taste: Taste, better: Face, worse: Face) {
+  claim if taste.displeasure(better) <= taste.displeasure(worse) {
+    taste.grade(better) >= taste.grade(worse)
+  }
+}
+
+// The first wish is the loudest, and the last ones are hard to hear until it's held still.
+const single_weights: [Weight] = [5, 4, 3, 2]
+const pair_weight = 6
+
+pub type SingleCount = Int where 1 <= it <= 4
+pub type PairCount = Int where 0 <= it <= 2
+
+// Makes up a taste, in which no feature is in two wishes. She always wants some sort of smile.
+pub fn invent(edit rng: random.Rng, singles: SingleCount, pairs: PairCount) -> Taste {
+  var others = Feature.all.filter(feature => feature != :smile)
+  rng.shuffle(edit others)
+
+  var taste = Taste { ideal: Face {}, wishes: [] }
+  for rank in 0..singles {
+    feature = if rank == 0 { Feature.smile } else { draw(edit others) }
+    distance = rng.between(4, 8)
+    taste.ideal.set(feature, if rank == 0 { distance } else { either_way(edit rng, distance) })
+    taste.wishes.push(Wish { liking: :alone(feature), weight: single_weights[rank] })
+  }
+
+  for _ in 0..pairs {
+    (first, second) = (draw(edit others), draw(edit others))
+    taste.ideal.set(first, either_way(edit rng, pair_level))
+    taste.ideal.set(second, either_way(edit rng, pair_level))
+    taste.wishes.push(Wish { liking: :together(first, second), weight: pair_weight })
+  }
+
+  taste
+}
+
+fn draw(edit features: List<Feature>) -> Feature {
+  features.pop() else panic("a taste has more wishes than a face has features")
+}
+
+fn either_way(edit rng: random.Rng, level: Level) -> Level {
+  if rng.chance(0.5) { level } else { -level }
+}

@@ -1,0 +1,51 @@
+import ./face { posed }
+
+// She wants a smile, and likes lowered brows only with wide eyes.
+fn sly() -> Taste {
+  Taste {
+    ideal: posed([(:smile, 5), (:brow_height, -6), (:eyes, 6)]),
+    wishes: [
+      Wish { liking: :alone(:smile), weight: 2 },
+      Wish { liking: :together(:brow_height, :eyes), weight: 1 },
+    ],
+  }
+}
+
+fn with_smile(brows: Level, eyes: Level) -> Int {
+  sly().displeasure(posed([(:smile, 5), (:brow_height, brows), (:eyes, eyes)]))
+}
+
+test "half of a pair does nothing for her" {
+  expect with_smile(0, 0) == 36
+  expect with_smile(-6, 0) == 36 and with_smile(0, 6) == 36
+  expect with_smile(-3, 3) == 27
+  expect with_smile(-6, 6) == 0 and with_smile(-10, 10) == 0
+}
+
+test "a reversed pair pleases her half as much, and a mismatched one jars" {
+  expect with_smile(6, -6) == 18
+  expect with_smile(6, 6) == 72 and with_smile(-6, -6) == 72
+}
+
+test "a portrait's mark is the share of a blank face's displeasure that it removes" {
+  // A blank face costs 2 × 21 for the smile and 36 for the pair, which is 78.
+  expect sly().grade(Face {}) == 0
+  expect sly().grade(posed([(:smile, -10)])) == 0
+  expect sly().grade(posed([(:smile, 5)])) == 53
+  expect sly().grade(posed([(:smile, 7), (:brow_height, -6), (:eyes, 6)])) == 89
+  expect sly().grade(posed([(:smile, 5), (:brow_height, -6), (:eyes, 6), (:tilt, 9)])) == 100
+}
+
+test "an invented taste has the wishes asked for, on different features" (
+  seed: u32,
+  singles: SingleCount,
+  pairs: PairCount,
+) {
+  var rng = random.new(seed)
+  taste = invent(edit rng, singles, pairs)
+  expect taste.wishes.count(wish => wish.liking is :alone(_)) == singles
+  expect taste.wishes.size == singles + pairs
+  expect taste.ideal.levels.count(level => level != 0) == singles + 2 * pairs
+  expect taste.ideal.level(:smile) > 0
+  expect taste.grade(Face {}) == 0
+}
