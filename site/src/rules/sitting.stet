@@ -1,0 +1,75 @@
+// One whole game: some sheets, and then a portrait.
+import json { Json }
+import random
+import ./face { Face }
+import ./sheet { Setup, Sheet, sheet_size }
+import ./taste { PairCount, SingleCount, Taste }
+
+pub table Mood | label: Str   | singles: SingleCount | pairs: PairCount | film: Int {
+  patient      | "Patient"    | 2                    | 1                | 8
+  fussy        | "Fussy"      | 3                    | 1                | 6
+  impossible   | "Impossible" | 4                    | 2                | 6
+}
+
+pub Mood is Json
+
+pub const last_number = 9999
+
+// A sitting's number and her mood settle everything that's random in it.
+pub type Number = Int where 1 <= it <= last_number, "Choose a number from 1 to 9999."
+
+pub type Sitting {
+  pub readonly number: Number,
+  pub readonly mood: Mood,
+  pub readonly sheets: List<Sheet>,
+  pub readonly portrait: Face?,
+  taste: Taste,
+}
+  // One taste explains every sheet of the sitting.
+  claim every judged in @sheets { sheet.follows(judged.frames, @taste) }
+  claim @sheets.size <= @mood.film
+
+pub fn Sitting.new(number: Number, mood: Mood) -> Sitting {
+  var rng = random.stream(number, -1 - Int(mood))
+  Sitting {
+    number,
+    mood,
+    sheets: [],
+    portrait: none,
+    taste: taste.invent(edit rng, mood.singles, mood.pairs),
+  }
+}
+
+pub fn Sitting.sheets_left(self) -> Int { @mood.film - @sheets.size }
+
+pub fn Sitting.can_send(self) -> Bool { @portrait is none and @sheets_left() > 0 }
+
+// Shoots a sheet and has her judge it. This does nothing once the film or the sitting is finished.
+pub fn Sitting.send(edit self, setup: Setup) {
+  spec before = old self
+  claim identical(self, Sitting { ..before, sheets: @sheets })
+  claim if before.portrait is none and before.sheets.size < before.mood.film {
+    @sheets.size == before.sheets.size + 1 and @sheets[..before.sheets.size] == before.sheets
+  } else {
+    identical(self, before)
+  }
+
+  if not @can_send() { return }
+  var rng = random.stream(@number, @sheets.size)
+  faces = List.filled_by(sheet_size, _ => setup.twitch(edit rng))
+  @sheets.push(sheet.judge(@taste, faces))
+}
+
+// Only the first portrait counts.
+pub fn Sitting.take_portrait(edit self, pose: Face) {
+  claim identical(self, Sitting { ..old self, portrait: (old @portrait) else pose })
+
+  if @portrait is none { @portrait = pose }
+}
+
+// No other module can see her taste until the portrait has been taken.
+pub fn Sitting.revealed_taste(self) -> Taste? {
+  claim result == (if @portrait is none { none } else { some(@taste) })
+
+  if @portrait is none { none } else { @taste }
+}

@@ -1,0 +1,33 @@
+import ./face { posed }
+
+const everything = Setup { jiggles: [10; 9] }
+
+test "the film runs out" {
+  var sitting = Sitting(7, :fussy)
+  for _ in 0..9 { sitting.send(everything) }
+  expect sitting.sheets.size == 6 and sitting.sheets_left() == 0
+}
+
+test "the portrait ends the sitting, and reveals her taste" {
+  var sitting = Sitting(7, :fussy)
+  expect sitting.revealed_taste() is none
+  sitting.take_portrait(posed([(:smile, 3)]))
+  sitting.take_portrait(posed([(:smile, 9)]))
+  sitting.send(everything)
+  expect sitting.portrait == posed([(:smile, 3)]) and sitting.sheets.is_empty()
+  expect sitting.revealed_taste() == sitting.taste
+}
+
+test "a number always gives the same sitting, in which each sheet is new" (
+  number: Number,
+  mood: Mood,
+) {
+  var first = Sitting(number, mood), second = Sitting(number, mood)
+  for _ in 0..2 {
+    first.send(everything)
+    second.send(everything)
+  }
+
+  expect first == second
+  expect first.sheets[0] != first.sheets[1]
+}
