@@ -1,11 +1,6 @@
 import ./face { posed }
-import ./taste { Wish }
-
-fn likes_smile(level: Level) -> Taste {
-  Taste { ideal: posed([(:smile, level)]), wishes: [Wish { liking: :alone(:smile), weight: 1 }] }
-}
-
-fn smiles(levels: [Level]) -> List<Face> { levels.map(level => posed([(:smile, level)])) }
+import ./helpers { likes_smile, smiles }
+import ./taste
 
 test "she circles the six nearest to her ideal, and breaks the tie for sixth by position" {
   faces = smiles([0, 7, 0, 5, 0, 3, 10, 4, 0, 0, 6, 0, 7, 0, 0, 3, 0, 0, 0, -5, 0, 0, 0, 5])

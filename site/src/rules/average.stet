@@ -1,0 +1,107 @@
+// What her choices say about one feature at a time: the circled faces' average level, minus the
+// rejected faces'. Nothing here knows her taste.
+import ./face { Feature, max_level }
+import ./sheet { Frame, Sheet, circled_count, sheet_size }
+
+// Whether she had a choice about this feature on the sheet.
+pub fn varies(judged: Sheet, feature: Feature) -> Bool {
+  claim result == any a in judged.frames {
+    any b in judged.frames { a.face.level(feature) != b.face.level(feature) }
+  }
+
+  first = judged.frames[0].face.level(feature)
+  judged.frames.any(frame => frame.face.level(feature) != first)
+}
+
+// The sheets on which a feature was held still would only water its averages down.
+fn frames_testing(sheets: [Sheet], feature: Feature) -> List<Frame> {
+  sheets.filter(judged => varies(judged, feature)).flat_map(judged => judged.frames)
+}
+
+// Some faces, and the sum of one feature's levels in them.
+pub data Tally { count: Int, total: Int }
+
+pub fn Tally.mean(self) -> F64 { F64(@total) / F64(@count) }
+
+fn tally(frames: [Frame], feature: Feature) -> Tally {
+  Tally { count: frames.size, total: frames.sum(frame => Int(frame.face.level(feature))) }
+}
+
+pub data Averages { circled: Tally, rejected: Tally }
+
+pub fn Averages.difference(self) -> F64 { @circled.mean() - @rejected.mean() }
+
+// This is none for a feature that's untested.
+pub fn averages(sheets: [Sheet], feature: Feature) -> Averages? {
+  claim (result is none) == every judged in sheets { not varies(judged, feature) }
+  claim if result is some(found) {
+    tallies(found.circled, sheets, feature, true)
+      and tallies(found.rejected, sheets, feature, false)
+  }
+
+  if not sheets.any(judged => varies(judged, feature)) { return none }
+  frames = frames_testing(sheets, feature)
+  Averages {
+    circled: tally(frames.filter(frame => frame.is_circled), feature),
+    rejected: tally(frames.filter(frame => not frame.is_circled), feature),
+  }
+}
+
+// The tally has each face that she circled, or each that she didn't, from the sheets on which the
+// feature varied.
+spec fn tallies(found: Tally, sheets: [Sheet], feature: Feature, is_circled: Bool) -> Bool {
+  frames = sheets.filter(judged => varies(judged, feature)).flat_map(judged => judged.frames)
+  pile = frames.filter(frame => frame.is_circled == is_circled)
+  found.count == pile.size and found.total == pile.sum(frame => frame.face.level(feature))
+}
+
+pub type Confidence = noise | hunch | clear
+
+pub data Reading { averages: Averages, confidence: Confidence, strength: F64 }
+
+pub fn reading(sheets: [Sheet], feature: Feature) -> Reading? {
+  claim (result is none) == every judged in sheets { not varies(judged, feature) }
+
+  found = try averages(sheets, feature)
+  strength = found.difference().abs() / chance_spread(sheets, feature)
+  confidence: Confidence = if strength >= 3.0 {
+    :clear
+  } else if strength >= 2.0 {
+    :hunch
+  } else {
+    :noise
+  }
+
+  Reading { averages: found, confidence, strength }
+}
+
+// The standard deviation that the difference would have if she circled faces blindfolded.
+fn chance_spread(sheets: [Sheet], feature: Feature) -> F64 {
+  tests = sheets.filter(judged => varies(judged, feature))
+  piles = 1.0 / F64(circled_count) + 1.0 / F64(sheet_size - circled_count)
+  (piles * tests.sum(judged => variance(judged, feature))).sqrt() / F64(tests.size)
+}
+
+fn variance(judged: Sheet, feature: Feature) -> F64 {
+  levels = judged.frames.map(frame => F64(frame.face.level(feature)))
+  mean = levels.sum() / F64(sheet_size)
+  levels.sum(level => (level - mean).powi(2)) / F64(sheet_size - 1)
+}
+
+// How many faces she has seen of some kind, and how many of those she circled.
+pub data Share { shown: Int = 0, circled: Int = 0 }
+
+pub fn Share.add(edit self, frame: Frame) {
+  @shown += 1
+  if frame.is_circled { @circled += 1 }
+}
+
+// The faces that went into a feature's averages, at each level from the lowest to the highest.
+pub fn histogram(sheets: [Sheet], feature: Feature) -> List<Share> {
+  var shares = List.filled(2 * max_level + 1, Share {})
+  for frame in frames_testing(sheets, feature) {
+    shares[frame.face.level(feature) + max_level].add(frame)
+  }
+
+  shares
+}

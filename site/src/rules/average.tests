@@ -1,0 +1,59 @@
+import random
+import ./face { posed }
+import ./helpers { likes_smile, sheet_of, smiles }
+import ./sheet { Setup }
+import ./taste
+
+// She circles the six faces at 6, and the others average -2.
+fn wide_sheet() -> Sheet { sheet_of(likes_smile(6), smiles([-6, 6, -2, 2])) }
+
+test "the difference is the circled average minus the rejected one" {
+  found = averages([wide_sheet()], :smile) else panic("the smile varied")
+  expect found.circled == Tally { count: 6, total: 36 }
+  expect found.rejected == Tally { count: 18, total: -36 }
+  expect found.difference() == 8.0
+}
+
+test "sheets are pooled, apart from those on which the feature was held still" {
+  narrow = sheet_of(likes_smile(6), smiles([6, 7, 8, 9]))
+  still = sheet_of(likes_smile(6), smiles([-10]))
+  found = averages([wide_sheet(), still, narrow], :smile) else panic("the smile varied")
+  expect found.circled.mean() == 6.0 and found.rejected.mean() == 3.0
+}
+
+test "a feature that she never had a choice about is untested, even if its pose moved" {
+  sheets = [sheet_of(likes_smile(6), smiles([-3])), sheet_of(likes_smile(6), smiles([6]))]
+  expect reading(sheets, :smile) is none
+  expect reading([], :smile) is none
+  expect reading([wide_sheet()], :eyes) is none
+}
+
+test "strength is the difference in standard deviations of chance" {
+  // The variance is 480/23, so chance's is 480/23 × (1/6 + 1/18), or 2.1535 squared.
+  once = reading([wide_sheet()], :smile) else panic("the smile varied")
+  expect once.strength.is_near(3.715, 0.001) and once.confidence == :clear
+  four_times = reading([wide_sheet()].repeat(4), :smile) else panic("the smile varied")
+  expect four_times.strength.is_near(7.430, 0.001)
+}
+
+test "the histogram counts the faces at each level" {
+  shares = histogram([wide_sheet()], :smile)
+  expect shares[4] == Share { shown: 6, circled: 0 }
+    and shares[16] == Share { shown: 6, circled: 6 }
+  expect shares.sum(share => share.shown) == 24
+}
+
+test "a feature that she doesn't care about is seldom called clear" {
+  var rng = random.new(1), clear = 0
+  setup = Setup { jiggles: [10; 9] }
+  for _ in 0..200 {
+    sheets = List.filled_by(
+      3,
+      _ => sheet_of(likes_smile(6), List.filled_by(24, _ => setup.twitch(edit rng))),
+    )
+    expect reading(sheets, :smile)?.confidence == :clear
+    if reading(sheets, :eyes)?.confidence == :clear { clear += 1 }
+  }
+
+  expect clear <= 2
+}
