@@ -57,6 +57,11 @@ spec fn tallies(found: Tally, sheets: [Sheet], feature: Feature, is_circled: Boo
 
 pub type Confidence = noise | hunch | clear
 
+// A strength is a difference in standard deviations of chance.
+pub fn confidence_in(strength: F64, hunch_at: F64 = 2.0, clear_at: F64 = 3.0) -> Confidence {
+  if strength >= clear_at { :clear } else if strength >= hunch_at { :hunch } else { :noise }
+}
+
 pub data Reading { averages: Averages, confidence: Confidence, strength: F64 }
 
 pub fn reading(sheets: [Sheet], feature: Feature) -> Reading? {
@@ -64,15 +69,7 @@ pub fn reading(sheets: [Sheet], feature: Feature) -> Reading? {
 
   found = try averages(sheets, feature)
   strength = found.difference().abs() / chance_spread(sheets, feature)
-  confidence: Confidence = if strength >= 3.0 {
-    :clear
-  } else if strength >= 2.0 {
-    :hunch
-  } else {
-    :noise
-  }
-
-  Reading { averages: found, confidence, strength }
+  Reading { averages: found, confidence: confidence_in(strength), strength }
 }
 
 // The standard deviation that the difference would have if she circled faces blindfolded.

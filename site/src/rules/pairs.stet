@@ -1,0 +1,115 @@
+// What her choices say about two features at once. A pair that she likes only together hardly shows
+// in either feature's average, since each helps as often as it hurts.
+import ./average { Confidence, Share }
+import ./face { Face, Feature, Level }
+import ./sheet { Sheet }
+import ./taste { pair_level }
+
+pub data Pair { first: Feature, second: Feature }
+
+// Each pair once, with the earlier feature first.
+pub fn all() -> List<Pair> {
+  Feature.all.flat_map(first => Feature.all[Int(first) + 1..].map(second => Pair { first, second }))
+}
+
+// Which side of rest each feature of a pair is on.
+pub table Corner | first: Level | second: Level {
+  low_high       | -pair_level  | pair_level
+  high_high      | pair_level   | pair_level
+  low_low        | -pair_level  | -pair_level
+  high_low       | pair_level   | -pair_level
+}
+
+// A face with either feature at rest is in no corner.
+fn Pair.corner_of(self, shown: Face) -> Corner? {
+  Corner.all.first_where(corner => {
+    corner.first * shown.level(@first) > 0 and corner.second * shown.level(@second) > 0
+  })
+}
+
+pub fn Pair.pose(self, edit pose: Face, corner: Corner) {
+  pose.set(@first, corner.first)
+  pose.set(@second, corner.second)
+}
+
+pub fn Pair.describe(self, corner: Corner) -> Text {
+  "{@first.look(corner.first)} with {@second.look(corner.second)}"
+}
+
+fn swings(judged: Sheet, feature: Feature) -> Bool {
+  judged.frames.any(frame => frame.face.level(feature) < 0)
+    and judged.frames.any(frame => frame.face.level(feature) > 0)
+}
+
+// A sheet tests a pair if both features go to both sides of rest on it.
+fn Pair.is_tested_by(self, judged: Sheet) -> Bool {
+  swings(judged, @first) and swings(judged, @second)
+}
+
+pub data Finding {
+  pair: Pair,
+  shares: [Share; 4],
+  favorite: Corner,
+  strength: F64,
+  confidence: Confidence,
+}
+
+pub fn Finding.share(self, corner: Corner) -> Share { @shares[Int(corner)] }
+
+// This is none for a pair that's untested.
+pub fn finding(sheets: [Sheet], pair: Pair) -> Finding? {
+  claim if result is not none {
+    any judged in sheets {
+      average.varies(judged, pair.first) and average.varies(judged, pair.second)
+    }
+  }
+
+  if not sheets.any(judged => pair.is_tested_by(judged)) { return none }
+  shares = count_corners(sheets, pair)
+  same = (shares[Int(Corner.high_high)], shares[Int(Corner.low_low)])
+  opposite = (shares[Int(Corner.high_low)], shares[Int(Corner.low_high)])
+  strength = max(crossover(same, opposite), crossover(opposite, same))
+  favorite =
+    Corner.all.max_by(corner => rate(shares[Int(corner)])) else panic("there are four corners")
+
+  // There are 36 pairs for chance to favor, so a pair needs more evidence than one feature does.
+  confidence = average.confidence_in(strength, hunch_at: 2.3, clear_at: 3.3)
+  Finding { pair, shares, favorite, strength, confidence }
+}
+
+fn count_corners(sheets: [Sheet], pair: Pair) -> [Share; 4] {
+  var shares = [Share {}; 4]
+  for judged in sheets {
+    if not pair.is_tested_by(judged) { continue }
+    for frame in judged.frames {
+      if pair.corner_of(frame.face) is some(corner) { shares[Int(corner)].add(frame) }
+    }
+  }
+
+  shares
+}
+
+pub fn rate(share: Share) -> F64 {
+  if share.shown == 0 { 0.0 } else { F64(share.circled) / F64(share.shown) }
+}
+
+// How much more often she circles one diagonal than the other, in standard deviations of chance.
+// Two features that she likes separately also make one corner stand out, but then the corner across
+// from it is the worst. So this is zero unless both liked corners beat both of the others.
+fn crossover(liked: (Share, Share), others: (Share, Share)) -> F64 {
+  if others.0.shown == 0 or others.1.shown == 0 { return 0.0 }
+  if min(rate(liked.0), rate(liked.1)) <= max(rate(others.0), rate(others.1)) { return 0.0 }
+
+  (high, low) = (pooled(liked), pooled(others))
+  chance_variance = 0.25 * 0.75 * (1.0 / F64(high.shown) + 1.0 / F64(low.shown))
+  (rate(high) - rate(low)) / chance_variance.sqrt()
+}
+
+fn pooled(shares: (Share, Share)) -> Share {
+  Share { shown: shares.0.shown + shares.1.shown, circled: shares.0.circled + shares.1.circled }
+}
+
+// Every pair that has been tested, with the strongest first.
+pub fn findings(sheets: [Sheet]) -> List<Finding> {
+  all().filter_map(pair => finding(sheets, pair)).sorted_by(found => -found.strength)
+}
