@@ -7,6 +7,8 @@ import ./taste { pair_level }
 
 pub data Pair { first: Feature, second: Feature }
 
+pub fn Pair.has(self, feature: Feature) -> Bool { feature == @first or feature == @second }
+
 // Each pair once, with the earlier feature first.
 pub fn all() -> List<Pair> {
   Feature.all.flat_map(first => Feature.all[Int(first) + 1..].map(second => Pair { first, second }))

@@ -1,0 +1,60 @@
+import ./face { posed }
+import ./helpers { likes_smile, sheet_of, smiles }
+import ./sheet { Setup }
+import ./sitting { Mood, Number, Sitting }
+
+test "contrast stretches the print away from the rejected average" {
+  // The circled faces average 2, and the rejected ones -2.
+  sheets = [sheet_of(likes_smile(6), smiles([-4, 2, -2, 0]))]
+  expect develop(sheets, 1).face == posed([(:smile, 2)])
+  expect develop(sheets, 2).face == posed([(:smile, 6)])
+  expect develop(sheets, 4).face == posed([(:smile, 10)])
+}
+
+test "copying the print leaves an untested feature as it was posed" {
+  printed = develop([sheet_of(likes_smile(6), smiles([-4, 2, -2, 0]))], 2)
+  expect printed.untested.size == 8 and not printed.untested.has(:smile)
+  expect printed.over(posed([(:smile, -9), (:eyes, 3)])) == posed([(:smile, 6), (:eyes, 3)])
+}
+
+// The game has to reward thought. These two players see only what a person would.
+type Player = idle | careful
+
+// The idle player jiggles everything on every sheet. The careful one holds still whatever is clear,
+// and spends the last two sheets on small jiggles around the print.
+fn next_setup(player: Player, game: Sitting) -> Setup {
+  var setup = Setup { jiggles: [10; 9] }
+  if player == :idle or game.sheets.size < 2 { return setup }
+
+  printed = develop(game.sheets, 2)
+  for feature in Feature.all {
+    is_paired = printed.pairs.any(found => found.pair.has(feature))
+    is_clear = average.reading(game.sheets, feature)?.confidence == :clear
+    if is_paired or is_clear {
+      setup.pose.set(feature, printed.face.level(feature))
+      setup.jiggles[Int(feature)] = if game.sheets_left() <= 2 and not is_paired { 4 } else { 0 }
+    }
+  }
+
+  setup
+}
+
+fn grade_of_print(player: Player, number: Number, mood: Mood) -> Int {
+  var game = Sitting(number, mood)
+  while game.can_send() { game.send(next_setup(player, game)) }
+  portrait = develop(game.sheets, 2).face
+  game.take_portrait(portrait)
+  game.revealed_taste()?.grade(portrait) else panic("the portrait has been taken")
+}
+
+fn mean_grade(player: Player, mood: Mood) -> Int {
+  List.filled_by(40, i => grade_of_print(player, i + 1, mood)).sum() / 40
+}
+
+test "her taste emerges in the print, and more clearly for a careful player" {
+  set_time_limit(120s)
+  mood = each(Mood.fussy, Mood.impossible)
+  idle = mean_grade(:idle, mood)
+  expect idle >= 50
+  expect mean_grade(:careful, mood) >= idle + 5
+}
