@@ -1,0 +1,36 @@
+// Every picture on the page is one of these canvases.
+import browser
+import ../drawing/anatomy { Expression }
+import ../drawing/portrait
+import ../drawing/sitter { Sitter }
+
+pub type Scene = portrait(Sitter, Expression)
+
+// A square canvas that's painted again whenever its scene changes. `pixels` should be about twice
+// the width that it's shown at, to look sharp on a dense screen.
+pub view Canvas(scene: Scene, pixels: Int, label: Str) {
+  var surface: HTMLCanvasElement? = none
+
+  task repaint {
+    restart on scene, @surface
+
+    if @surface?.get_context("2d") is some(pen) { paint(pen, F64(pixels), scene) }
+  }
+
+  <canvas
+    width={pixels}
+    height={pixels}
+    role="img"
+    aria-label={label}
+    on.mount={@surface = element}
+  ></canvas>
+}
+
+fn paint(pen: CanvasRenderingContext2D, size: F64, scene: Scene) {
+  pen.save()
+  match scene {
+    :portrait(sitter, expression) => portrait.paint(pen, size, sitter, expression)
+  }
+
+  pen.restore()
+}
