@@ -1,5 +1,43 @@
-import test_tabs { open_tab, role }
+import test_tabs { BrowserTab, css, open_tab, wait }
 
-test "the page draws some faces" with test_tabs {
-  expect open_tab("/").count(role(:img, "A face")) == 15
+with test_tabs
+
+const mirror = ".mirror canvas"
+
+// The colors down the middle of a portrait's mouth.
+fn mouth_colors(tab: BrowserTab, canvas: Str) -> List<Int> {
+  box = tab.bounding_box(css(canvas))
+  List.filled_by(
+    8,
+    i => tab.color_at(css(canvas), box.width / 2.0, box.height * (0.63 + 0.02 * F64(i))).g,
+  )
+}
+
+test "the sliders pose the sitter, who can be relaxed again" {
+  tab = open_tab("/")
+  at_rest = mouth_colors(tab, mirror)
+  tab.type("Lips pose", "10")
+  tab.type("Eyes pose", "-3")
+  expect tab.name_of(css(mirror)) == "The sitter, posed with Eyes −3, Lips +10"
+  expect mouth_colors(tab, mirror) != at_rest
+
+  tab.click("Relax the face")
+  expect tab.value("Lips pose") == "0" and mouth_colors(tab, mirror) == at_rest
+}
+
+test "the sitter twitches only while something jiggles and the twitching isn't stopped" {
+  tab = open_tab("/")
+  tab.set_frame_rate(5)
+  at_rest = mouth_colors(tab, mirror)
+  tab.click("Jiggle all")
+  wait(2s)
+  expect mouth_colors(tab, mirror) != at_rest
+
+  tab.click("Stop the twitching")
+  expect mouth_colors(tab, mirror) == at_rest
+  tab.click("Stop the twitching")
+  tab.click("Jiggle none")
+  wait(2s)
+  expect mouth_colors(tab, mirror) == at_rest
+  expect tab.count(css(".jiggle span", text: "still")) == 9
 }

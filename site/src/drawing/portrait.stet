@@ -66,7 +66,7 @@ fn head(pen: CanvasRenderingContext2D, sitter: Sitter, expression: Expression) {
 }
 
 fn cheek(pen: CanvasRenderingContext2D, expression: Expression, side: F64) {
-  flush = 0.85 * ((expression.value(:blush) + 1.0) / 2.0).pow(1.7)
+  flush = 0.85 * ((expression.value(:blush) + 1.0) / 2.0).pow(2.2)
   center = anatomy.cheek(side)
   glow = pen.create_radial_gradient(center.x, center.y, 4, center.x, center.y, 16)
   glow.add_color_stop(0, "rgb(226 48 66 / {flush.to_fixed(3)})")

@@ -1,0 +1,11 @@
+// The clock that the twitching faces follow.
+pub var is_paused = Window.matches_media("(prefers-reduced-motion: reduce)")
+pub var ms = 0.0
+
+pub fn toggle() { @is_paused = not @is_paused }
+
+task tick {
+  run while not @is_paused
+
+  loop { @ms = await Window.next_frame() }
+}

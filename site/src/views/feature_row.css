@@ -1,0 +1,103 @@
+li {
+  display: grid;
+  grid-template-columns: var(--row-columns);
+  align-items: center;
+  gap: 0.75rem;
+  margin: 0;
+  padding-block: 2px;
+  border-top: 1px solid var(--hairline);
+  line-height: 1.2;
+}
+
+.name { display: grid }
+
+.scale, .jiggle {
+  position: relative;
+  display: grid;
+}
+
+input {
+  position: relative;
+  width: 100%;
+  min-width: 0;
+  height: 32px;
+  min-height: 0;
+  margin: 0;
+  padding: 0;
+  overflow: visible;
+  border: 0;
+  border-radius: 0;
+  appearance: none;
+  background: linear-gradient(#5b4c44, #5b4c44) 0 25px / 100% 2px no-repeat;
+  box-shadow: none;
+  cursor: pointer;
+}
+
+input:disabled { cursor: default }
+
+input::-webkit-slider-runnable-track {
+  height: 32px;
+  background: none;
+}
+
+input::-moz-range-track, input::-moz-range-progress { background: none }
+
+/* The pose's thumb is about one cell of its scale wide, so it lines up with what's behind it. */
+input::-webkit-slider-thumb {
+  width: var(--thumb-width);
+  height: 14px;
+  margin-top: 19px;
+  appearance: none;
+  border: 0;
+  border-image: none;
+  border-radius: 4px;
+  background: var(--thumb-color);
+  box-shadow: 0 0 0 1.5px var(--panel);
+}
+
+input::-moz-range-thumb {
+  width: var(--thumb-width);
+  height: 14px;
+  border: 0;
+  border-radius: 4px;
+  background: var(--thumb-color);
+  translate: 0 10px;
+}
+
+.scale {
+  --thumb-width: 10px;
+  --thumb-color: var(--paper);
+}
+
+.range {
+  position: absolute;
+  top: 23px;
+  height: 6px;
+  border-radius: 3px;
+  background: var(--amber);
+  opacity: 0.7;
+}
+
+.ends, .jiggle span {
+  color: var(--muted-foreground);
+  font-size: 0.72rem;
+  text-align: center;
+}
+
+.ends {
+  display: grid;
+  grid-template-columns: 1fr auto 1fr;
+}
+
+.ends :first-child { text-align: left }
+
+.ends :last-child { text-align: right }
+
+.level { color: var(--paper) }
+
+.jiggle {
+  --thumb-width: 14px;
+  --thumb-color: var(--amber);
+}
+
+.jiggle.still { --thumb-color: #8d7d73 }

@@ -1,0 +1,54 @@
+// One feature's line in the studio.
+import ../game
+import ../rules/face { Feature, max_level }
+import ../words
+
+// The scale has a cell for each level. This is how far along it a level's cell begins.
+const cell_percent = 100.0 / F64(2 * max_level + 1)
+
+fn percent_before(level: Int) -> F64 { F64(level + max_level) * cell_percent }
+
+pub view FeatureRow(feature: Feature) {
+  live level = game.setup.pose.level(feature)
+  live jiggle = game.setup.jiggle(feature)
+  live range = game.setup.range(feature)
+
+  <li data-feature={feature.name}>
+    <div class="name">
+      <strong>{feature.label}</strong>
+    </div>
+    <div class="scale">
+      <div
+        class="range"
+        style.left="{percent_before(@range.0)}%"
+        style.right="{100.0 - percent_before(@range.1 + 1)}%"
+      ></div>
+      <input
+        type="range"
+        aria-label="{feature.label} pose"
+        min={-max_level}
+        max={max_level}
+        value={@level}
+        on.input={game.set_level(feature, value)}
+      />
+      <div class="ends" aria-hidden="true">
+        <span>{feature.low}</span>
+        <span class="level">{words.signed(@level)}</span>
+        <span>{feature.high}</span>
+      </div>
+    </div>
+    <div class="jiggle" class.still={@jiggle == 0}>
+      <input
+        type="range"
+        aria-label="{feature.label} jiggle"
+        min="0"
+        max={max_level}
+        value={@jiggle}
+        on.input={game.set_jiggle(feature, value)}
+      />
+      <span aria-hidden="true">
+        if @jiggle == 0 { "still" } else { "±{@jiggle}" }
+      </span>
+    </div>
+  </li>
+}

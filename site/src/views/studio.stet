@@ -1,0 +1,71 @@
+// The sitter, and the controls that pose and jiggle each feature.
+import icons { Icon }
+import ../drawing/anatomy { Expression }
+import ../drawing/twitch
+import ../game
+import ../motion
+import ../rules/face { Face, Feature, max_level }
+import ../rules/sheet { sheet_size }
+import ../words
+import ./canvas { Canvas }
+import ./feature_row { FeatureRow }
+
+pub view Studio() {
+  <section class="studio panel" aria-label="Studio">
+    <div class="chair">
+      <Mirror/>
+      <div class="orders">
+        <h2>"The studio"</h2>
+      </div>
+    </div>
+    <div class="headings" aria-hidden="true">
+      <span>"Feature"</span>
+      <span>"Pose"</span>
+      <span>"Jiggle"</span>
+    </div>
+    <ul>
+      for feature in Feature.all { <FeatureRow feature={feature}/> }
+    </ul>
+    <footer>
+      <button class="ghost small" on.click={game.set_pose(Face {})}>"Relax the face"</button>
+      <button class="ghost small end" on.click={game.set_all_jiggles(0)}>"Jiggle none"</button>
+      <button class="ghost small" on.click={game.set_all_jiggles(max_level)}>"Jiggle all"</button>
+    </footer>
+  </section>
+}
+
+// The sitter twitches, but holds still for a moment whenever the pose changes, so that it shows.
+view Mirror() {
+  var is_settling = false
+
+  live pose = game.setup.pose
+  live expression = if motion.is_paused or @is_settling {
+    Expression(@pose)
+  } else {
+    twitch.at_time(game.setup, sheet_size, motion.ms)
+  }
+
+  task settle {
+    restart on @pose
+
+    @is_settling = true
+    await sleep(1500ms)
+    @is_settling = false
+  }
+
+  <div class="mirror photo">
+    <Canvas
+      scene={:portrait(game.model, @expression)}
+      pixels={400}
+      label="The sitter, posed with {words.describe(@pose)}"
+    />
+    <button
+      class="icon small"
+      aria-label="Stop the twitching"
+      aria-pressed={motion.is_paused}
+      on.click={motion.toggle()}
+    >
+      <Icon name={if motion.is_paused { icons.play } else { icons.pause }}/>
+    </button>
+  </div>
+}
