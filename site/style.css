@@ -4,7 +4,7 @@
 
 /* The page is a darkroom. Red is her grease pencil, and blue is what she passed over. */
 :root {
-  --background: #15100e;
+  --room: #15100e;
   --panel: #211a17;
   --hairline: #3a2f2a;
   --paper: #f3e9d8;
@@ -17,7 +17,7 @@
 }
 
 body {
-  background: radial-gradient(70rem 30rem at 80% -8rem, #4a1510, transparent) no-repeat var(--background);
+  background: radial-gradient(70rem 30rem at 80% -8rem, #4a1510, transparent) no-repeat var(--room);
 }
 
 canvas {

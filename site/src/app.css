@@ -24,6 +24,12 @@ main {
   gap: 0.75rem;
 }
 
+.bench {
+  display: grid;
+  gap: 0.75rem;
+  min-width: 0;
+}
+
 @media (width < 68rem) {
   main { grid-template-columns: minmax(0, 1fr) }
 }

@@ -1,3 +1,4 @@
+import ./views/contact_sheet { ContactSheet }
 import ./views/studio { Studio }
 
 view Page() {
@@ -7,6 +8,9 @@ view Page() {
     </header>
     <main>
       <Studio/>
+      <div class="bench">
+        <ContactSheet/>
+      </div>
     </main>
   </div>
 }

@@ -31,7 +31,8 @@ pub fn paint(pen: CanvasRenderingContext2D, size: F64, sitter: Sitter, expressio
   })
 }
 
-fn tilted(pen: CanvasRenderingContext2D, expression: Expression, draw: fn()) {
+// Whatever `draw` paints turns with the head.
+pub fn tilted(pen: CanvasRenderingContext2D, expression: Expression, draw: fn()) {
   pen.save()
   pen.translate(neck.x, neck.y)
   pen.rotate(expression.tilt_angle())

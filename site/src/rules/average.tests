@@ -1,8 +1,6 @@
 import random
-import ./face { posed }
 import ./helpers { likes_smile, sheet_of, smiles }
 import ./sheet { Setup }
-import ./taste
 
 // She circles the six faces at 6, and the others average -2.
 fn wide_sheet() -> Sheet { sheet_of(likes_smile(6), smiles([-6, 6, -2, 2])) }

@@ -1,10 +1,11 @@
 // Every picture on the page is one of these canvases.
 import browser
 import ../drawing/anatomy { Expression }
+import ../drawing/photographer
 import ../drawing/portrait
 import ../drawing/sitter { Sitter }
 
-pub type Scene = portrait(Sitter, Expression)
+pub type Scene = portrait(Sitter, Expression) | photographer(Expression)
 
 // A square canvas that's painted again whenever its scene changes. `pixels` should be about twice
 // the width that it's shown at, to look sharp on a dense screen.
@@ -30,6 +31,7 @@ fn paint(pen: CanvasRenderingContext2D, size: F64, scene: Scene) {
   pen.save()
   match scene {
     :portrait(sitter, expression) => portrait.paint(pen, size, sitter, expression)
+    :photographer(expression) => photographer.paint(pen, size, expression)
   }
 
   pen.restore()

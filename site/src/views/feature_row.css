@@ -14,6 +14,7 @@ li {
 .scale, .jiggle {
   position: relative;
   display: grid;
+  background: linear-gradient(#5b4c44, #5b4c44) 0 25px / 100% 2px no-repeat;
 }
 
 input {
@@ -28,7 +29,7 @@ input {
   border: 0;
   border-radius: 0;
   appearance: none;
-  background: linear-gradient(#5b4c44, #5b4c44) 0 25px / 100% 2px no-repeat;
+  background: none;
   box-shadow: none;
   cursor: pointer;
 }
@@ -79,6 +80,7 @@ input::-moz-range-thumb {
 }
 
 .ends, .jiggle span {
+  padding-top: 2px;
   color: var(--muted-foreground);
   font-size: 0.72rem;
   text-align: center;

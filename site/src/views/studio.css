@@ -19,12 +19,6 @@
   background: rgb(21 16 14 / 0.75);
 }
 
-.orders {
-  display: grid;
-  align-content: space-between;
-  gap: 0.4rem;
-}
-
 .headings {
   display: grid;
   grid-template-columns: var(--row-columns);

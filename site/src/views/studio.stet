@@ -9,14 +9,13 @@ import ../rules/sheet { sheet_size }
 import ../words
 import ./canvas { Canvas }
 import ./feature_row { FeatureRow }
+import ./orders { Orders }
 
 pub view Studio() {
   <section class="studio panel" aria-label="Studio">
     <div class="chair">
       <Mirror/>
-      <div class="orders">
-        <h2>"The studio"</h2>
-      </div>
+      <Orders/>
     </div>
     <div class="headings" aria-hidden="true">
       <span>"Feature"</span>

@@ -1,20 +1,12 @@
-import test_tabs { BrowserTab, css, open_tab, wait }
+import test_tabs { css, wait }
+import ../helpers { mouth_colors, open_sitting }
 
 with test_tabs
 
 const mirror = ".mirror canvas"
 
-// The colors down the middle of a portrait's mouth.
-fn mouth_colors(tab: BrowserTab, canvas: Str) -> List<Int> {
-  box = tab.bounding_box(css(canvas))
-  List.filled_by(
-    8,
-    i => tab.color_at(css(canvas), box.width / 2.0, box.height * (0.63 + 0.02 * F64(i))).g,
-  )
-}
-
 test "the sliders pose the sitter, who can be relaxed again" {
-  tab = open_tab("/")
+  tab = open_sitting(42)
   at_rest = mouth_colors(tab, mirror)
   tab.type("Lips pose", "10")
   tab.type("Eyes pose", "-3")
@@ -26,8 +18,7 @@ test "the sliders pose the sitter, who can be relaxed again" {
 }
 
 test "the sitter twitches only while something jiggles and the twitching isn't stopped" {
-  tab = open_tab("/")
-  tab.set_frame_rate(5)
+  tab = open_sitting(42)
   at_rest = mouth_colors(tab, mirror)
   tab.click("Jiggle all")
   wait(2s)

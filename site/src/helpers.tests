@@ -1,0 +1,49 @@
+import test_tabs { BrowserTab, css, open_tab, wait }
+import ./rules/face { Face, Feature }
+
+// Few frames are enough for a test, and each one paints two dozen faces.
+pub fn open_sitting(number: Int) -> BrowserTab {
+  tab = open_tab("/?sitting={number}")
+  tab.set_frame_rate(2)
+  tab
+}
+
+pub fn send_sheet(tab: BrowserTab) {
+  tab.click("Send her a sheet")
+  wait(2s)
+}
+
+pub fn jiggle_only(tab: BrowserTab, features: [Feature]) {
+  tab.click("Jiggle none")
+  for feature in features { tab.type("{feature.label} jiggle", "10") }
+}
+
+// Reads a face back from a label such as "Circled: Eyes −2, Smile +4".
+pub fn face_in(label: Str) -> Face {
+  var shown = Face {}
+  for feature in Feature.all {
+    (_, some(rest)) = label.cut_text("{feature.label} ") else continue
+    shown.set(feature, rest.cut(',').0.replace("−", "-").to_int() else panic("no level in {label}"))
+  }
+
+  shown
+}
+
+// The faces on the open sheet.
+pub fn sheet_faces(tab: BrowserTab) -> List<Face> {
+  List.filled_by(24, i => face_in(tab.name_of(css(".frames li:nth-child({i + 1}) canvas"))))
+}
+
+// The numbers of the frames that have a circle drawn on them.
+pub fn circled_numbers(tab: BrowserTab) -> List<Int> {
+  tab.texts(css(".frames li:has(.pencil) .edge")).filter_map(text => text.to_int())
+}
+
+// The colors down the middle of a portrait's mouth.
+pub fn mouth_colors(tab: BrowserTab, canvas: Str) -> List<Int> {
+  box = tab.bounding_box(css(canvas))
+  List.filled_by(
+    8,
+    i => tab.color_at(css(canvas), box.width / 2.0, box.height * (0.63 + 0.02 * F64(i))).g,
+  )
+}

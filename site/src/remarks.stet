@@ -1,0 +1,56 @@
+// What the photographer says. She never gives away more than her circles do.
+import ./rules/average
+import ./rules/face { Face, Feature, posed }
+import ./rules/sheet { Sheet }
+
+// Her words, and the face that she makes.
+pub data Remark { text: Text, face: Face }
+
+pub const greeting = Remark {
+  text: "I can’t describe it, darling, but I’ll know it when I see it. Jiggle that face and send me a sheet. I’ll circle the best six.",
+  face: posed([(:brow_height, 7), (:eyes, -4), (:smirk, 5), (:smile, 2), (:tilt, -3)]),
+}
+
+pub const waiting = Remark {
+  text: "Another sheet? Go on, then. These don’t count until I’ve seen them.",
+  face: posed([(:brow_height, 4), (:eyes, -5), (:gaze, -8), (:lips, -3)]),
+}
+
+pub const judging = Remark {
+  text: "Hush. I’m looking.",
+  face: posed([(:brow_slant, -8), (:brow_height, -4), (:eyes, -5), (:lips, -8), (:tilt, 4)]),
+}
+
+const complaints: [Str] = [
+  "These six. Don’t ask me why. If I knew why, I wouldn’t need you.",
+  "No, no, no… ah. These are the least dreadful.",
+  "There is a certain something in these. I couldn’t tell you what.",
+  "I have photographed duchesses who were less trouble. These.",
+  "These six. And no, I haven’t changed my mind. I never do.",
+  "One can’t explain art. One circles it.",
+  "These. Surely it’s obvious by now?",
+  "My pencil is down to a stub. These, and that is all.",
+]
+
+pub fn about_sheet(judged: Sheet, index: Int) -> Remark {
+  shrug = posed([(:brow_height, 8), (:eyes, -6), (:smile, -5), (:gaze, 6)])
+  if not Feature.all.any(feature => average.varies(judged, feature)) {
+    return Remark {
+      text: "This is one face, twenty-four times. I circled the first six.",
+      face: shrug,
+    }
+  }
+
+  if judged.circled_numbers() == [1, 2, 3, 4, 5, 6] {
+    return Remark {
+      text: "The first six will do. When it’s all the same to me, I start at the top.",
+      face: shrug,
+    }
+  }
+
+  side = if index % 2 == 0 { 5 } else { -5 }
+  Remark {
+    text: complaints[index % complaints.size],
+    face: posed([(:brow_slant, -3), (:brow_height, 5), (:eyes, -3), (:smirk, side), (:tilt, side)]),
+  }
+}

@@ -1,0 +1,81 @@
+section { padding-block: 0.5rem 0.75rem }
+
+header {
+  display: flex;
+  flex-wrap: wrap;
+  align-items: center;
+  gap: 0 1rem;
+  padding-bottom: 0.5rem;
+}
+
+header > :global(.speech) { flex: 1 1 18rem }
+
+.picker { border: 0 }
+
+.film { padding: 0 }
+
+.frames {
+  display: grid;
+  grid-template-columns: repeat(8, minmax(0, 1fr));
+  margin: 0;
+  padding: 6px 4px 0;
+  border-radius: 3px;
+  background: #070505;
+  list-style: none;
+}
+
+li {
+  position: relative;
+  margin: 0;
+  padding-inline: 3px;
+}
+
+/* The film's edge has the frame's number, and a row of sprocket holes. */
+.edge {
+  display: block;
+  padding-left: 2px;
+  background: repeating-linear-gradient(90deg, #3a2f2a 0 6px, transparent 6px 13px) right / calc(100% - 20px) 5px no-repeat;
+  color: var(--amber);
+  font: 0.62rem / 14px ui-monospace, monospace;
+}
+
+li :global(canvas) { transition: filter 0.5s }
+
+.frames:not(.fresh) .rejected:not(:hover) :global(canvas) { filter: sepia(0.45) brightness(0.72) }
+
+.pencil {
+  position: absolute;
+  z-index: 1;
+  top: -5%;
+  left: -3%;
+  width: 106%;
+  height: auto;
+  overflow: visible;
+  fill: none;
+  stroke: #ff3526;
+  stroke-linecap: round;
+  stroke-width: 4.2;
+  filter: drop-shadow(0 1px 1px rgb(0 0 0 / 0.6));
+  pointer-events: none;
+}
+
+@media (prefers-reduced-motion: no-preference) {
+  .fresh { animation: develop 0.5s ease-out }
+
+  .fresh .pencil path {
+    stroke-dasharray: 1 2;
+    animation: circle 0.28s ease-in-out backwards;
+  }
+}
+
+@keyframes develop {
+  from { filter: brightness(2.2) contrast(0.4) }
+}
+
+@keyframes circle {
+  from { stroke-dashoffset: 1.05 }
+}
+
+@media (width < 44rem) {
+  .frames { grid-template-columns: repeat(4, minmax(0, 1fr)) }
+}

@@ -1,0 +1,111 @@
+// The sheets that she has judged, and a twitching preview of the next one.
+import widgets/tabs
+import ../drawing/anatomy { Expression }
+import ../drawing/twitch
+import ../game
+import ../motion
+import ../remarks
+import ../rules/sheet { Sheet, sheet_size }
+import ../words
+import ./canvas { Canvas }
+import ./speech { Speech }
+
+const frame_pixels = 220
+
+pub view ContactSheet() {
+  live sent = game.current.sheets.size
+  live indexes = List.filled_by(@sent + (if game.current.can_send() { 1 } else { 0 }), i => i)
+  live remark = if game.current.sheets.get(game.open_sheet) is some(judged) {
+    if game.is_being_judged(game.open_sheet) {
+      remarks.judging
+    } else {
+      remarks.about_sheet(judged, game.open_sheet)
+    }
+  } else {
+    if @sent == 0 { remarks.greeting } else { remarks.waiting }
+  }
+
+  <section id="contact-sheet" class="panel" aria-label="Contact sheet">
+    <header>
+      <Speech remark={@remark}/>
+      if @sent > 0 {
+        <tabs.Tabs
+          id="sheets"
+          class="picker"
+          aria-label="Sheets"
+          items={@indexes}
+          selected={game.open_sheet}
+          on.select={game.look_at(value)}
+        >
+          view label(index) {
+            if index == @sent {
+              "Next"
+            } else {
+              <span class="sr-only">"Sheet "</span> "{index + 1}"
+            }
+          }
+        </tabs.Tabs>
+      }
+    </header>
+    <tabs.Panel id="sheets" class="film">
+      if game.current.sheets.get(game.open_sheet) is some(judged) {
+        <Judged
+          key={game.open_sheet}
+          judged={judged}
+          is_fresh={game.is_being_judged(game.open_sheet)}
+        />
+      } else {
+        <Preview/>
+      }
+    </tabs.Panel>
+  </section>
+}
+
+view Preview() {
+  <ol
+    class="frames preview"
+    role="img"
+    aria-label="A preview of the next sheet, which she hasn’t seen"
+  >
+    for slot in 0..sheet_size {
+      <li>
+        <Canvas
+          scene={:portrait(game.model, twitch.at_time(game.setup, slot, motion.ms))}
+          pixels={frame_pixels}
+          label=""
+        />
+        <span class="edge">"{slot + 1}"</span>
+      </li>
+    }
+  </ol>
+}
+
+view Judged(judged: Sheet, is_fresh: Bool) {
+  live circled = judged.circled_numbers()
+
+  <ol class="frames" class.fresh={is_fresh}>
+    for i, frame in judged.frames key i {
+      <li class.circled={frame.is_circled} class.rejected={not frame.is_circled}>
+        <Canvas
+          scene={:portrait(game.model, Expression(frame.face))}
+          pixels={frame_pixels}
+          label="{if frame.is_circled { "Circled" } else { "Rejected" }}: {words.describe(frame.face)}"
+        />
+        <span class="edge">"{i + 1}"</span>
+        if @circled.find(i + 1) is some(order) { <PencilCircle order={order} turn={i * 67 % 360}/> }
+      </li>
+    }
+  </ol>
+}
+
+// She draws the circles one after another, and starts each at a different angle.
+view PencilCircle(order: Int, turn: Int) {
+  <svg class="pencil" viewBox="-50 -50 100 100" aria-hidden="true">
+    <path
+      d="M-14 -42 C14 -52 45 -32 46 -2 C47 28 22 46 -4 45 C-32 44 -48 20 -45 -6 C-42 -32 -16 -48 20 -36"
+      pathLength="1"
+      transform="rotate({turn})"
+      style.animation-delay="{450 + 200 * order}ms"
+    />
+  </svg>
+}

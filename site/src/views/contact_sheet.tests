@@ -1,0 +1,67 @@
+import test_tabs { css, role, wait }
+import ../helpers { circled_numbers, jiggle_only, open_sitting, send_sheet, sheet_faces }
+
+with test_tabs
+
+// In sitting 42 she wants the smile at 7 and the brows' slant at -4. She likes raised brows only
+// with a smirk to the right.
+
+test "the circles are on the six smiles nearest to hers, and the earlier of two that tie" {
+  tab = open_sitting(42)
+  jiggle_only(tab, [:smile, :gaze])
+  send_sheet(tab)
+  faces = sheet_faces(tab)
+  numbers = List.filled_by(24, i => i + 1)
+  ranking = numbers.sorted_by(number => ((faces[number - 1].level(:smile) - 7).abs(), number))
+  expect circled_numbers(tab) == ranking[..6].sorted()
+}
+
+test "a sheet varies only what jiggles, around the pose" {
+  tab = open_sitting(42)
+  tab.click("Jiggle none")
+  tab.type("Eyes pose", "5")
+  tab.type("Eyes jiggle", "2")
+  tab.type("Smirk pose", "-4")
+  expect tab.is_visible("1 of 9 features jiggling")
+  send_sheet(tab)
+  faces = sheet_faces(tab)
+  expect Set.of(faces.map(shown => shown.level(:eyes))) == Set.of([3, 4, 5, 6, 7])
+  expect faces.all(shown => shown.level(:smirk) == -4 and shown.level(:smile) == 0)
+  expect tab.has_text(css(".speech"), "The first six will do.")
+}
+
+test "a sheet of identical faces is warned about, and she circles its first six" {
+  tab = open_sitting(42)
+  tab.click("Jiggle none")
+  expect tab.is_visible("Nothing jiggles: all 24 will match.")
+  send_sheet(tab)
+  expect circled_numbers(tab) == [1, 2, 3, 4, 5, 6]
+  expect tab.has_text(css(".speech"), "one face, twenty-four times")
+}
+
+test "a double click sends one sheet" {
+  tab = open_sitting(42)
+  tab.double_click("Send her a sheet")
+  expect tab.has_text(css(".speech"), "Hush.")
+  wait(5s)
+  expect tab.is_visible("7 sheets left") and tab.has_text(css(".speech"), "These six.")
+}
+
+test "an earlier sheet can be looked at again, and the preview has no circles" {
+  tab = open_sitting(42)
+  send_sheet(tab)
+  (faces, circled) = (sheet_faces(tab), circled_numbers(tab))
+  send_sheet(tab)
+  expect sheet_faces(tab) != faces
+  tab.click(role(:tab, "Sheet 1"))
+  expect sheet_faces(tab) == faces and circled_numbers(tab) == circled
+  tab.click(role(:tab, "Next"))
+  expect circled_numbers(tab) == [] and tab.count(css(".preview canvas")) == 24
+}
+
+test "the film runs out after eight sheets" {
+  tab = open_sitting(42)
+  for _ in 0..8 { send_sheet(tab) }
+  expect tab.is_visible("No film left") and tab.is_disabled("Send her a sheet")
+  expect tab.count(css(".picker [role=tab]")) == 8
+}

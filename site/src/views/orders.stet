@@ -1,0 +1,38 @@
+// The film that's left, and the buttons that use it.
+import icons { Icon }
+import ../game
+import ../rules/sheet { sheet_size }
+
+pub view Orders() {
+  live left = game.current.sheets_left()
+  live jiggling = game.setup.jiggles.count(amount => amount > 0)
+
+  <div class="orders">
+    <div>
+      <h2>"The studio"</h2>
+      <p class="film">
+        <span class="roll" aria-hidden="true">
+          for index in 0..game.current.mood.film { <i class.unused={index < @left}></i> }
+        </span>
+        if @left == 0 { "No film left" } else { "{@left.with_noun("sheet", "sheets")} left" }
+      </p>
+      if game.current.can_send() {
+        <p class="jiggling" class.warning={@jiggling == 0}>
+          if @jiggling == 0 {
+            "Nothing jiggles: all {sheet_size} will match."
+          } else {
+            "{@jiggling} of 9 features jiggling"
+          }
+        </p>
+      }
+    </div>
+    <button
+      class="primary"
+      disabled={not game.current.can_send()}
+      aria-busy={game.send.running}
+      on.click={game.send()}
+    >
+      <Icon name={icons.send}/>"Send her a sheet"
+    </button>
+  </div>
+}
