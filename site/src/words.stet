@@ -1,8 +1,27 @@
 // Numbers and findings, put into words.
+import ./rules/average { Reading }
 import ./rules/face { Face, Feature }
 
 pub fn signed(level: Int) -> Text {
   if level > 0 { "+{level}" } else if level < 0 { "−{-level}" } else { "0" }
+}
+
+// To one decimal place.
+pub fn signed_tenths(value: F64) -> Text {
+  digits = value.abs().to_fixed(1)
+  if digits == "0.0" { digits } else if value < 0.0 { "−{digits}" } else { "+{digits}" }
+}
+
+// Which way she leans on a feature, and the difference between the two averages.
+pub fn lean(feature: Feature, found: Reading?) -> Text {
+  reading = found else return "untested"
+  difference = reading.averages.difference()
+  direction = if difference < 0.0 { feature.low } else { feature.high }
+  match reading.confidence {
+    :clear => "{direction}! {signed_tenths(difference)}"
+    :hunch => "{direction}? {signed_tenths(difference)}"
+    :noise => "unclear {signed_tenths(difference)}"
+  }
 }
 
 // What a screen reader hears in place of a drawn face.
@@ -13,3 +32,4 @@ pub fn describe(shown: Face) -> Text {
 }
 
 expect describe(face.posed([(:smile, 4), (:eyes, -2)])) == "Eyes −2, Smile +4"
+expect [-0.04, 0.0, 1.26, -3.0].map(signed_tenths) == ["0.0", "0.0", "+1.3", "−3.0"]

@@ -11,6 +11,35 @@ li {
 
 .name { display: grid }
 
+.lean {
+  color: var(--muted-foreground);
+  font-size: 0.82rem;
+  font-variant-numeric: tabular-nums;
+}
+
+.lean.untested { font-style: italic }
+
+.lean.hunch { color: var(--amber) }
+
+.lean.clear {
+  color: var(--circled);
+  font-weight: 600;
+}
+
+.histogram {
+  position: absolute;
+  top: 1px;
+  width: 100%;
+  height: 21px;
+}
+
+.histogram .shown {
+  fill: var(--rejected);
+  opacity: 0.35;
+}
+
+.histogram .circled { fill: var(--circled) }
+
 .scale, .jiggle {
   position: relative;
   display: grid;

@@ -1,5 +1,7 @@
 // One feature's line in the studio.
+import ../evidence
 import ../game
+import ../rules/average
 import ../rules/face { Feature, max_level }
 import ../words
 
@@ -12,12 +14,17 @@ pub view FeatureRow(feature: Feature) {
   live level = game.setup.pose.level(feature)
   live jiggle = game.setup.jiggle(feature)
   live range = game.setup.range(feature)
+  live reading = average.reading(evidence.sheets, feature)
 
   <li data-feature={feature.name}>
     <div class="name">
       <strong>{feature.label}</strong>
+      <span class="lean {@reading?.confidence.name else "untested"}">
+        {words.lean(feature, @reading)}
+      </span>
     </div>
     <div class="scale">
+      <Histogram feature={feature}/>
       <div
         class="range"
         style.left="{percent_before(@range.0)}%"
@@ -51,4 +58,34 @@ pub view FeatureRow(feature: Feature) {
       </span>
     </div>
   </li>
+}
+
+// A bar for each level, as tall as the faces that she has seen there. The red part was circled.
+view Histogram(feature: Feature) {
+  live shares = average.histogram(evidence.sheets, feature)
+  live tallest = max(@shares.map(share => share.shown).max() else 0, 1)
+
+  <svg
+    class="histogram"
+    viewBox="0 0 {@shares.size} {@tallest}"
+    preserveAspectRatio="none"
+    aria-hidden="true"
+  >
+    for i, share in @shares key i {
+      <rect
+        class="shown"
+        x={F64(i) + 0.1}
+        y={@tallest - share.shown}
+        width="0.8"
+        height={share.shown}
+      />
+      <rect
+        class="circled"
+        x={F64(i) + 0.1}
+        y={@tallest - share.circled}
+        width="0.8"
+        height={share.circled}
+      />
+    }
+  </svg>
 }

@@ -1,5 +1,7 @@
-import test_tabs { css, wait }
-import ../helpers { mouth_colors, open_sitting }
+import test_tabs { BrowserTab, css, wait }
+import ../helpers {
+  circled_numbers, jiggle_only, mouth_colors, open_sitting, send_sheet, sheet_faces,
+}
 
 with test_tabs
 
@@ -31,4 +33,60 @@ test "the sitter twitches only while something jiggles and the twitching isn't s
   wait(2s)
   expect mouth_colors(tab, mirror) == at_rest
   expect tab.count(css(".jiggle span", text: "still")) == 9
+}
+
+fn lean(tab: BrowserTab, feature: Str) -> Text {
+  tab.texts(css("[data-feature={feature}] .lean"))[0]
+}
+
+// The smile's levels on the open sheet, in the circled frames or else in the others.
+fn smiles(tab: BrowserTab, is_circled: Bool) -> List<Int> {
+  circled = circled_numbers(tab)
+  var levels = List<Int>()
+  for i, shown in sheet_faces(tab) {
+    if circled.has(i + 1) == is_circled { levels.push(shown.level(:smile)) }
+  }
+
+  levels
+}
+
+fn bar_height(tab: BrowserTab, kind: Str, level: Int) -> Int? {
+  tab.attribute(css("[data-feature=smile] rect.{kind}[x='{level + 10}.1']"), "height")?.to_int()
+}
+
+test "a row shows the circled average minus the rejected one, from the sheets that varied it" {
+  tab = open_sitting(42)
+  var circled = List<Int>(), rejected = List<Int>()
+  for _ in 0..2 {
+    send_sheet(tab)
+    circled += smiles(tab, true)
+    rejected += smiles(tab, false)
+  }
+
+  jiggle_only(tab, [:brow_slant])
+  send_sheet(tab)
+  difference = F64(circled.sum()) / 12.0 - F64(rejected.sum()) / 36.0
+  expect lean(tab, "smile") == "happier! +{difference.to_fixed(1)}"
+  expect lean(tab, "brow_slant").starts_with("sterner! −")
+    and lean(tab, "eyes").starts_with("unclear")
+  for level in -10..=10 {
+    expect bar_height(tab, "circled", level) == circled.count(other => other == level)
+    expect bar_height(tab, "shown", level) == (circled + rejected).count(other => other == level)
+  }
+}
+
+test "a feature is untested until she has finished judging a sheet on which it varied" {
+  tab = open_sitting(42)
+  jiggle_only(tab, [:smile])
+  tab.click("Send her a sheet")
+  expect tab.count(css(".lean", text: "untested")) == 9
+  wait(2s)
+  expect lean(tab, "smile") != "untested"
+
+  // Neither a new pose nor a jiggle that's never sent is a test.
+  tab.type("Eyes pose", "8")
+  send_sheet(tab)
+  tab.type("Gaze jiggle", "10")
+  wait(2s)
+  expect tab.count(css(".lean", text: "untested")) == 8
 }
