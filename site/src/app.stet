@@ -1,4 +1,5 @@
 import ./views/contact_sheet { ContactSheet }
+import ./views/darkroom { Darkroom }
 import ./views/studio { Studio }
 
 view Page() {
@@ -10,6 +11,7 @@ view Page() {
       <Studio/>
       <div class="bench">
         <ContactSheet/>
+        <Darkroom/>
       </div>
     </main>
   </div>

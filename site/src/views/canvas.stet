@@ -5,7 +5,7 @@ import ../drawing/photographer
 import ../drawing/portrait
 import ../drawing/sitter { Sitter }
 
-pub type Scene = portrait(Sitter, Expression) | photographer(Expression)
+pub type Scene = portrait(Sitter, Expression) | photographer(Expression) | pixels(List<u8>)
 
 // A square canvas that's painted again whenever its scene changes. `pixels` should be about twice
 // the width that it's shown at, to look sharp on a dense screen.
@@ -32,6 +32,11 @@ fn paint(pen: CanvasRenderingContext2D, size: F64, scene: Scene) {
   match scene {
     :portrait(sitter, expression) => portrait.paint(pen, size, sitter, expression)
     :photographer(expression) => photographer.paint(pen, size, expression)
+    :pixels(bytes) => {
+      image = pen.create_image_data(size, size)
+      image.data.update(data => data.copy_from(bytes))
+      pen.put_image_data(image, 0, 0)
+    }
   }
 
   pen.restore()

@@ -1,0 +1,58 @@
+.sum {
+  display: grid;
+  grid-template-columns: repeat(3, minmax(0, 1fr) 1.5rem) minmax(0, 1fr);
+}
+
+figure {
+  display: grid;
+  align-content: start;
+  gap: 0.25rem;
+  margin: 0;
+}
+
+.plate {
+  position: relative;
+  overflow: hidden;
+  border: 1px solid var(--hairline);
+  border-radius: 4px;
+}
+
+.blank {
+  position: absolute;
+  inset: 0;
+  display: grid;
+  place-items: center;
+  color: var(--muted-foreground);
+  font-size: 0.8rem;
+  font-style: italic;
+}
+
+.sign {
+  align-self: center;
+  padding-bottom: 1.5rem;
+  color: var(--muted-foreground);
+  font-size: 1.3rem;
+  text-align: center;
+}
+
+figcaption {
+  margin: 0;
+  color: var(--muted-foreground);
+  font-size: 0.8rem;
+  text-align: center;
+}
+
+strong { font-weight: 500 }
+
+.circled { color: var(--circled) }
+
+.rejected { color: var(--rejected) }
+
+@media (width < 44rem) {
+  .sum {
+    grid-template-columns: minmax(0, 1fr) 1.5rem minmax(0, 1fr);
+    row-gap: 0.75rem;
+  }
+
+  .sign:nth-of-type(2) { display: none }
+}
