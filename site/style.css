@@ -53,3 +53,6 @@ p { margin: 0 }
   background: var(--paper);
   box-shadow: 0 4px 14px rgb(0 0 0 / 0.5);
 }
+
+/* The bottom right corner has the print's buttons. */
+.toasts { --toasts-inset: auto auto 1rem 1rem }

@@ -1,3 +1,4 @@
+import widgets/toasts
 import ./views/contact_sheet { ContactSheet }
 import ./views/darkroom { Darkroom }
 import ./views/studio { Studio }
@@ -14,5 +15,6 @@ view Page() {
         <Darkroom/>
       </div>
     </main>
+    <toasts.ToastList/>
   </div>
 }

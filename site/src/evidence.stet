@@ -1,5 +1,8 @@
 // What the player has learned so far.
 import ./game
+import ./rules/print { Contrast }
+
+pub var contrast: Contrast = 2
 
 // A sheet that she's still circling isn't evidence yet.
 pub live sheets = if game.send.running {
@@ -7,3 +10,7 @@ pub live sheets = if game.send.running {
 } else {
   game.current.sheets
 }
+
+pub live best_guess = print.develop(@sheets, @contrast)
+
+pub fn set_contrast(chosen: Contrast) { @contrast = chosen }

@@ -1,5 +1,6 @@
 // The state of the game.
 import router
+import widgets/toasts
 import ./drawing/sitter { Sitter }
 import ./rules/face { Face, Feature, Level, feature_count }
 import ./rules/sheet { Amount, Setup }
@@ -33,7 +34,14 @@ fn first_setup() -> Setup {
 
 pub fn set_level(feature: Feature, level: Level) { @setup.pose.set(feature, level) }
 
-pub fn set_pose(pose: Face) { @setup.pose = pose }
+// This can wipe out a lot of careful posing at a stroke, so it offers to undo it.
+pub action replace_pose(pose: Face, notice: Text) {
+  restart if running
+
+  before = copy @setup.pose
+  @setup.pose = pose
+  if await toasts.show_with_button(notice, "Undo", duration: 6s) { @setup.pose = before }
+}
 
 pub fn set_jiggle(feature: Feature, amount: Amount) { @setup.jiggles[Int(feature)] = amount }
 

@@ -20,9 +20,10 @@ pub fn jiggle_only(tab: BrowserTab, features: [Feature]) {
 
 // Reads a face back from a label such as "Circled: Eyes −2, Smile +4".
 pub fn face_in(label: Str) -> Face {
+  (levels, _) = label.cut('.')
   var shown = Face {}
   for feature in Feature.all {
-    (_, some(rest)) = label.cut_text("{feature.label} ") else continue
+    (_, some(rest)) = levels.cut_text("{feature.label} ") else continue
     shown.set(feature, rest.cut(',').0.replace("−", "-").to_int() else panic("no level in {label}"))
   }
 

@@ -1,15 +1,23 @@
 // Paints the sitter, from the backdrop forward.
 import browser
 import math { pi }
-import ./anatomy { Expression, neck, sides }
+import ../rules/face { Feature }
+import ./anatomy { Expression, Point, neck, sides }
 import ./brush { disc, fill, fill_path, inside, oval, stroke }
 import ./sitter { Sitter }
 
 // A portrait is a square this many of anatomy's units wide.
 const frame = 176.0
 
-// This leaves the pen in anatomy's units.
-pub fn paint(pen: CanvasRenderingContext2D, size: F64, sitter: Sitter, expression: Expression) {
+// A part of the face is only a dashed outline if all of its features are `untested`. This leaves
+// the pen in anatomy's units.
+pub fn paint(
+  pen: CanvasRenderingContext2D,
+  size: F64,
+  sitter: Sitter,
+  expression: Expression,
+  untested: [Feature] = [],
+) {
   pen.scale(size / frame, size / frame)
   pen.translate(frame / 2.0, frame / 2.0 - 2.0)
   pen.line_cap = :round
@@ -20,15 +28,45 @@ pub fn paint(pen: CanvasRenderingContext2D, size: F64, sitter: Sitter, expressio
   body(pen, sitter)
   tilted(pen, expression, () => {
     head(pen, sitter, expression)
-    for side in sides {
-      cheek(pen, expression, side)
-      eye(pen, sitter, expression, side)
-    }
-
-    mouth(pen, sitter, expression)
     front_hair(pen, sitter)
-    for side in sides { stroke(pen, expression.brow(side), sitter.hair, 4.2) }
+    for part in Part.all {
+      if part.features.all(feature => untested.has(feature)) {
+        sketch_part(pen, part, expression)
+      } else {
+        paint_part(pen, part, sitter, expression)
+      }
+    }
   })
+}
+
+table Part | features: [Feature] {
+  cheeks   | [:blush]
+  eyes     | [:eyes, :gaze]
+  brows    | [:brow_height, :brow_slant]
+  mouth    | [:smile, :lips, :smirk]
+}
+
+fn paint_part(pen: CanvasRenderingContext2D, part: Part, sitter: Sitter, expression: Expression) {
+  match part {
+    :cheeks => for side in sides { cheek(pen, expression, side) }
+    :eyes => for side in sides { eye(pen, sitter, expression, side) }
+    :brows => for side in sides { stroke(pen, expression.brow(side), sitter.hair, 4.2) }
+    :mouth => mouth(pen, sitter, expression)
+  }
+}
+
+fn sketch_part(pen: CanvasRenderingContext2D, part: Part, expression: Expression) {
+  outlines: List<List<Point>> = match part {
+    :cheeks => sides.map(side => anatomy.ring(anatomy.cheek(side), 7.0))
+    :eyes => sides.map(side => expression.eye(side).outline())
+    :brows => sides.map(side => expression.brow(side))
+    :mouth => [expression.mouth().upper]
+  }
+
+  pen.save()
+  pen.set_line_dash([2.0, 3.5])
+  for outline in outlines { stroke(pen, outline, "#27425c", 1.3) }
+  pen.restore()
 }
 
 // Whatever `draw` paints turns with the head.

@@ -4,8 +4,13 @@ import ../drawing/anatomy { Expression }
 import ../drawing/photographer
 import ../drawing/portrait
 import ../drawing/sitter { Sitter }
+import ../rules/print { Print }
 
-pub type Scene = portrait(Sitter, Expression) | photographer(Expression) | pixels(List<u8>)
+pub type Scene =
+  | portrait(Sitter, Expression)
+  | print(Sitter, Print)
+  | photographer(Expression)
+  | pixels(List<u8>)
 
 // A square canvas that's painted again whenever its scene changes. `pixels` should be about twice
 // the width that it's shown at, to look sharp on a dense screen.
@@ -31,6 +36,9 @@ fn paint(pen: CanvasRenderingContext2D, size: F64, scene: Scene) {
   pen.save()
   match scene {
     :portrait(sitter, expression) => portrait.paint(pen, size, sitter, expression)
+    :print(sitter, printed) => {
+      portrait.paint(pen, size, sitter, Expression(printed.face), untested: printed.untested)
+    }
     :photographer(expression) => photographer.paint(pen, size, expression)
     :pixels(bytes) => {
       image = pen.create_image_data(size, size)

@@ -1,8 +1,13 @@
 section {
   display: grid;
+  grid-template-columns: minmax(0, 1fr) 24%;
+  gap: 1.25rem;
+}
+
+.work {
+  display: grid;
   align-content: start;
-  gap: 0.6rem;
-  padding-top: 0.4rem;
+  gap: 0.5rem;
 }
 
 header {
@@ -13,3 +18,12 @@ header {
 }
 
 header p { font-size: 0.85rem }
+
+@media (width < 44rem) {
+  section { grid-template-columns: minmax(0, 1fr) }
+
+  section > :global(.tray) {
+    justify-self: center;
+    width: 15rem;
+  }
+}

@@ -1,5 +1,7 @@
 import test_tabs { BrowserTab, TestColor, css, role }
-import ../helpers { jiggle_only, open_sitting, send_sheet }
+import ../helpers {
+  circled_numbers, face_in, jiggle_only, mouth_colors, open_sitting, send_sheet, sheet_faces,
+}
 
 with test_tabs
 
@@ -26,4 +28,51 @@ test "the difference is red where she wants the mouth, blue where she doesn't, a
 
   expect color_on(tab, "The circled faces, averaged", 0.0, 31.0).r < 20
   expect color_on(tab, "The rejected faces, averaged", 0.0, 31.0).b > 100
+}
+
+const print = ".tray canvas"
+
+test "the print starts at the circled average, and contrast adds the difference" {
+  tab = open_sitting(42)
+  jiggle_only(tab, [:brow_slant])
+  send_sheet(tab)
+  levels = sheet_faces(tab).map(shown => Int(shown.level(:brow_slant)))
+  circled_total = circled_numbers(tab).sum(number => levels[number - 1])
+  (circled, rejected) = (F64(circled_total) / 6.0, F64(levels.sum() - circled_total) / 18.0)
+
+  tab.type("Contrast", "1")
+  expect F64(face_in(tab.name_of(css(print))).level(:brow_slant)) == circled.round()
+  tab.type("Contrast", "2")
+  expect F64(face_in(tab.name_of(css(print))).level(:brow_slant))
+    == (2.0 * circled - rejected).round()
+}
+
+test "the print leaves out what's untested, and says so" {
+  tab = open_sitting(42)
+  expect tab.texts(css(".tray figcaption")) == ["The print · 9 untested"]
+  sketched = mouth_colors(tab, print)
+  jiggle_only(tab, [:brow_slant, :eyes])
+  send_sheet(tab)
+  expect tab.name_of(css(print))
+    .ends_with("Untested: Brow height, Gaze, Blush, Smile, Lips, Smirk, Head tilt")
+  expect mouth_colors(tab, print) == sketched
+
+  tab.click("Jiggle all")
+  send_sheet(tab)
+  expect tab.texts(css(".tray figcaption")) == ["The print"]
+    and mouth_colors(tab, print) != sketched
+}
+
+test "posing like the print keeps untested features, and can be undone" {
+  tab = open_sitting(42)
+  expect tab.is_disabled("Pose like the print")
+  jiggle_only(tab, [:smile])
+  send_sheet(tab)
+  tab.type("Smile pose", "-2")
+  tab.type("Gaze pose", "3")
+  tab.click("Pose like the print")
+  expect tab.value("Smile pose") == "{face_in(tab.name_of(css(print))).level(:smile)}"
+  expect tab.value("Gaze pose") == "3"
+  tab.click("Undo")
+  expect tab.value("Smile pose") == "-2"
 }

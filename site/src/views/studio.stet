@@ -26,7 +26,13 @@ pub view Studio() {
       for feature in Feature.all { <FeatureRow feature={feature}/> }
     </ul>
     <footer>
-      <button class="ghost small" on.click={game.set_pose(Face {})}>"Relax the face"</button>
+      <button
+        class="ghost small"
+        disabled={game.setup.pose == Face {}}
+        on.click={game.replace_pose(Face {}, "The face is relaxed.")}
+      >
+        "Relax the face"
+      </button>
       <button class="ghost small end" on.click={game.set_all_jiggles(0)}>"Jiggle none"</button>
       <button class="ghost small" on.click={game.set_all_jiggles(max_level)}>"Jiggle all"</button>
     </footer>

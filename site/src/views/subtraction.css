@@ -1,6 +1,6 @@
 .sum {
   display: grid;
-  grid-template-columns: repeat(3, minmax(0, 1fr) 1.5rem) minmax(0, 1fr);
+  grid-template-columns: repeat(2, minmax(0, 1fr) 1.5rem) minmax(0, 1fr);
 }
 
 figure {
@@ -49,10 +49,9 @@ strong { font-weight: 500 }
 .rejected { color: var(--rejected) }
 
 @media (width < 44rem) {
-  .sum {
-    grid-template-columns: minmax(0, 1fr) 1.5rem minmax(0, 1fr);
-    row-gap: 0.75rem;
-  }
+  .sum { grid-template-columns: repeat(2, minmax(0, 1fr) 1rem) minmax(0, 1fr) }
 
-  .sign:nth-of-type(2) { display: none }
+  .sign { padding-bottom: 2.75rem }
+
+  .blank { font-size: 0.7rem }
 }

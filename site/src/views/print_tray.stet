@@ -1,0 +1,40 @@
+// The best guess at her ideal so far, which the player can copy to the pose.
+import ../evidence
+import ../game
+import ../words
+import ./canvas { Canvas }
+
+pub view PrintTray() {
+  live printed = evidence.best_guess
+  live untested = @printed.untested.map(feature => feature.label).join(", ")
+  live label = "The print, with {words.describe(@printed.face)}"
+    + (if @untested.is_empty() { "" } else { ". Untested: {@untested}" })
+  live copied = @printed.over(game.setup.pose)
+
+  <div class="tray">
+    <figure class="photo">
+      <Canvas scene={:print(game.model, @printed)} pixels={400} label={@label}/>
+      <figcaption>
+        "The print"
+        if not @printed.untested.is_empty() { <span>" · {@printed.untested.size} untested"</span> }
+      </figcaption>
+    </figure>
+    <label>
+      "Contrast"
+      <input
+        type="range"
+        min="1"
+        max="4"
+        value={evidence.contrast}
+        on.input={evidence.set_contrast(value)}
+      />
+    </label>
+    <button
+      class="small"
+      disabled={@copied == game.setup.pose}
+      on.click={game.replace_pose(@copied, "The sitter is posed like the print.")}
+    >
+      "Pose like the print"
+    </button>
+  </div>
+}
