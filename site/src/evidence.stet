@@ -1,5 +1,6 @@
 // What the player has learned so far.
 import ./game
+import ./rules/pairs
 import ./rules/print { Contrast }
 
 pub var contrast: Contrast = 2
@@ -11,6 +12,7 @@ pub live sheets = if game.send.running {
   game.current.sheets
 }
 
+pub live findings = pairs.findings(@sheets)
 pub live best_guess = print.develop(@sheets, @contrast)
 
 pub fn set_contrast(chosen: Contrast) { @contrast = chosen }

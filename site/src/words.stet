@@ -1,6 +1,7 @@
 // Numbers and findings, put into words.
 import ./rules/average { Reading }
 import ./rules/face { Face, Feature }
+import ./rules/pairs { Finding, Pair }
 
 pub fn signed(level: Int) -> Text {
   if level > 0 { "+{level}" } else if level < 0 { "−{-level}" } else { "0" }
@@ -13,14 +14,27 @@ pub fn signed_tenths(value: F64) -> Text {
 }
 
 // Which way she leans on a feature, and the difference between the two averages.
-pub fn lean(feature: Feature, found: Reading?) -> Text {
+pub fn lean(feature: Feature, found: Reading?, is_paired: Bool) -> Text {
   reading = found else return "untested"
   difference = reading.averages.difference()
   direction = if difference < 0.0 { feature.low } else { feature.high }
+  if is_paired { return "in a pair! {signed_tenths(difference)}" }
   match reading.confidence {
     :clear => "{direction}! {signed_tenths(difference)}"
     :hunch => "{direction}? {signed_tenths(difference)}"
-    :noise => "unclear {signed_tenths(difference)}"
+    :unclear => "unclear {signed_tenths(difference)}"
+  }
+}
+
+pub fn pairing(pair: Pair, found: Finding?) -> Text {
+  names = "{pair.first.label} and {pair.second.label}"
+  finding = found
+    else return "{names} are untested as a pair. Jiggle each to both sides of 0 on the same sheet."
+  favorite = pair.describe(finding.favorite)
+  match finding.confidence {
+    :clear => "These go together! She circles {favorite} most often."
+    :hunch => "A hunch, which may be chance: she circles {favorite} most often."
+    :unclear => "There’s no sign yet that {names} go together."
   }
 }
 

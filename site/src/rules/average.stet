@@ -55,11 +55,11 @@ spec fn tallies(found: Tally, sheets: [Sheet], feature: Feature, is_circled: Boo
   found.count == pile.size and found.total == pile.sum(frame => frame.face.level(feature))
 }
 
-pub type Confidence = noise | hunch | clear
+pub type Confidence = unclear | hunch | clear
 
 // A strength is a difference in standard deviations of chance.
 pub fn confidence_in(strength: F64, hunch_at: F64 = 2.0, clear_at: F64 = 3.0) -> Confidence {
-  if strength >= clear_at { :clear } else if strength >= hunch_at { :hunch } else { :noise }
+  if strength >= clear_at { :clear } else if strength >= hunch_at { :hunch } else { :unclear }
 }
 
 pub data Reading { averages: Averages, confidence: Confidence, strength: F64 }

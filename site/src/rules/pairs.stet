@@ -29,9 +29,11 @@ fn Pair.corner_of(self, shown: Face) -> Corner? {
   })
 }
 
-pub fn Pair.pose(self, edit pose: Face, corner: Corner) {
+// The pose, with these two features moved into the corner.
+pub fn Pair.posed(self, take pose: Face, corner: Corner) -> Face {
   pose.set(@first, corner.first)
   pose.set(@second, corner.second)
+  pose
 }
 
 pub fn Pair.describe(self, corner: Corner) -> Text {

@@ -37,7 +37,7 @@ test "a pair that the averages miss shows in its corners" {
 test "two features that she likes separately aren't taken for a pair" {
   sheets = [sheet_of(wanting([:alone(:eyes), :alone(:smirk)]), every_corner())].repeat(6)
   found = finding(sheets, eyes_and_smirk) else panic("both features swung")
-  expect found.favorite == :high_low and found.confidence == :noise
+  expect found.favorite == :high_low and found.confidence == :unclear
   expect eyes_and_smirk.describe(found.favorite) == "wide eyes with a smirk left"
 }
 

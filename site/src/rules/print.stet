@@ -24,7 +24,7 @@ pub fn develop(sheets: [Sheet], contrast: Contrast) -> Print {
   }
 
   clear = clear_pairs(sheets)
-  for found in clear { found.pair.pose(edit guess, found.favorite) }
+  for found in clear { guess = found.pair.posed(guess, found.favorite) }
 
   untested = Feature.all.filter(feature => average.averages(sheets, feature) is none)
   Print { face: guess, untested, pairs: clear }
@@ -45,6 +45,10 @@ fn clear_pairs(sheets: [Sheet]) -> List<Finding> {
   }
 
   clear
+}
+
+pub fn Print.is_paired(self, feature: Feature) -> Bool {
+  @pairs.any(found => found.pair.has(feature))
 }
 
 // The print says nothing about an untested feature, so that keeps its pose.

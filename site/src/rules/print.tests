@@ -28,7 +28,7 @@ fn next_setup(player: Player, game: Sitting) -> Setup {
 
   printed = develop(game.sheets, 2)
   for feature in Feature.all {
-    is_paired = printed.pairs.any(found => found.pair.has(feature))
+    is_paired = printed.is_paired(feature)
     is_clear = average.reading(game.sheets, feature)?.confidence == :clear
     if is_paired or is_clear {
       setup.pose.set(feature, printed.face.level(feature))

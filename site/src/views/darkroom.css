@@ -19,6 +19,10 @@ header {
 
 header p { font-size: 0.85rem }
 
+.baths { margin: -0.5rem 0 0 auto }
+
+.bath { padding: 0 }
+
 @media (width < 44rem) {
   section { grid-template-columns: minmax(0, 1fr) }
 

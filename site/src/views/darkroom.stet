@@ -1,17 +1,47 @@
 // Where the rejected faces are subtracted from the circled ones.
+import widgets/tabs
 import ../evidence
 import ../rules/sheet { sheet_size }
+import ./pair_map { PairMap }
 import ./print_tray { PrintTray }
 import ./subtraction { Subtraction }
 
+table Bath | label: Str {
+  average  | "The average"
+  pairs    | "Pairs"
+}
+
 pub view Darkroom() {
+  var bath = Bath.average
+  live clear_pairs = evidence.findings.count(found => found.confidence == :clear)
+
   <section class="panel" aria-label="Darkroom">
     <div class="work">
       <header>
         <h2>"The darkroom"</h2>
         <p class="muted">"{sheet_size * evidence.sheets.size} faces judged"</p>
+        <tabs.Tabs
+          id="baths"
+          class="baths"
+          aria-label="Evidence"
+          items={Bath.all}
+          selected={@bath}
+          on.select={@bath = value}
+        >
+          view label(item) {
+            {item.label}
+            if item == :pairs and @clear_pairs > 0 {
+              <span class="badge danger">"{@clear_pairs} found"</span>
+            }
+          }
+        </tabs.Tabs>
       </header>
-      <Subtraction/>
+      <tabs.Panel id="baths" class="bath">
+        match @bath {
+          :average => <Subtraction/>
+          :pairs => <PairMap/>
+        }
+      </tabs.Panel>
     </div>
     <PrintTray/>
   </section>

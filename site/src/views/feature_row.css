@@ -21,7 +21,7 @@ li {
 
 .lean.hunch { color: var(--amber) }
 
-.lean.clear {
+.lean.clear, .lean.paired {
   color: var(--circled);
   font-weight: 600;
 }

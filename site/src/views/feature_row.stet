@@ -15,12 +15,13 @@ pub view FeatureRow(feature: Feature) {
   live jiggle = game.setup.jiggle(feature)
   live range = game.setup.range(feature)
   live reading = average.reading(evidence.sheets, feature)
+  live is_paired = evidence.best_guess.is_paired(feature)
 
   <li data-feature={feature.name}>
     <div class="name">
       <strong>{feature.label}</strong>
-      <span class="lean {@reading?.confidence.name else "untested"}">
-        {words.lean(feature, @reading)}
+      <span class="lean {@reading?.confidence.name else "untested"}" class.paired={@is_paired}>
+        {words.lean(feature, @reading, @is_paired)}
       </span>
     </div>
     <div class="scale">

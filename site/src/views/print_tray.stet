@@ -32,7 +32,7 @@ pub view PrintTray() {
     <button
       class="small"
       disabled={@copied == game.setup.pose}
-      on.click={game.replace_pose(@copied, "The sitter is posed like the print.")}
+      on.click={game.replace_pose(@copied, "Posed like the print.")}
     >
       "Pose like the print"
     </button>
