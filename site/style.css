@@ -56,3 +56,14 @@ p { margin: 0 }
 
 /* The bottom right corner has the print's buttons. */
 .toasts { --toasts-inset: auto auto 1rem 1rem }
+
+.meter {
+  height: 4px;
+  background: rgb(127 168 201 / 0.35);
+}
+
+.meter i {
+  display: block;
+  height: 100%;
+  background: var(--circled);
+}

@@ -17,21 +17,19 @@ h1 { font-size: 1.6rem }
 
 h1 em { color: var(--amber) }
 
-main {
+main, .benches {
   display: grid;
-  grid-template-columns: minmax(27rem, 35fr) 65fr;
-  align-items: start;
+  grid-template-columns: minmax(0, 1fr);
   gap: 0.75rem;
 }
 
-.bench {
-  display: grid;
-  gap: 0.75rem;
-  min-width: 0;
-}
+@media (width >= 68rem) {
+  .benches {
+    grid-template-columns: minmax(27rem, 35fr) minmax(0, 65fr);
+    grid-template-rows: auto 1fr;
+  }
 
-@media (width < 68rem) {
-  main { grid-template-columns: minmax(0, 1fr) }
+  .benches > :global(.studio) { grid-area: 1 / 1 / 3 }
 }
 
 @media (width < 36rem) {

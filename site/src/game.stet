@@ -15,6 +15,7 @@ pub var setup = first_setup()
 // The sheet that's on show. One past the last is the preview of the next.
 pub var open_sheet = 0
 
+pub live is_over = @current.portrait is not none
 pub live model = Sitter(@current.number)
 
 // A link can name a sitting, as in `?sitting=42`.
@@ -60,3 +61,9 @@ pub action send() {
 }
 
 pub fn is_being_judged(index: Int) -> Bool { send.running and index == @current.sheets.size - 1 }
+
+pub fn take_portrait() {
+  replace_pose.stop()
+  @current.take_portrait(@setup.pose)
+  @open_sheet = max(@current.sheets.size - 1, 0)
+}

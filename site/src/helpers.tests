@@ -13,6 +13,11 @@ pub fn send_sheet(tab: BrowserTab) {
   wait(2s)
 }
 
+pub fn take_portrait(tab: BrowserTab) {
+  tab.click("Take the portrait")
+  tab.click("Press the shutter")
+}
+
 pub fn jiggle_only(tab: BrowserTab, features: [Feature]) {
   tab.click("Jiggle none")
   for feature in features { tab.type("{feature.label} jiggle", "10") }

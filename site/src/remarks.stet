@@ -2,6 +2,7 @@
 import ./rules/average
 import ./rules/face { Face, Feature, posed }
 import ./rules/sheet { Sheet }
+import ./rules/taste { Percent }
 
 // Her words, and the face that she makes.
 pub data Remark { text: Text, face: Face }
@@ -52,5 +53,32 @@ pub fn about_sheet(judged: Sheet, index: Int) -> Remark {
   Remark {
     text: complaints[index % complaints.size],
     face: posed([(:brow_slant, -3), (:brow_height, 5), (:eyes, -3), (:smirk, side), (:tilt, side)]),
+  }
+}
+
+pub fn about_portrait(grade: Percent) -> Remark {
+  match grade {
+    100 => Remark {
+      text: "That’s it. That is exactly it. Nobody move, I may weep.",
+      face: posed([
+        (:smile, 10), (:lips, 7), (:eyes, 7), (:brow_height, 8), (:brow_slant, 7), (:blush, 9),
+      ]),
+    }
+    90..=99 => Remark {
+      text: "Oh, darling. Within a whisker. It’s going in the window.",
+      face: posed([(:smile, 8), (:lips, 3), (:brow_slant, 5), (:blush, 5), (:tilt, 4)]),
+    }
+    70..=89 => Remark {
+      text: "Now that is nearly a photograph. Something is still missing.",
+      face: posed([(:smile, 4), (:smirk, 6), (:brow_height, 5), (:eyes, -2)]),
+    }
+    35..=69 => Remark {
+      text: "It would do for a passport.",
+      face: posed([(:smile, -2), (:lips, -6), (:eyes, -6), (:gaze, 8)]),
+    }
+    else => Remark {
+      text: "Did you look at my circles at all?",
+      face: posed([(:smile, -9), (:brow_slant, -9), (:brow_height, -5), (:lips, 3)]),
+    }
   }
 }

@@ -2,6 +2,7 @@
 import ./rules/average { Reading }
 import ./rules/face { Face, Feature }
 import ./rules/pairs { Finding, Pair }
+import ./rules/taste { Wish }
 
 pub fn signed(level: Int) -> Text {
   if level > 0 { "+{level}" } else if level < 0 { "−{-level}" } else { "0" }
@@ -36,6 +37,18 @@ pub fn pairing(pair: Pair, found: Finding?) -> Text {
     :hunch => "A hunch, which may be chance: she circles {favorite} most often."
     :unclear => "There’s no sign yet that {names} go together."
   }
+}
+
+pub fn names(features: [Feature]) -> Text { features.map(feature => copy feature.label).join(", ") }
+
+pub fn levels(shown: Face, features: [Feature]) -> Text {
+  features.map(feature => signed(shown.level(feature))).join(" and ")
+}
+
+pub fn wish(wanted: Wish, ideal: Face) -> Text {
+  wanted.liking.features()
+    .map(feature => copy feature.look(ideal.level(feature)))
+    .join(", but only with ")
 }
 
 // What a screen reader hears in place of a drawn face.

@@ -11,8 +11,19 @@ pub type Percent = Int where 0 <= it <= 100
 pub type Liking = alone(Feature) | together(Feature, Feature)
 pub data Wish { liking: Liking, weight: Weight }
 
+pub fn Liking.features(self) -> List<Feature> {
+  match self {
+    :alone(feature) => [feature]
+    :together(first, second) => [first, second]
+  }
+}
+
 // She doesn't care about a feature that no wish names.
 pub data Taste { ideal: Face, wishes: List<Wish> }
+
+pub fn Taste.ignored(self) -> List<Feature> {
+  Feature.all.filter(feature => not @wishes.any(wish => wish.liking.features().has(feature)))
+}
 
 // Of two faces, she prefers the one with less of this.
 pub fn Taste.displeasure(self, face: Face) -> Int {

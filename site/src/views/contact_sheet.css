@@ -1,4 +1,4 @@
-section { padding-block: 0.5rem 0.75rem }
+.panel { padding-block: 0.5rem 0.75rem }
 
 header {
   display: flex;
@@ -77,5 +77,7 @@ li :global(canvas) { transition: filter 0.5s }
 }
 
 @media (width < 44rem) {
-  .frames { grid-template-columns: repeat(4, minmax(0, 1fr)) }
+  .frames { grid-template-columns: repeat(6, minmax(0, 1fr)) }
+
+  li { padding-inline: 1.5px }
 }

@@ -1,4 +1,4 @@
-section {
+.panel {
   display: grid;
   grid-template-columns: minmax(0, 1fr) 24%;
   gap: 1.25rem;
@@ -24,9 +24,9 @@ header p { font-size: 0.85rem }
 .bath { padding: 0 }
 
 @media (width < 44rem) {
-  section { grid-template-columns: minmax(0, 1fr) }
+  .panel { grid-template-columns: minmax(0, 1fr) }
 
-  section > :global(.tray) {
+  .panel > :global(.tray) {
     justify-self: center;
     width: 15rem;
   }

@@ -63,7 +63,10 @@ input {
   cursor: pointer;
 }
 
-input:disabled { cursor: default }
+input:disabled {
+  opacity: 1;
+  cursor: default;
+}
 
 input::-webkit-slider-runnable-track {
   height: 32px;
@@ -106,6 +109,15 @@ input::-moz-range-thumb {
   border-radius: 3px;
   background: var(--amber);
   opacity: 0.7;
+}
+
+.ideal {
+  position: absolute;
+  top: 0;
+  color: #ffe08a;
+  font-size: 1.1rem;
+  text-shadow: 0 0 3px black, 0 0 3px black;
+  translate: -50%;
 }
 
 .ends, .jiggle span {

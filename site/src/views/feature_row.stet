@@ -37,8 +37,20 @@ pub view FeatureRow(feature: Feature) {
         min={-max_level}
         max={max_level}
         value={@level}
+        disabled={game.is_over}
         on.input={game.set_level(feature, value)}
       />
+      if game.current.revealed_taste() is some(wanted) and not wanted.ignored().has(feature) {
+        ideal = wanted.ideal.level(feature)
+        <span
+          class="ideal"
+          role="img"
+          aria-label="She wanted {words.signed(ideal)}"
+          style.left="{percent_before(ideal) + cell_percent / 2.0}%"
+        >
+          "★"
+        </span>
+      }
       <div class="ends" aria-hidden="true">
         <span>{feature.low}</span>
         <span class="level">{words.signed(@level)}</span>
@@ -52,6 +64,7 @@ pub view FeatureRow(feature: Feature) {
         min="0"
         max={max_level}
         value={@jiggle}
+        disabled={game.is_over}
         on.input={game.set_jiggle(feature, value)}
       />
       <span aria-hidden="true">

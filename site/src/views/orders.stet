@@ -2,8 +2,10 @@
 import icons { Icon }
 import ../game
 import ../rules/sheet { sheet_size }
+import ./viewfinder { Viewfinder }
 
 pub view Orders() {
+  var is_aiming = false
   live left = game.current.sheets_left()
   live jiggling = game.setup.jiggles.count(amount => amount > 0)
 
@@ -27,12 +29,23 @@ pub view Orders() {
       }
     </div>
     <button
-      class="primary"
+      class.primary={game.current.can_send()}
       disabled={not game.current.can_send()}
       aria-busy={game.send.running}
-      on.click={game.send()}
+      on.click={
+        game.send()
+        Window.scroll_into_view("contact-sheet")
+      }
     >
       <Icon name={icons.send}/>"Send her a sheet"
     </button>
+    <button
+      class.primary={@left == 0 and not game.is_over}
+      disabled={game.is_over}
+      on.click={@is_aiming = true}
+    >
+      <Icon name={icons.camera}/>"Take the portrait"
+    </button>
+    if @is_aiming and not game.is_over { <Viewfinder on.close={@is_aiming = false}/> }
   </div>
 }

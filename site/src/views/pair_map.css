@@ -91,24 +91,15 @@ button {
   white-space: normal;
 }
 
-button:hover { background: var(--hairline) }
+button:disabled { opacity: 1 }
+
+button:enabled:hover { background: var(--hairline) }
 
 button.favorite { border-color: var(--circled) }
 
 button > span {
   display: grid;
   gap: 3px;
-}
-
-.meter {
-  height: 4px;
-  background: rgb(127 168 201 / 0.35);
-}
-
-.meter i {
-  display: block;
-  height: 100%;
-  background: var(--circled);
 }
 
 small {

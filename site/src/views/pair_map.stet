@@ -69,6 +69,7 @@ view CornerButton(found: Finding, corner: Corner) {
 
   <button
     class="plain"
+    disabled={game.is_over}
     class.favorite={found.confidence != :unclear and corner == found.favorite}
     aria-label="Pose {@description}: {@share.circled} of {@share.shown} circled"
     on.click={game.replace_pose(found.pair.posed(game.setup.pose, corner), "Posed {@description}.")}

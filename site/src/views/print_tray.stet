@@ -6,7 +6,7 @@ import ./canvas { Canvas }
 
 pub view PrintTray() {
   live printed = evidence.best_guess
-  live untested = @printed.untested.map(feature => feature.label).join(", ")
+  live untested = words.names(@printed.untested)
   live label = "The print, with {words.describe(@printed.face)}"
     + (if @untested.is_empty() { "" } else { ". Untested: {@untested}" })
   live copied = @printed.over(game.setup.pose)
@@ -31,7 +31,7 @@ pub view PrintTray() {
     </label>
     <button
       class="small"
-      disabled={@copied == game.setup.pose}
+      disabled={game.is_over or @copied == game.setup.pose}
       on.click={game.replace_pose(@copied, "Posed like the print.")}
     >
       "Pose like the print"

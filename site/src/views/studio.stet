@@ -28,13 +28,21 @@ pub view Studio() {
     <footer>
       <button
         class="ghost small"
-        disabled={game.setup.pose == Face {}}
+        disabled={game.is_over or game.setup.pose == Face {}}
         on.click={game.replace_pose(Face {}, "The face is relaxed.")}
       >
         "Relax the face"
       </button>
-      <button class="ghost small end" on.click={game.set_all_jiggles(0)}>"Jiggle none"</button>
-      <button class="ghost small" on.click={game.set_all_jiggles(max_level)}>"Jiggle all"</button>
+      <button class="ghost small end" disabled={game.is_over} on.click={game.set_all_jiggles(0)}>
+        "Jiggle none"
+      </button>
+      <button
+        class="ghost small"
+        disabled={game.is_over}
+        on.click={game.set_all_jiggles(max_level)}
+      >
+        "Jiggle all"
+      </button>
     </footer>
   </section>
 }
@@ -44,7 +52,7 @@ view Mirror() {
   var is_settling = false
 
   live pose = game.setup.pose
-  live expression = if motion.is_paused or @is_settling {
+  live expression = if motion.is_paused or game.is_over or @is_settling {
     Expression(@pose)
   } else {
     twitch.at_time(game.setup, sheet_size, motion.ms)

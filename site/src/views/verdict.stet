@@ -1,0 +1,79 @@
+// The end of a sitting: the portrait beside the one that she wanted, and her taste spelled out.
+import browser
+import icons { Icon }
+import ../drawing/anatomy { Expression }
+import ../game
+import ../remarks
+import ../rules/face { Face }
+import ../rules/taste { Taste, Wish }
+import ../words
+import ./canvas { Canvas }
+import ./speech { Speech }
+
+pub view Verdict(portrait: Face, wanted: Taste) {
+  live grade = wanted.grade(portrait)
+  live ignored = wanted.ignored()
+
+  <section id="verdict" class="panel" aria-label="Her verdict" tabindex="-1" autofocus>
+    <div class="prints">
+      <Framed shown={portrait} caption="Your portrait" class="yours"/>
+      <Framed shown={wanted.ideal} caption="What she wanted" class="hers"/>
+    </div>
+    <div class="marks">
+      <h2><strong>"{@grade}"</strong> " out of 100"</h2>
+      <Speech remark={remarks.about_portrait(@grade)}/>
+      <ul>
+        for i, wish in wanted.wishes key i {
+          <WishLine wish={wish} wanted={wanted} portrait={portrait}/>
+        }
+      </ul>
+      if not @ignored.is_empty() {
+        <p class="ignored muted">"She never cared about: {words.names(@ignored)}."</p>
+      }
+      <footer>
+        <button class="small" on.click={await save_portrait()}>
+          <Icon name={icons.download}/>"Save the portrait"
+        </button>
+      </footer>
+    </div>
+  </section>
+}
+
+view Framed(shown: Face, caption: Str, ...figure) {
+  <figure ...>
+    <div class="photo">
+      <Canvas
+        scene={:portrait(game.model, Expression(shown))}
+        pixels={800}
+        label="{caption}: {words.describe(shown)}"
+      />
+      <p aria-hidden="true">{caption}</p>
+    </div>
+  </figure>
+}
+
+view WishLine(wish: Wish, wanted: Taste, portrait: Face) {
+  live grade = wanted.grade_of(wish, portrait)
+  live features = wish.liking.features()
+
+  <li>
+    <div>
+      <strong>{words.wish(wish, wanted.ideal)}</strong>
+      <small>
+        "She wanted {words.levels(wanted.ideal, @features)}. You posed {words.levels(portrait, @features)}."
+      </small>
+    </div>
+    <span class="meter"><i style.width="{@grade}%"></i></span>
+    <span class="number">"{@grade}%"</span>
+  </li>
+}
+
+fn save_portrait() {
+  name = "portrait-{game.current.number}.png"
+  shown = document.element(".yours canvas")
+  duplicate = OffscreenCanvas(shown.width, shown.height)
+  pen = duplicate.get_context("2d") else return
+  pen.draw_image(shown, 0, 0)
+  png = await duplicate.convert_to_blob()
+  Files.download(File([png], name, type: "image/png"))
+}

@@ -1,0 +1,74 @@
+import test_tabs { BrowserTab, becomes_true, css, role }
+import ../helpers { open_sitting, send_sheet, take_portrait }
+
+with test_tabs
+
+fn pose(tab: BrowserTab, smile: Int, slant: Int, brows: Int, smirk: Int) {
+  tab.type("Smile pose", "{smile}")
+  tab.type("Brow slant pose", "{slant}")
+  tab.type("Brow height pose", "{brows}")
+  tab.type("Smirk pose", "{smirk}")
+}
+
+test "the verdict marks the portrait, wish by wish" {
+  tab = open_sitting(42)
+  pose(tab, 5, -4, 6, 0)
+  take_portrait(tab)
+
+  // A blank face costs 5 × 33 + 4 × 15 + 6 × 36 = 441. This one costs 5 × 4 + 0 + 6 × 36 = 236.
+  expect tab.texts(css("#verdict h2")) == ["46 out of 100"]
+  expect tab.texts(css("#verdict li")) == [
+    "A smile She wanted +7. You posed +5. 87%",
+    "Stern brows She wanted −4. You posed −4. 100%",
+    "A smirk right, but only with raised brows She wanted +6 and +6. You posed 0 and +6. 0%",
+  ]
+  expect tab.is_visible("She never cared about: Eyes, Gaze, Blush, Lips, Head tilt.")
+  expect tab.has_text(css("#verdict"), "It would do for a passport.")
+  expect tab.name_of(css(".yours canvas"))
+    == "Your portrait: Brow height +6, Brow slant −4, Smile +5"
+  expect tab.name_of(css(".hers canvas"))
+    == "What she wanted: Brow height +6, Brow slant −4, Smile +7, Smirk +6"
+  expect tab.is_focused(css("#verdict"))
+}
+
+test "her ideal is perfect, whatever is done with the features that she ignores" {
+  tab = open_sitting(42)
+  pose(tab, 7, -4, 6, 6)
+  tab.type("Gaze pose", "-9")
+  take_portrait(tab)
+  expect tab.texts(css("#verdict h2")) == ["100 out of 100"]
+
+  tab.click("Save the portrait")
+  expect becomes_true(10s, () => not tab.downloads().is_empty())
+  [saved] = tab.downloads() else panic("there should be one download")
+  expect saved.name == "portrait-42.png" and saved.body[1..4] == "PNG".bytes
+}
+
+test "backing out of the portrait gives nothing away" {
+  tab = open_sitting(42)
+  send_sheet(tab)
+  tab.click("Take the portrait")
+  expect tab.has_text(
+    role(:dialog),
+    "You still have 7 sheets of film. Untested: Gaze, Blush, Lips, Smirk.",
+  )
+  tab.press("escape")
+  expect tab.count(css("#verdict, .ideal, dialog")) == 0 and tab.is_enabled("Send her a sheet")
+}
+
+test "afterward the evidence stays, with stars for what she wanted, and nothing can be changed" {
+  tab = open_sitting(42)
+  send_sheet(tab)
+  tab.click("Pose like the print")
+  tab.click(role(:tab, "Next"))
+  take_portrait(tab)
+  expect tab.count(css(".pencil")) == 6 and tab.count(css(".ideal")) == 4
+  expect tab.name_of(css("[data-feature=brow_slant] .ideal")) == "She wanted −4"
+  for control in [
+    "Send her a sheet", "Take the portrait", "Smile pose", "Smile jiggle", "Relax the face",
+  ] {
+    expect tab.is_disabled(control)
+  }
+
+  expect tab.count(css(".toast")) == 0
+}
