@@ -10,12 +10,26 @@ header {
   display: flex;
   flex-wrap: wrap;
   align-items: center;
-  gap: 0.25rem 1rem;
+  gap: 0.35rem 0.6rem;
 }
 
-h1 { font-size: 1.6rem }
+h1 {
+  margin-right: 0.6rem;
+  font-size: 1.6rem;
+}
 
 h1 em { color: var(--amber) }
+
+.terms {
+  flex: 1 1 18rem;
+  color: var(--muted-foreground);
+  font-size: 0.85rem;
+}
+
+.terms strong {
+  color: var(--paper);
+  font-weight: 500;
+}
 
 main, .benches {
   display: grid;

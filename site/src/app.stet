@@ -1,14 +1,22 @@
 import widgets/toasts
 import ./game
+import ./lobby
 import ./views/contact_sheet { ContactSheet }
 import ./views/darkroom { Darkroom }
+import ./views/new_sitting { NewSitting }
 import ./views/studio { Studio }
 import ./views/verdict { Verdict }
+import ./words
 
 view Page() {
   <div class="page">
     <header>
       <h1>"The Photographer’s " <em>"Perfect Smile"</em></h1>
+      <p class="terms">
+        <strong>"Sitting {game.current.number}, {game.current.mood.name}:"</strong>
+        " {words.terms(game.current.mood)}"
+      </p>
+      <button class="small" on.click={lobby.open()}>"New sitting"</button>
     </header>
     <main>
       if game.current.portrait is some(portrait) and game.current.revealed_taste() is some(wanted) {
@@ -16,13 +24,14 @@ view Page() {
       }
       // A portrait that was taken without a single sheet leaves nothing to look back over.
       if not game.is_over or not game.current.sheets.is_empty() {
-        <div class="benches">
+        <div class="benches" key={(game.current.number, game.current.mood)}>
           <ContactSheet/>
           <Studio/>
           <Darkroom/>
         </div>
       }
     </main>
+    if lobby.proposal is some(proposal) { <NewSitting proposal={proposal}/> }
     <toasts.ToastList/>
   </div>
 }

@@ -1,69 +1,96 @@
-// The state of the game.
-import router
+// The state of the game, which the browser keeps between visits and shares among its tabs.
+import json { Json }
+import storage
 import widgets/toasts
 import ./drawing/sitter { Sitter }
+import ./rules/diary { Diary }
 import ./rules/face { Face, Feature, Level, feature_count }
 import ./rules/sheet { Amount, Setup }
-import ./rules/sitting { Number, Sitting }
+import ./rules/sitting { Mood, Number }
 
 // How long she takes to draw her circles.
 const judging_time = 1800ms
 
-pub var current = Sitting(first_number(), :patient)
-pub var setup = first_setup()
+// `setup` is where the sliders are now.
+data Saved { diary: Diary, setup: Setup }
+Saved is Json
 
-// The sheet that's on show. One past the last is the preview of the next.
-pub var open_sheet = 0
+var first_visit = fresh(random_number(), :patient)
+live saved = storage.slot("perfect-smile", @first_visit, on.outside_change: settle())
 
+// The sheet that the player has chosen to look at, if it isn't just the latest.
+var chosen_sheet: Int? = none
+
+pub live moves = @saved.value.diary
+pub live setup = @saved.value.setup
+pub live current = @moves.replay()
 pub live is_over = @current.portrait is not none
 pub live model = Sitter(@current.number)
 
-// A link can name a sitting, as in `?sitting=42`.
-fn first_number() -> Number {
-  Number.of(router.query("sitting")?.to_int() else 0) else (1 + Random.below(sitting.last_number))
-}
+// The sheet that's on show. One past the last is the preview of the next.
+pub live open_sheet = @chosen_sheet else max(@current.sheets.size - 1, 0)
+
+pub fn random_number() -> Number { 1 + Random.below(sitting.last_number) }
 
 // A few features jiggle to begin with, and the rest are the player's to choose.
-fn first_setup() -> Setup {
+fn fresh(number: Number, mood: Mood) -> Saved {
   var first = Setup {}
   for feature in [Feature.brow_height, :brow_slant, :eyes, :smile, :tilt] {
     first.jiggles[Int(feature)] = face.max_level
   }
 
-  first
+  Saved { diary: Diary { number, mood }, setup: first }
 }
 
-pub fn set_level(feature: Feature, level: Level) { @setup.pose.set(feature, level) }
+pub fn start(number: Number, mood: Mood) {
+  settle()
+  @saved.set(fresh(number, mood))
+}
+
+// Lets go of everything that was about the sitting as it stood.
+fn settle() {
+  send.stop()
+  replace_pose.stop()
+  @chosen_sheet = none
+}
+
+pub fn set_level(feature: Feature, level: Level) {
+  @saved.change(it => it.setup.pose.set(feature, level))
+}
 
 // This can wipe out a lot of careful posing at a stroke, so it offers to undo it.
 pub action replace_pose(pose: Face, notice: Text) {
   restart if running
 
-  before = copy @setup.pose
-  @setup.pose = pose
-  if await toasts.show_with_button(notice, "Undo", duration: 6s) { @setup.pose = before }
+  before = @saved.change(it => replace(edit it.setup.pose, pose))
+  if await toasts.show_with_button(notice, "Undo", duration: 6s) {
+    @saved.change(it => it.setup.pose = before)
+  }
 }
 
-pub fn set_jiggle(feature: Feature, amount: Amount) { @setup.jiggles[Int(feature)] = amount }
+pub fn set_jiggle(feature: Feature, amount: Amount) {
+  @saved.change(it => it.setup.jiggles[Int(feature)] = amount)
+}
 
-pub fn set_all_jiggles(amount: Amount) { @setup.jiggles = [amount; feature_count] }
+pub fn set_all_jiggles(amount: Amount) {
+  @saved.change(it => it.setup.jiggles = [amount; feature_count])
+}
 
-pub fn look_at(index: Int) { @open_sheet = index }
+pub fn look_at(index: Int) { @chosen_sheet = index }
 
 // This runs for as long as she's circling, so a double click doesn't waste a sheet.
 pub action send() {
   skip if running
 
   if not @current.can_send() { return }
-  @open_sheet = @current.sheets.size
-  @current.send(@setup)
+  @chosen_sheet = none
+  @saved.change(it => it.diary.record_sheet(it.setup))
   await sleep(judging_time)
 }
 
 pub fn is_being_judged(index: Int) -> Bool { send.running and index == @current.sheets.size - 1 }
 
 pub fn take_portrait() {
-  replace_pose.stop()
-  @current.take_portrait(@setup.pose)
-  @open_sheet = max(@current.sheets.size - 1, 0)
+  settle()
+  @saved.change(it => it.diary.record_portrait(it.setup.pose))
 }

@@ -2,6 +2,7 @@
 import ./rules/average { Reading }
 import ./rules/face { Face, Feature }
 import ./rules/pairs { Finding, Pair }
+import ./rules/sitting { Mood }
 import ./rules/taste { Wish }
 
 pub fn signed(level: Int) -> Text {
@@ -49,6 +50,10 @@ pub fn wish(wanted: Wish, ideal: Face) -> Text {
   wanted.liking.features()
     .map(feature => copy feature.look(ideal.level(feature)))
     .join(", but only with ")
+}
+
+pub fn terms(mood: Mood) -> Text {
+  "{mood.singles} features and {mood.pairs.with_noun("pair", "pairs")} to find, in {mood.film} sheets"
 }
 
 // What a screen reader hears in place of a drawn face.

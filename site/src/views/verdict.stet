@@ -3,6 +3,7 @@ import browser
 import icons { Icon }
 import ../drawing/anatomy { Expression }
 import ../game
+import ../lobby
 import ../remarks
 import ../rules/face { Face }
 import ../rules/taste { Taste, Wish }
@@ -31,7 +32,11 @@ pub view Verdict(portrait: Face, wanted: Taste) {
         <p class="ignored muted">"She never cared about: {words.names(@ignored)}."</p>
       }
       <footer>
-        <button class="small" on.click={await save_portrait()}>
+        <button class="primary" on.click={lobby.open()}>"Another sitting"</button>
+        <button on.click={await lobby.copy_link()}>
+          <Icon name={icons.link}/>"Challenge a friend"
+        </button>
+        <button on.click={await save_portrait()}>
           <Icon name={icons.download}/>"Save the portrait"
         </button>
       </footer>

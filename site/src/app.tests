@@ -1,0 +1,105 @@
+import test_tabs { BrowserTab, css, open_blank_tab, open_tab, role, wait }
+import ./helpers { circled_numbers, open_sitting, send_sheet, sheet_faces, take_portrait }
+
+with test_tabs
+
+fn heading(tab: BrowserTab) -> Text { tab.texts(css(".terms"))[0] }
+
+test "a reload keeps the sheets, the sliders and the verdict" {
+  tab = open_sitting(42)
+  send_sheet(tab)
+  tab.type("Smile pose", "7")
+  (faces, circled) = (sheet_faces(tab), circled_numbers(tab))
+  tab.reload()
+  expect sheet_faces(tab) == faces and circled_numbers(tab) == circled
+  expect tab.value("Smile pose") == "7" and tab.is_visible("7 sheets left")
+
+  take_portrait(tab)
+  tab.reload()
+  expect tab.texts(css("#verdict h2")) == ["37 out of 100"]
+}
+
+test "a new sitting starts clean, even while she's circling" {
+  tab = open_sitting(42)
+  tab.type("Smile pose", "7")
+  tab.click("Relax the face")
+  tab.click("Send her a sheet")
+  tab.click("New sitting")
+  expect tab.is_visible("This abandons sitting 42, which isn’t finished.")
+  tab.click(role(:radio, "Impossible"))
+  tab.type("Sitting number", "7")
+  tab.click("Begin")
+  expect heading(tab) == "Sitting 7, impossible: 4 features and 2 pairs to find, in 6 sheets"
+  expect tab.count(css(".toast")) == 0 and tab.is_visible("0 faces judged")
+
+  send_sheet(tab)
+  tab.reload()
+  expect heading(tab).starts_with("Sitting 7,") and tab.is_visible("5 sheets left")
+}
+
+test "a bad number or a change of mind leaves the sitting alone" {
+  tab = open_sitting(42)
+  tab.click("New sitting")
+  for text in ["", "0", "10000", "seven"] {
+    tab.type("Sitting number", text)
+    tab.click("Begin")
+    expect tab.count(role(:dialog)) == 1
+  }
+
+  tab.click("Cancel")
+  expect tab.count(role(:dialog)) == 0 and heading(tab).starts_with("Sitting 42,")
+}
+
+test "a friend who opens the link faces the same taste" {
+  tab = open_tab("/?sitting=9&mood=fussy")
+  take_portrait(tab)
+  tab.click("Challenge a friend")
+  (_, some(query)) = (tab.copied() else "").cut('?') else panic("no link was copied")
+
+  friend = open_tab("/?{query}", browser: "friend")
+  expect heading(friend).starts_with("Sitting 9, fussy:") and friend.count(css("#verdict")) == 0
+  take_portrait(friend)
+  expect friend.name_of(css(".hers canvas")) == tab.name_of(css(".hers canvas"))
+}
+
+test "a link asks before it replaces a sitting that's under way" {
+  tab = open_sitting(42)
+  send_sheet(tab)
+  tab.visit("/?sitting=42")
+  expect tab.count(role(:dialog)) == 0 and tab.is_visible("7 sheets left")
+  tab.visit("/?sitting=5&mood=fussy")
+  expect tab.value("Sitting number") == "5" and tab.is_checked(role(:radio, "Fussy"))
+  tab.click("Cancel")
+  tab.visit("/?sitting=soon")
+  expect tab.is_visible("That link doesn’t name a sitting.") and tab.is_visible("7 sheets left")
+}
+
+test "two tabs that send at once play one sitting" {
+  first = open_sitting(42)
+  second = open_tab("/")
+  second.set_frame_rate(2)
+  first.click("Send her a sheet")
+  second.click("Send her a sheet")
+  wait(2s)
+  expect first.is_visible("48 faces judged") and sheet_faces(first) == sheet_faces(second)
+
+  first.click("Take the portrait")
+  take_portrait(second)
+  expect first.count(role(:dialog)) == 0 and first.count(css("#verdict")) == 1
+}
+
+test "damaged or full storage doesn't stop the game" {
+  tab = open_blank_tab()
+  tab.store(:local, "perfect-smile", `{"diary":{"number":-3}}`)
+  tab.set_storage_full(true)
+  tab.visit("/")
+  tab.set_frame_rate(2)
+  send_sheet(tab)
+  send_sheet(tab)
+  expect tab.is_visible("48 faces judged")
+}
+
+test "random use never breaks the page" {
+  set_time_limit(120s)
+  open_sitting(3).run_random_steps(80)
+}

@@ -1,0 +1,54 @@
+// Choosing the next sitting, by hand or from a friend's link.
+import browser
+import router
+import widgets/toasts
+import ./game
+import ./rules/sitting { Mood, Number }
+
+pub data Booking { number: Number, mood: Mood }
+
+// What the dialog for a new sitting starts with, while it's open.
+pub var proposal: Booking? = none
+
+pub fn open() {
+  @proposal = Booking { number: game.random_number(), mood: game.current.mood }
+}
+
+pub fn close() { @proposal = none }
+
+pub fn accept(booking: Booking) {
+  game.start(booking.number, booking.mood)
+  close()
+}
+
+// A link such as `?sitting=42&mood=fussy` starts that sitting, but asks first if another is under
+// way. It's then taken out of the address, so that a reload doesn't follow it again.
+task follow_link {
+  text = router.query("sitting") else return
+  mood = Mood.from_name(router.query("mood") else "") else :patient
+  router.replace("?")
+  number = Number.of(text.to_int() else 0) else {
+    toasts.show("That link doesn’t name a sitting.", kind: :warning)
+    return
+  }
+
+  if game.moves.number == number and game.moves.mood == mood and not game.moves.sent.is_empty() {
+    return
+  }
+
+  if game.moves.is_under_way() {
+    @proposal = Booking { number, mood }
+  } else {
+    game.start(number, mood)
+  }
+}
+
+pub fn copy_link() {
+  page = "{window.location.origin}{window.location.pathname}"
+  link = "{page}?sitting={game.current.number}&mood={game.current.mood.name}"
+  if await Clipboard.write(link) {
+    toasts.show("Copied. A friend who opens it faces the same taste.")
+  } else {
+    toasts.show("This browser wouldn’t copy it. The link is {link}", kind: :warning, duration: 0s)
+  }
+}

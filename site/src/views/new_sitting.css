@@ -1,0 +1,3 @@
+fieldset span { display: grid }
+
+fieldset small { color: var(--muted-foreground) }
