@@ -3,12 +3,15 @@ import ./game
 import ./lobby
 import ./views/contact_sheet { ContactSheet }
 import ./views/darkroom { Darkroom }
+import ./views/help { Help }
 import ./views/new_sitting { NewSitting }
 import ./views/studio { Studio }
 import ./views/verdict { Verdict }
 import ./words
 
 view Page() {
+  var shows_help = false
+
   <div class="page">
     <header>
       <h1>"The Photographer’s " <em>"Perfect Smile"</em></h1>
@@ -16,6 +19,7 @@ view Page() {
         <strong>"Sitting {game.current.number}, {game.current.mood.name}:"</strong>
         " {words.terms(game.current.mood)}"
       </p>
+      <button class="small" on.click={@shows_help = true}>"How to play"</button>
       <button class="small" on.click={lobby.open()}>"New sitting"</button>
     </header>
     <main>
@@ -32,6 +36,7 @@ view Page() {
       }
     </main>
     if lobby.proposal is some(proposal) { <NewSitting proposal={proposal}/> }
+    if @shows_help { <Help on.close={@shows_help = false}/> }
     <toasts.ToastList/>
   </div>
 }

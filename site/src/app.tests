@@ -99,6 +99,14 @@ test "damaged or full storage doesn't stop the game" {
   expect tab.is_visible("48 faces judged")
 }
 
+test "the help opens and closes" {
+  tab = open_sitting(42)
+  tab.click("How to play")
+  expect tab.has_text(role(:dialog), "She circles exactly her best six.")
+  tab.click("Back to the studio")
+  expect tab.count(role(:dialog)) == 0
+}
+
 test "random use never breaks the page" {
   set_time_limit(120s)
   open_sitting(3).run_random_steps(80)

@@ -1,6 +1,9 @@
 // Where the rejected faces are subtracted from the circled ones.
+import icons { Icon }
 import widgets/tabs
+import ../advice
 import ../evidence
+import ../game
 import ../rules/sheet { sheet_size }
 import ./pair_map { PairMap }
 import ./print_tray { PrintTray }
@@ -38,11 +41,21 @@ pub view Darkroom() {
       </header>
       <tabs.Panel id="baths" class="bath">
         match @bath {
-          :average => <Subtraction/>
+          :average => {
+            <Subtraction/>
+            if not game.is_over { <Tip/> }
+          }
           :pairs => <PairMap/>
         }
       </tabs.Panel>
     </div>
     <PrintTray/>
   </section>
+}
+
+view Tip() {
+  <p class="tip">
+    <Icon name={icons.lightbulb}/>
+    {advice.tip(evidence.sheets, evidence.best_guess, game.setup, game.current.mood)}
+  </p>
 }

@@ -76,3 +76,19 @@ test "posing like the print keeps untested features, and can be undone" {
   tab.click("Undo")
   expect tab.value("Smile pose") == "-2"
 }
+
+test "the tip follows the evidence and the sliders" {
+  tab = open_sitting(42)
+  expect tab.has_text(css(".tip"), "Choose what to jiggle")
+  send_sheet(tab)
+  expect tab.has_text(css(".tip"), "Still untested: Gaze, Blush, Lips, Smirk.")
+  tab.click("Jiggle all")
+  send_sheet(tab)
+  expect tab.has_text(css(".tip"), "Smile is clear")
+  jiggle_only(tab, [:brow_height, :smirk])
+  expect tab.has_text(css(".tip"), "A pair is still hiding.")
+  for _ in 0..2 { send_sheet(tab) }
+  expect tab.has_text(css(".tip"), "To fine-tune")
+  for _ in 0..4 { send_sheet(tab) }
+  expect tab.has_text(css(".tip"), "That’s all the film.")
+}
