@@ -17,6 +17,7 @@
 }
 
 body {
+  min-height: 100dvh;
   background: radial-gradient(70rem 30rem at 80% -8rem, #4a1510, transparent) no-repeat var(--room);
 }
 

@@ -30,7 +30,7 @@ pub fn tip(sheets: [Sheet], printed: Print, setup: Setup, mood: Mood) -> Text {
   })
 
   if loud is some(feature) {
-    return "{feature.label} is clear, and drowns out the rest. Pose it at its red bars, and turn its jiggle down."
+    return "{feature.label}: she clearly cares, and it drowns out the rest. Pose it at its red bars, and turn its jiggle down."
   }
 
   if printed.pairs.size < mood.pairs {

@@ -107,6 +107,17 @@ test "the help opens and closes" {
   expect tab.count(role(:dialog)) == 0
 }
 
+test "every screen fits a small phone" {
+  tab = open_sitting(42)
+  tab.resize(340, 700)
+  send_sheet(tab)
+  expect not tab.overflows_horizontally(css("html, .panel"))
+  tab.click(css(".baths [role=tab]:last-of-type"))
+  expect not tab.overflows_horizontally(css("html, .panel"))
+  take_portrait(tab)
+  expect not tab.overflows_horizontally(css("html, .panel"))
+}
+
 test "random use never breaks the page" {
   set_time_limit(120s)
   open_sitting(3).run_random_steps(80)

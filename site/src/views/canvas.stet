@@ -13,8 +13,9 @@ pub type Scene =
   | pixels(List<u8>)
 
 // A square canvas that's painted again whenever its scene changes. `pixels` should be about twice
-// the width that it's shown at, to look sharp on a dense screen.
-pub view Canvas(scene: Scene, pixels: Int, label: Str) {
+// the width that it's shown at, to look sharp on a dense screen. One with no label is only
+// decoration.
+pub view Canvas(scene: Scene, pixels: Int, label: Str? = none) {
   var surface: HTMLCanvasElement? = none
 
   task repaint {
@@ -28,6 +29,7 @@ pub view Canvas(scene: Scene, pixels: Int, label: Str) {
     height={pixels}
     role="img"
     aria-label={label}
+    aria-hidden={label is none}
     on.mount={@surface = element}
   ></canvas>
 }

@@ -80,4 +80,7 @@ li :global(canvas) { transition: filter 0.5s }
   .frames { grid-template-columns: repeat(6, minmax(0, 1fr)) }
 
   li { padding-inline: 1.5px }
+
+  /* This leaves room for three lines, so the page doesn't jump as she talks. */
+  header > :global(.speech) { min-height: 4.25rem }
 }

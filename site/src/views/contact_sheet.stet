@@ -72,7 +72,6 @@ view Preview() {
         <Canvas
           scene={:portrait(game.model, twitch.at_time(game.setup, slot, motion.ms))}
           pixels={frame_pixels}
-          label=""
         />
         <span class="edge">"{slot + 1}"</span>
       </li>

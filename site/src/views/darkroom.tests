@@ -84,7 +84,7 @@ test "the tip follows the evidence and the sliders" {
   expect tab.has_text(css(".tip"), "Still untested: Gaze, Blush, Lips, Smirk.")
   tab.click("Jiggle all")
   send_sheet(tab)
-  expect tab.has_text(css(".tip"), "Smile is clear")
+  expect tab.has_text(css(".tip"), "Smile: she clearly cares")
   jiggle_only(tab, [:brow_height, :smirk])
   expect tab.has_text(css(".tip"), "A pair is still hiding.")
   for _ in 0..2 { send_sheet(tab) }

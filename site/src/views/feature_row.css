@@ -75,7 +75,6 @@ input::-webkit-slider-runnable-track {
 
 input::-moz-range-track, input::-moz-range-progress { background: none }
 
-/* The pose's thumb is about one cell of its scale wide, so it lines up with what's behind it. */
 input::-webkit-slider-thumb {
   width: var(--thumb-width);
   height: 14px;
@@ -98,8 +97,16 @@ input::-moz-range-thumb {
 }
 
 .scale {
+  grid-template-columns: 100%;
   --thumb-width: 10px;
   --thumb-color: var(--paper);
+}
+
+/* The thumb stops at the middle of each of the scale's 21 cells, under that level's bar. */
+.scale input {
+  justify-self: center;
+  width: calc(100% * 20 / 21 + var(--thumb-width));
+  max-width: none;
 }
 
 .range {

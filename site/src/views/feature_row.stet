@@ -28,6 +28,7 @@ pub view FeatureRow(feature: Feature) {
       <Histogram feature={feature}/>
       <div
         class="range"
+        hidden={@jiggle == 0}
         style.left="{percent_before(@range.0)}%"
         style.right="{100.0 - percent_before(@range.1 + 1)}%"
       ></div>

@@ -77,7 +77,6 @@ view CornerButton(found: Finding, corner: Corner) {
     <Canvas
       scene={:portrait(game.model, Expression(found.pair.posed(Face {}, corner)))}
       pixels={160}
-      label=""
     />
     <span>
       <strong>"{@share.circled} of {@share.shown}"</strong>

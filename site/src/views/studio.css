@@ -1,4 +1,9 @@
-.studio { --row-columns: 7.4rem minmax(0, 1fr) 4.5rem }
+.studio {
+  --row-columns: 7.4rem minmax(0, 1fr) 4.5rem;
+
+  display: flex;
+  flex-direction: column;
+}
 
 .chair {
   display: grid;
@@ -32,6 +37,8 @@
 .headings span + span { text-align: center }
 
 ul {
+  display: grid;
+  flex: 1;
   margin: 0;
   padding: 0;
   list-style: none;
@@ -58,6 +65,8 @@ footer .end { margin-left: auto }
     padding-top: 0.5rem;
     background: var(--panel);
   }
+
+  ul :global(input) { scroll-margin-top: 13rem }
 }
 
 @media (width < 36rem) {

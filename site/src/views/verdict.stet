@@ -60,12 +60,13 @@ view Framed(shown: Face, caption: Str, ...figure) {
 view WishLine(wish: Wish, wanted: Taste, portrait: Face) {
   live grade = wanted.grade_of(wish, portrait)
   live features = wish.liking.features()
+  live leeway = if wish.liking is :together(_, _) { ", or beyond" } else { "" }
 
   <li>
     <div>
       <strong>{words.wish(wish, wanted.ideal)}</strong>
       <small>
-        "She wanted {words.levels(wanted.ideal, @features)}. You posed {words.levels(portrait, @features)}."
+        "She wanted {words.levels(wanted.ideal, @features)}{@leeway}. You posed {words.levels(portrait, @features)}."
       </small>
     </div>
     <span class="meter"><i style.width="{@grade}%"></i></span>

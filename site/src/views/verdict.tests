@@ -20,7 +20,7 @@ test "the verdict marks the portrait, wish by wish" {
   expect tab.texts(css("#verdict li")) == [
     "A smile She wanted +7. You posed +5. 87%",
     "Stern brows She wanted −4. You posed −4. 100%",
-    "A smirk right, but only with raised brows She wanted +6 and +6. You posed 0 and +6. 0%",
+    "A smirk right, but only with raised brows She wanted +6 and +6, or beyond. You posed 0 and +6. 0%",
   ]
   expect tab.is_visible("She never cared about: Eyes, Gaze, Blush, Lips, Head tilt.")
   expect tab.has_text(css("#verdict"), "It would do for a passport.")
