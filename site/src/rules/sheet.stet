@@ -22,10 +22,15 @@ pub fn Setup.range(self, feature: Feature) -> (Level, Level) {
   (face.nearest_level(level - jiggle), face.nearest_level(level + jiggle))
 }
 
-pub fn Setup.twitch(self, edit rng: random.Rng) -> Face {
-  claim every feature: Feature {
-    (result.level(feature) - @pose.level(feature)).abs() <= @jiggle(feature)
+// No feature strays further from its pose than its jiggle.
+pub spec fn Setup.allows(self, shown: Face) -> Bool {
+  every feature: Feature {
+    (shown.level(feature) - @pose.level(feature)).abs() <= @jiggle(feature)
   }
+}
+
+pub fn Setup.twitch(self, edit rng: random.Rng) -> Face {
+  claim @allows(result)
 
   var twitched = @pose
   for feature in Feature.all {

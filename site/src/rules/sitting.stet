@@ -54,6 +54,10 @@ pub fn Sitting.send(edit self, setup: Setup) {
     identical(self, before)
   }
 
+  claim every frame in @sheets[before.sheets.size..].flat_map(judged => judged.frames) {
+    setup.allows(frame.face)
+  }
+
   if not @can_send() { return }
   var rng = random.stream(@number, @sheets.size)
   faces = List.filled_by(sheet_size, _ => setup.twitch(edit rng))

@@ -97,6 +97,19 @@ pub proof fn grades_follow_taste(taste: Taste, better: Face, worse: Face) {
   }
 }
 
+// The player is never marked down for a feature that the verdict says she didn't care about.
+pub proof fn ignored_features_are_free(taste: Taste, a: Face, b: Face) {
+  require every feature: Feature {
+    taste.ignored().has(feature) or a.level(feature) == b.level(feature)
+  }
+
+  claim taste.displeasure(a) == taste.displeasure(b)
+
+  prove every wish in taste.wishes {
+    taste.displeasure_over(wish, a) == taste.displeasure_over(wish, b)
+  }
+}
+
 // The first wish is the loudest, and the last ones are hard to hear until it's held still.
 const single_weights: [Weight] = [5, 4, 3, 2]
 const pair_weight = 6
