@@ -1,4 +1,4 @@
-import test_tabs { BrowserTab, css, open_tab, wait }
+import test_tabs { BrowserTab, TestColor, css, open_tab, wait }
 import ./rules/face { Face, Feature }
 
 // Few frames are enough for a test, and each one paints two dozen faces.
@@ -52,4 +52,16 @@ pub fn mouth_colors(tab: BrowserTab, canvas: Str) -> List<Int> {
     8,
     i => tab.color_at(css(canvas), box.width / 2.0, box.height * (0.63 + 0.02 * F64(i))).g,
   )
+}
+
+// A portrait's color at a point of the upright face, which is given in anatomy's units.
+pub fn color_in_portrait(tab: BrowserTab, canvas: Str, x: F64, y: F64) -> TestColor {
+  scale = tab.bounding_box(css(canvas)).width / 176.0
+  tab.color_at(css(canvas), (x + 88.0) * scale, (y + 86.0) * scale)
+}
+
+// The level on a feature's scale that's at this distance across the window.
+pub fn level_under(tab: BrowserTab, feature: Feature, x: F64) -> F64 {
+  scale = tab.bounding_box(css("[data-feature={feature.name}] .scale"))
+  ((x - scale.x) / scale.width * 21.0 - 10.5).round_to(1)
 }

@@ -1,5 +1,7 @@
 import test_tabs { css, role, wait }
-import ../helpers { circled_numbers, jiggle_only, open_sitting, send_sheet, sheet_faces }
+import ../helpers {
+  circled_numbers, color_in_portrait, jiggle_only, open_sitting, send_sheet, sheet_faces,
+}
 
 with test_tabs
 
@@ -64,4 +66,18 @@ test "the film runs out after eight sheets" {
   for _ in 0..8 { send_sheet(tab) }
   expect tab.is_visible("No film left") and tab.is_disabled("Send her a sheet")
   expect tab.count(css(".picker [role=tab]")) == 8
+}
+
+test "each frame is painted with its own face" {
+  tab = open_sitting(42)
+  jiggle_only(tab, [:blush])
+  send_sheet(tab)
+  blushes = sheet_faces(tab).map(shown => shown.level(:blush))
+  greens = List.filled_by(
+    24,
+    i => color_in_portrait(tab, ".frames li:nth-child({i + 1}) canvas", -31.0, 17.0).g,
+  )
+  for i, blush in blushes {
+    for j, other in blushes { expect blush < other + 3 or greens[i] < greens[j] }
+  }
 }

@@ -1,6 +1,7 @@
 import test_tabs { BrowserTab, css, wait }
 import ../helpers {
-  circled_numbers, jiggle_only, mouth_colors, open_sitting, send_sheet, sheet_faces,
+  circled_numbers, color_in_portrait, level_under, jiggle_only, mouth_colors, open_sitting,
+  send_sheet, sheet_faces,
 }
 
 with test_tabs
@@ -89,4 +90,23 @@ test "a feature is untested until she has finished judging a sheet on which it v
   tab.type("Gaze jiggle", "10")
   wait(2s)
   expect tab.count(css(".lean", text: "untested")) == 8
+}
+
+test "the amber band covers the levels that a feature can reach" {
+  tab = open_sitting(42)
+  tab.type("Eyes pose", "7")
+  tab.type("Eyes jiggle", "5")
+  band = tab.bounding_box(css("[data-feature=eyes] .range"))
+  expect level_under(tab, :eyes, band.x) == 1.5
+    and level_under(tab, :eyes, band.x + band.width) == 10.5
+}
+
+test "the head tilts the way that its slider goes" {
+  tab = open_sitting(42)
+  tab.type("Head tilt pose", "10")
+
+  // The backdrop is greener than it is red, and skin and hair are the reverse.
+  (left, right) =
+    (color_in_portrait(tab, mirror, -55.0, -15.0), color_in_portrait(tab, mirror, 62.0, -15.0))
+  expect left.g > left.r and right.r > right.g
 }

@@ -1,5 +1,5 @@
 import test_tabs { BrowserTab, becomes_true, css, role }
-import ../helpers { open_sitting, send_sheet, take_portrait }
+import ../helpers { color_in_portrait, level_under, open_sitting, send_sheet, take_portrait }
 
 with test_tabs
 
@@ -64,6 +64,8 @@ test "afterward the evidence stays, with stars for what she wanted, and nothing 
   take_portrait(tab)
   expect tab.count(css(".pencil")) == 6 and tab.count(css(".ideal")) == 4
   expect tab.name_of(css("[data-feature=brow_slant] .ideal")) == "She wanted −4"
+  star = tab.bounding_box(css("[data-feature=brow_slant] .ideal"))
+  expect level_under(tab, :brow_slant, star.x + star.width / 2.0) == -4.0
   for control in [
     "Send her a sheet", "Take the portrait", "Smile pose", "Smile jiggle", "Relax the face",
   ] {
@@ -71,4 +73,12 @@ test "afterward the evidence stays, with stars for what she wanted, and nothing 
   }
 
   expect tab.count(css(".toast")) == 0
+}
+
+test "each of the two prints is painted with its own face" {
+  tab = open_sitting(42)
+  tab.type("Blush pose", "10")
+  take_portrait(tab)
+  expect color_in_portrait(tab, ".yours canvas", -31.0, 17.0).g < 120
+  expect color_in_portrait(tab, ".hers canvas", -31.0, 17.0).g > 160
 }
