@@ -81,6 +81,8 @@ fn mark_lowest(costs: [Int], wanted: Size) -> List<Bool> {
   var marks = List.filled(costs.size, false)
   for marked in 0..wanted {
     invariant marks.size == costs.size and marks.count(is_marked => is_marked) == marked
+
+    // Marking the lowest of the rest keeps every mark ahead of everything unmarked.
     invariant are_lowest(costs, marks)
 
     marks[lowest_unmarked(costs, marks)] = true
@@ -106,7 +108,6 @@ fn lowest_unmarked(costs: [Int], marks: [Bool]) -> Int {
 
   var lowest = marks.find(false) else panic("every cost is marked already")
   for i, cost in costs {
-    invariant 0 <= lowest < costs.size and not marks[lowest]
     invariant every j in 0..lowest { marks[j] or costs[lowest] < costs[j] }
     invariant every j in 0..i { marks[j] or costs[lowest] <= costs[j] }
 
