@@ -1,4 +1,4 @@
-import test_tabs { BrowserTab, TestColor, css, open_tab, wait }
+import test_tabs { BrowserTab, TestColor, css, open_tab, role, wait }
 import ./rules/face { Face, Feature }
 
 // Few frames are enough for a test, and each one paints two dozen faces.
@@ -17,6 +17,8 @@ pub fn take_portrait(tab: BrowserTab) {
   tab.click("Take the portrait")
   tab.click("Press the shutter")
 }
+
+pub fn open_pairs(tab: BrowserTab) { tab.click(css(".baths [role=tab]:last-of-type")) }
 
 pub fn jiggle_only(tab: BrowserTab, features: [Feature]) {
   tab.click("Jiggle none")
@@ -58,6 +60,12 @@ pub fn mouth_colors(tab: BrowserTab, canvas: Str) -> List<Int> {
 pub fn color_in_portrait(tab: BrowserTab, canvas: Str, x: F64, y: F64) -> TestColor {
   scale = tab.bounding_box(css(canvas)).width / 176.0
   tab.color_at(css(canvas), (x + 88.0) * scale, (y + 86.0) * scale)
+}
+
+// A plate's color at a point of the face, which is given in anatomy's units.
+pub fn color_on_plate(tab: BrowserTab, label: Str, x: F64, y: F64) -> TestColor {
+  scale = tab.bounding_box(role(:img, label)).width / 156.0
+  tab.color_at(role(:img, label), (x + 78.0) * scale, (y + 70.0) * scale)
 }
 
 // The level on a feature's scale that's at this distance across the window.

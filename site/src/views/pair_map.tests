@@ -1,9 +1,9 @@
-import test_tabs { BrowserTab, css, role }
-import ../helpers { circled_numbers, face_in, jiggle_only, open_sitting, send_sheet, sheet_faces }
+import test_tabs { css, role }
+import ../helpers {
+  circled_numbers, face_in, jiggle_only, open_pairs, open_sitting, send_sheet, sheet_faces,
+}
 
 with test_tabs
-
-fn open_pairs(tab: BrowserTab) { tab.click(css(".baths [role=tab]:last-of-type")) }
 
 test "the pair that she likes lights up, with the right counts, and can be posed" {
   tab = open_sitting(42)
