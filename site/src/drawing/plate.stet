@@ -18,6 +18,10 @@ pub data Plate { ink: List<Int>, faces: Int }
 pub data Plates { circled: Plate, rejected: Plate }
 
 pub fn expose(sheets: [Sheet]) -> Plates {
+  spec frames = sheets.flat_map(judged => judged.frames)
+  claim result.circled.faces == frames.count(frame => frame.is_circled)
+  claim result.rejected.faces == frames.count(frame => not frame.is_circled)
+
   blank = Plate { ink: List.filled(size * size, 0), faces: 0 }
   var plates = Plates { circled: blank, rejected: blank }
   for judged in sheets {

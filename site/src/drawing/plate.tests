@@ -19,6 +19,31 @@ test "what never varied cancels exactly" {
   for pixel in 0..pixel_at(Point { x: 0.0, y: 20.0 }) { expect plates.difference(pixel) == 0.0 }
 }
 
+test "a feature that was only posed differently on each sheet cancels too" (poses: [Face; 3]) {
+  sheets = poses.map(pose => {
+    faces = [-8, 8, 3, 0].map(smile => {
+      var shown = pose
+      shown.set(:smile, smile)
+      shown
+    })
+
+    sheet_of(likes_smile(8), faces)
+  })
+
+  plates = expose(sheets)
+  for pixel in 0..pixel_at(Point { x: 0.0, y: 10.0 }) { expect plates.difference(pixel) == 0.0 }
+}
+
+test "each sheet of a whole roll leaves its own ink, whatever came before it" {
+  sheets = List.filled_by(8, i => sheet_of(likes_smile(8), smiles([i - 10, i + 2, -i])))
+  (together, apart) = (expose(sheets), sheets.map(judged => expose([judged])))
+  expect together.circled.faces == 48 and together.rejected.faces == 144
+  for pixel in 0..size * size {
+    expect together.circled.ink[pixel] == apart.sum(plates => plates.circled.ink[pixel])
+    expect together.rejected.ink[pixel] == apart.sum(plates => plates.rejected.ink[pixel])
+  }
+}
+
 test "a plate with no faces is blank" {
   plates = expose([])
   for pixel in 0..size * size { expect plates.difference(pixel) == 0.0 }

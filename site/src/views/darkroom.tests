@@ -27,6 +27,23 @@ test "the difference is red where she wants the mouth, blue where she doesn't, a
   expect color_on_plate(tab, "The rejected faces, averaged", 0.0, 31.0).b > 100
 }
 
+test "the plates have every judged face, from the first sheet of the roll to the last" {
+  tab = open_sitting(42)
+  tab.click("Jiggle none")
+
+  // The middle of a brow is at -21 on the first sheet, at -35 on the last, and at -28 in between.
+  for sent in 1..=8 {
+    tab.type("Brow height pose", if sent == 1 { "-10" } else if sent == 8 { "10" } else { "0" })
+    send_sheet(tab)
+    expect tab.texts(css(".sum figcaption"))[..2]
+      == ["{6 * sent} circled, averaged", "{18 * sent} rejected, averaged"]
+    for label in ["The circled faces, averaged", "The rejected faces, averaged"] {
+      expect color_on_plate(tab, label, 22.0, -21.0).g > 30
+      expect (color_on_plate(tab, label, 22.0, -35.0).g > 30) == (sent == 8)
+    }
+  }
+}
+
 const print = ".tray canvas"
 
 test "the print starts at the circled average, and contrast adds the difference" {
