@@ -39,19 +39,28 @@ pub fn averages(sheets: [Sheet], feature: Feature) -> Averages? {
       and tallies(found.rejected, sheets, feature, false)
   }
 
+  // Neither average is ever of no faces.
+  claim if result is some(found) {
+    found.circled.count > 0 and found.rejected.count == 3 * found.circled.count
+  }
+
   if not sheets.any(judged => varies(judged, feature)) { return none }
   frames = frames_testing(sheets, feature)
+  proof a_quarter_is_circled(sheets.filter(judged => varies(judged, feature)))
   Averages {
     circled: tally(frames.filter(frame => frame.is_circled), feature),
     rejected: tally(frames.filter(frame => not frame.is_circled), feature),
   }
 }
 
-// The tally has each face that she circled, or each that she didn't, from the sheets on which the
-// feature varied.
+// Every face on the judged sheets where the feature varied.
+spec fn evidence_on(sheets: [Sheet], feature: Feature) -> [Frame] {
+  sheets.filter(judged => varies(judged, feature)).flat_map(judged => judged.frames)
+}
+
+// The tally has each of those faces that she circled, or each that she didn't.
 spec fn tallies(found: Tally, sheets: [Sheet], feature: Feature, is_circled: Bool) -> Bool {
-  frames = sheets.filter(judged => varies(judged, feature)).flat_map(judged => judged.frames)
-  pile = frames.filter(frame => frame.is_circled == is_circled)
+  pile = evidence_on(sheets, feature).filter(frame => frame.is_circled == is_circled)
   found.count == pile.size and found.total == pile.sum(frame => frame.face.level(feature))
 }
 
@@ -66,6 +75,10 @@ pub data Reading { averages: Averages, confidence: Confidence, strength: F64 }
 
 pub fn reading(sheets: [Sheet], feature: Feature) -> Reading? {
   claim (result is none) == every judged in sheets { not varies(judged, feature) }
+  claim if result is some(shown) {
+    tallies(shown.averages.circled, sheets, feature, true)
+      and tallies(shown.averages.rejected, sheets, feature, false)
+  }
 
   found = try averages(sheets, feature)
   strength = found.difference().abs() / chance_spread(sheets, feature)
@@ -88,6 +101,10 @@ fn variance(judged: Sheet, feature: Feature) -> F64 {
 // How many faces she has seen of some kind, and how many of those she circled.
 pub data Share { shown: Int = 0, circled: Int = 0 }
 
+pub spec fn Share.is_of(self, frames: [Frame]) -> Bool {
+  @shown == frames.size and @circled == frames.count(frame => frame.is_circled)
+}
+
 pub fn Share.add(edit self, frame: Frame) {
   @shown += 1
   if frame.is_circled { @circled += 1 }
@@ -95,10 +112,30 @@ pub fn Share.add(edit self, frame: Frame) {
 
 // The faces that went into a feature's averages, at each level from the lowest to the highest.
 pub fn histogram(sheets: [Sheet], feature: Feature) -> List<Share> {
+  claim are_bars(result, evidence_on(sheets, feature), feature)
+
   var shares = List.filled(2 * max_level + 1, Share {})
-  for frame in frames_testing(sheets, feature) {
+  frames = frames_testing(sheets, feature)
+  for at, frame in frames {
+    invariant are_bars(shares, frames[..at], feature)
+
     shares[frame.face.level(feature) + max_level].add(frame)
   }
 
   shares
+}
+
+spec fn are_bars(bars: [Share], frames: [Frame], feature: Feature) -> Bool {
+  bars.size == 2 * max_level + 1 and every i, bar in bars {
+    bar.is_of(frames.filter(frame => frame.face.level(feature) == i - max_level))
+  }
+}
+
+// Each sheet brings six circled faces and eighteen rejected ones.
+proof fn a_quarter_is_circled(sheets: [Sheet]) {
+  spec frames = sheets.flat_map(judged => judged.frames)
+  claim frames.count(frame => frame.is_circled) == 6 * sheets.size
+  claim frames.count(frame => not frame.is_circled) == 18 * sheets.size
+
+  if sheets.size > 0 { a_quarter_is_circled(sheets[..sheets.size - 1]) }
 }
