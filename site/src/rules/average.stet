@@ -80,6 +80,11 @@ pub fn reading(sheets: [Sheet], feature: Feature) -> Reading? {
       and tallies(shown.averages.rejected, sheets, feature, false)
   }
 
+  claim if result is some(shown) {
+    (shown.confidence == :clear) == (shown.strength >= 3.0)
+      and (shown.confidence == :hunch) == (2.0 <= shown.strength < 3.0)
+  }
+
   found = try averages(sheets, feature)
   strength = found.difference().abs() / chance_spread(sheets, feature)
   Reading { averages: found, confidence: confidence_in(strength), strength }

@@ -34,6 +34,32 @@ test "strength is the difference in standard deviations of chance" {
   expect four_times.strength.is_near(7.430, 0.001)
 }
 
+test "a sheet that held the feature still doesn't change its strength or its bars" {
+  narrow = sheet_of(likes_smile(6), smiles([6, 7, 8, 9]))
+  still = sheet_of(likes_smile(6), smiles([-10]))
+
+  // The difference is 3, and chance's deviation is √((480/23 + 30/23) × (1/6 + 1/18)) / 2.
+  found = reading([wide_sheet(), still, narrow], :smile) else panic("the smile varied")
+  expect found.strength.is_near(2.703, 0.001) and found.confidence == :hunch
+  expect histogram([wide_sheet(), still, narrow], :smile).map(share => share.shown)
+    == [0, 0, 0, 0, 6, 0, 0, 0, 6, 0, 0, 0, 6, 0, 0, 0, 12, 6, 6, 6, 0]
+}
+
+test "a lean toward the low end is just as strong" {
+  mirrored = sheet_of(likes_smile(-6), smiles([-6, 6, -2, 2]))
+  found = reading([mirrored], :smile) else panic("the smile varied")
+  expect found.averages.difference() == -8.0
+  expect found.strength.is_near(3.715, 0.001) and found.confidence == :clear
+}
+
+test confidence_in {
+  0.0   => :unclear
+  1.999 => :unclear
+  2.0   => :hunch
+  2.999 => :hunch
+  3.0   => :clear
+}
+
 test "the histogram counts the faces at each level" {
   shares = histogram([wide_sheet()], :smile)
   expect shares[4] == Share { shown: 6, circled: 0 }
@@ -54,4 +80,20 @@ test "a feature that she doesn't care about is seldom called clear" {
   }
 
   expect clear <= 2
+}
+
+// The marks are only honest if strength really is in units of chance. Chance passes two deviations
+// about one time in 22, which is 45 times in 1,000, give or take 7.
+test "a feature that she doesn't care about gets a mark about one time in twenty" {
+  var rng = random.new(2), marked = 0
+  setup = Setup { jiggles: [10; 9] }
+  for _ in 0..1000 {
+    sheets = List.filled_by(
+      2,
+      _ => sheet_of(likes_smile(6), List.filled_by(24, _ => setup.twitch(edit rng))),
+    )
+    if reading(sheets, :eyes)?.confidence != :unclear { marked += 1 }
+  }
+
+  expect 25 <= marked <= 65
 }

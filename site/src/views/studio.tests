@@ -76,6 +76,17 @@ test "a row shows the circled average minus the rejected one, from the sheets th
   }
 }
 
+test "a lean is unclear, then a hunch, and then clear, as the evidence grows" {
+  tab = open_sitting(42)
+
+  // The slant's strength is 1.7 after one sheet, 2.4 after two and 3.4 after three.
+  for (word, class) in [("unclear", "unclear"), ("sterner?", "hunch"), ("sterner!", "clear")] {
+    send_sheet(tab)
+    expect lean(tab, "brow_slant").cut(' ').0 == word
+    expect tab.count(css("[data-feature=brow_slant] .lean.{class}")) == 1
+  }
+}
+
 test "a feature is untested until she has finished judging a sheet on which it varied" {
   tab = open_sitting(42)
   jiggle_only(tab, [:smile])
