@@ -104,7 +104,7 @@ fn variance(judged: Sheet, feature: Feature) -> F64 {
 }
 
 // How many faces she has seen of some kind, and how many of those she circled.
-pub data Share { shown: Int = 0, circled: Int = 0 }
+pub data Share { shown: Size = 0, circled: Size = 0 } where circled <= shown
 
 pub spec fn Share.is_of(self, frames: [Frame]) -> Bool {
   @shown == frames.size and @circled == frames.count(frame => frame.is_circled)

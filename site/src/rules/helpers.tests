@@ -1,5 +1,6 @@
 import ./face { Face, Level, posed }
-import ./sheet { Sheet, sheet_size }
+import ./sheet { Setup, Sheet, sheet_size }
+import ./sitting { Mood, Number, Sitting }
 import ./taste { Taste, Wish }
 
 pub fn likes_smile(level: Level) -> Taste {
@@ -12,3 +13,11 @@ pub fn sheet_of(wanted: Taste, faces: [Face]) -> Sheet {
 }
 
 pub fn smiles(levels: [Level]) -> List<Face> { levels.map(level => posed([(:smile, level)])) }
+
+// The sheets of a real sitting. Generated jiggles are mostly small, so two sheets that jiggle
+// everything come first, to give her pairs a chance to show.
+pub fn sheets_after(number: Number, mood: Mood, setups: [Setup]) -> List<Sheet> {
+  var played = Sitting(number, mood)
+  for setup in [Setup { jiggles: [10; 9] }].repeat(2) + setups { played.send(setup) }
+  played.sheets
+}

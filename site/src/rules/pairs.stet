@@ -2,15 +2,18 @@
 // in either feature's average, since each helps as often as it hurts.
 import ./average { Confidence, Share }
 import ./face { Face, Feature, Level }
-import ./sheet { Sheet }
+import ./sheet { Frame, Sheet }
 import ./taste { pair_level }
 
-pub data Pair { first: Feature, second: Feature }
+// The earlier feature is first, so that a pair has only one name.
+pub data Pair { first: Feature, second: Feature } where Int(first) < Int(second)
 
 pub fn Pair.has(self, feature: Feature) -> Bool { feature == @first or feature == @second }
 
-// Each pair once, with the earlier feature first.
+// Each pair once.
 pub fn all() -> List<Pair> {
+  claim every pair: Pair { result.has(pair) }
+
   Feature.all.flat_map(first => Feature.all[Int(first) + 1..].map(second => Pair { first, second }))
 }
 
@@ -22,8 +25,20 @@ pub table Corner | first: Level | second: Level {
   high_low       | pair_level   | -pair_level
 }
 
+spec fn is_in(corner: Corner, pair: Pair, shown: Face) -> Bool {
+  (first, second) = (shown.level(pair.first), shown.level(pair.second))
+  match corner {
+    :low_high => first < 0 and second > 0
+    :high_high => first > 0 and second > 0
+    :low_low => first < 0 and second < 0
+    :high_low => first > 0 and second < 0
+  }
+}
+
 // A face with either feature at rest is in no corner.
 fn Pair.corner_of(self, shown: Face) -> Corner? {
+  claim every corner: Corner { (result == corner) == is_in(corner, self, shown) }
+
   Corner.all.first_where(corner => {
     corner.first * shown.level(@first) > 0 and corner.second * shown.level(@second) > 0
   })
@@ -31,6 +46,12 @@ fn Pair.corner_of(self, shown: Face) -> Corner? {
 
 // The pose, with these two features moved into the corner.
 pub fn Pair.posed(self, take pose: Face, corner: Corner) -> Face {
+  claim is_in(corner, self, result)
+  claim result.level(@first) == corner.first and result.level(@second) == corner.second
+  claim every other: Feature {
+    @has(other) or result.level(other) == (old pose).level(other)
+  }
+
   pose.set(@first, corner.first)
   pose.set(@second, corner.second)
   pose
@@ -41,6 +62,10 @@ pub fn Pair.describe(self, corner: Corner) -> Text {
 }
 
 fn swings(judged: Sheet, feature: Feature) -> Bool {
+  claim result == any low in judged.frames {
+    any high in judged.frames { low.face.level(feature) < 0 < high.face.level(feature) }
+  }
+
   judged.frames.any(frame => frame.face.level(feature) < 0)
     and judged.frames.any(frame => frame.face.level(feature) > 0)
 }
@@ -62,6 +87,27 @@ pub fn Finding.share(self, corner: Corner) -> Share { @shares[Int(corner)] }
 
 // This is none for a pair that's untested.
 pub fn finding(sheets: [Sheet], pair: Pair) -> Finding? {
+  claim (result is not none)
+    == any judged in sheets { swings(judged, pair.first) and swings(judged, pair.second) }
+
+  claim if result is some(found) {
+    found.pair == pair and are_corners(found.shares, evidence_on(sheets, pair), pair)
+  }
+
+  claim if result is some(found) {
+    every other in found.shares { rate(other) <= rate(found.share(found.favorite)) }
+  }
+
+  // No pair gets a mark on the strength of a corner that she has never been shown.
+  claim if result is some(found) and found.confidence != :unclear {
+    every share in found.shares { share.shown > 0 }
+  }
+
+  claim if result is some(found) {
+    (found.confidence == :clear) == (found.strength >= 3.3)
+      and (found.confidence == :hunch) == (2.3 <= found.strength < 3.3)
+  }
+
   claim if result is not none {
     any judged in sheets {
       average.varies(judged, pair.first) and average.varies(judged, pair.second)
@@ -81,11 +127,32 @@ pub fn finding(sheets: [Sheet], pair: Pair) -> Finding? {
   Finding { pair, shares, favorite, strength, confidence }
 }
 
+// Every face on the judged sheets where both features swung.
+spec fn evidence_on(sheets: [Sheet], pair: Pair) -> [Frame] {
+  sheets
+    .filter(judged => swings(judged, pair.first) and swings(judged, pair.second))
+    .flat_map(judged => judged.frames)
+}
+
+spec fn are_corners(shares: [Share; 4], frames: [Frame], pair: Pair) -> Bool {
+  every corner: Corner {
+    shares[Int(corner)].is_of(frames.filter(frame => is_in(corner, pair, frame.face)))
+  }
+}
+
 fn count_corners(sheets: [Sheet], pair: Pair) -> [Share; 4] {
+  claim are_corners(result, evidence_on(sheets, pair), pair)
+
   var shares = [Share {}; 4]
-  for judged in sheets {
+  for done, judged in sheets {
+    invariant are_corners(shares, evidence_on(sheets[..done], pair), pair)
+
     if not pair.is_tested_by(judged) { continue }
-    for frame in judged.frames {
+    spec earlier = evidence_on(sheets[..done], pair)
+    for at, frame in judged.frames {
+      invariant are_corners(shares, earlier + judged.frames[..at], pair)
+
+      prove identical(earlier + judged.frames[..at + 1], (earlier + judged.frames[..at]) + [frame])
       if pair.corner_of(frame.face) is some(corner) { shares[Int(corner)].add(frame) }
     }
   }
@@ -94,6 +161,8 @@ fn count_corners(sheets: [Sheet], pair: Pair) -> [Share; 4] {
 }
 
 pub fn rate(share: Share) -> F64 {
+  claim 0.0 <= result
+
   if share.shown == 0 { 0.0 } else { F64(share.circled) / F64(share.shown) }
 }
 
@@ -115,5 +184,12 @@ fn pooled(shares: (Share, Share)) -> Share {
 
 // Every pair that has been tested, with the strongest first.
 pub fn findings(sheets: [Sheet]) -> List<Finding> {
+  claim every found in result { identical(finding(sheets, found.pair), some(found)) }
+  claim every pair: Pair {
+    finding(sheets, pair) is none or any found in result { found.pair == pair }
+  }
+
+  claim every i in 1..result.size { not (result[i - 1].strength < result[i].strength) }
+
   all().filter_map(pair => finding(sheets, pair)).sorted_by(found => -found.strength)
 }

@@ -1,5 +1,7 @@
 import ./face { posed }
-import ./helpers { sheet_of }
+import ./helpers { sheet_of, sheets_after }
+import ./sheet { Setup }
+import ./sitting { Mood, Number }
 import ./taste { Taste, Wish }
 
 const eyes_and_smirk = Pair { first: :eyes, second: :smirk }
@@ -34,6 +36,17 @@ test "a pair that the averages miss shows in its corners" {
   expect findings(sheets) == [found]
 }
 
+test "one sheet of that pair is only a hunch, and sheets that don't test it add nothing" {
+  wanted = wanting([:together(:eyes, :smirk)])
+  one_sided = sheet_of(wanted, mixes([(6, -6), (6, 6), (2, -2)]))
+  found = finding([one_sided, sheet_of(wanted, every_corner()), one_sided], eyes_and_smirk)
+    else panic("both features swung")
+  expect found.shares.map(share => (share.circled, share.shown)) == [(3, 6), (0, 6), (0, 6), (3, 6)]
+
+  // Chance's deviation is √(3/16 × 2/12), so a gap of a half is √8 of them.
+  expect found.strength.is_near(2.828, 0.001) and found.confidence == :hunch
+}
+
 test "two features that she likes separately aren't taken for a pair" {
   sheets = [sheet_of(wanting([:alone(:eyes), :alone(:smirk)]), every_corner())].repeat(6)
   found = finding(sheets, eyes_and_smirk) else panic("both features swung")
@@ -53,6 +66,54 @@ test "a face with either feature at rest is in no corner" {
   judged = sheet_of(wanting([:alone(:eyes)]), mixes([(0, 6), (6, 0), (3, 3), (-3, -3)]))
   found = finding([judged], eyes_and_smirk) else panic("both features swung")
   expect found.shares.map(share => share.shown) == [0, 6, 6, 0] and found.strength == 0.0
+}
+
+// Each corner's faces and circles, counted slowly, in the order of `Corner.all`.
+fn plain_corners(sheets: [Sheet], pair: Pair) -> List<(Int, Int)> {
+  tests = sheets.filter(judged => [pair.first, pair.second].all(feature => {
+    levels = judged.frames.map(frame => frame.face.level(feature)).sorted()
+    levels[0] < 0 and levels[23] > 0
+  }))
+
+  if tests.is_empty() { return [] }
+  [(-1, 1), (1, 1), (-1, -1), (1, -1)].map(signs => {
+    frames = tests.flat_map(judged => judged.frames).filter(frame => {
+      (frame.face.level(pair.first).clamp(-1, 1), frame.face.level(pair.second).clamp(-1, 1))
+        == signs
+    })
+
+    (frames.size, frames.count(frame => frame.is_circled))
+  })
+}
+
+// The two best corners have to be across from each other, and clear of the other two.
+fn plain_strength(corners: [(Int, Int)]) -> F64 {
+  if corners.any(((shown, _)) => shown == 0) { return 0.0 }
+  rates = corners.map(((shown, circled)) => F64(circled) / F64(shown))
+  [a, b, c, d] = [0, 1, 2, 3].sorted_by(i => -rates[i]) else panic("there are four corners")
+  if a + b != 3 or rates[b] == rates[c] { return 0.0 }
+
+  (best, rest) = (F64(corners[a].0 + corners[b].0), F64(corners[c].0 + corners[d].0))
+  gap = F64(corners[a].1 + corners[b].1) / best - F64(corners[c].1 + corners[d].1) / rest
+  gap / (3.0 / 16.0 * (best + rest) / (best * rest)).sqrt()
+}
+
+test "the findings of a real sitting agree with a plain count" (
+  number: Number,
+  mood: Mood,
+  setups: [Setup; 2],
+) {
+  sheets = sheets_after(number, mood, setups)
+  listed = findings(sheets)
+  expect listed.size == all().count(pair => not plain_corners(sheets, pair).is_empty())
+  expect listed.map(found => -found.strength).is_sorted()
+  for found in listed {
+    corners = plain_corners(sheets, found.pair)
+    expect found.shares.map(share => (Int(share.shown), Int(share.circled))) == corners
+    expect found.strength.is_near(plain_strength(corners), 0.000001)
+    expect (found.confidence == :clear) == (found.strength >= 3.3)
+    expect (found.confidence == :unclear) == (found.strength < 2.3)
+  }
 }
 
 expect all().size == 36

@@ -37,6 +37,43 @@ test "the pair that she likes lights up, with the right counts, and can be posed
   expect tab.name_of(css(".mirror canvas")).ends_with("Brow height +6, Smile +4, Smirk +6")
 }
 
+test "a hunch is called one, and isn't counted as found or printed" {
+  tab = open_sitting(5)
+  tab.click("Jiggle all")
+  for _ in 0..2 { send_sheet(tab) }
+  expect tab.count(css(".baths .badge")) == 0 and tab.count(css(".lean.paired")) == 0
+
+  // Its strength is 3.1, which would be clear for one feature.
+  open_pairs(tab)
+  expect tab.is_checked("Blush and Head tilt: hunch")
+  expect tab.is_visible(
+    "A hunch, which may be chance: she circles pale cheeks with a head tilt right most often."
+  )
+}
+
+test "a square that's picked shows its own four corners" {
+  tab = open_sitting(42)
+  jiggle_only(tab, [:brow_height, :smirk, :gaze])
+  send_sheet(tab)
+  (faces, numbers) = (sheet_faces(tab), circled_numbers(tab))
+  open_pairs(tab)
+  tab.click(role(:radio, "Gaze and Smirk: unclear"))
+  expect tab.is_visible("There’s no sign yet that Gaze and Smirk go together.")
+  expect tab.count(css(".favorite")) == 0
+
+  expected = [(-1, 1), (1, 1), (-1, -1), (1, -1)].map(((gaze, smirk)) => {
+    shown = List.filled_by(24, i => i).filter(i => {
+      gaze * faces[i].level(:gaze) > 0 and smirk * faces[i].level(:smirk) > 0
+    })
+
+    glance = if gaze < 0 { "left" } else { "right" }
+    side = if smirk < 0 { "left" } else { "right" }
+    "{shown.count(i => numbers.has(i + 1))} of {shown.size} a glance {glance} with a smirk {side}"
+  })
+
+  expect tab.texts(css(".corners button")) == expected
+}
+
 test "a pair that never varied together is shown as untested" {
   tab = open_sitting(42)
   open_pairs(tab)
