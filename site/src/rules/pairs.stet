@@ -104,7 +104,8 @@ pub fn finding(sheets: [Sheet], pair: Pair) -> Finding? {
   }
 
   claim if result is some(found) {
-    (found.confidence == :clear) == (found.strength >= 3.3)
+    not found.strength.is_nan()
+      and (found.confidence == :clear) == (found.strength >= 3.3)
       and (found.confidence == :hunch) == (2.3 <= found.strength < 3.3)
   }
 
@@ -161,7 +162,7 @@ fn count_corners(sheets: [Sheet], pair: Pair) -> [Share; 4] {
 }
 
 pub fn rate(share: Share) -> F64 {
-  claim 0.0 <= result
+  claim 0.0 <= result <= 1.001
 
   if share.shown == 0 { 0.0 } else { F64(share.circled) / F64(share.shown) }
 }
@@ -170,6 +171,8 @@ pub fn rate(share: Share) -> F64 {
 // Two features that she likes separately also make one corner stand out, but then the corner across
 // from it is the worst. So this is zero unless both liked corners beat both of the others.
 fn crossover(liked: (Share, Share), others: (Share, Share)) -> F64 {
+  claim not result.is_nan()
+
   if others.0.shown == 0 or others.1.shown == 0 { return 0.0 }
   if min(rate(liked.0), rate(liked.1)) <= max(rate(others.0), rate(others.1)) { return 0.0 }
 
@@ -189,7 +192,9 @@ pub fn findings(sheets: [Sheet]) -> List<Finding> {
     finding(sheets, pair) is none or any found in result { found.pair == pair }
   }
 
-  claim every i in 1..result.size { not (result[i - 1].strength < result[i].strength) }
+  claim every later in 0..result.size {
+    every earlier in 0..later { result[earlier].strength >= result[later].strength }
+  }
 
   all().filter_map(pair => finding(sheets, pair)).sorted_by(found => -found.strength)
 }

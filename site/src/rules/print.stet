@@ -16,6 +16,17 @@ pub fn develop(sheets: [Sheet], contrast: Contrast) -> Print {
     result.untested.has(feature) == every judged in sheets { not average.varies(judged, feature) }
   }
 
+  claim every feature in result.untested { result.face.level(feature) == 0 }
+  claim are_chosen_from(result.pairs, pairs.findings(sheets))
+
+  // No pair is spoiled by another, or by the averages.
+  claim every found in result.pairs { shows(result.face, found) }
+
+  claim every feature: Feature {
+    result.is_paired(feature)
+      or result.face.level(feature) == level_alone(sheets, feature, contrast)
+  }
+
   var guess = Face {}
   for feature in Feature.all {
     if average.averages(sheets, feature) is some(found) {
@@ -30,6 +41,42 @@ pub fn develop(sheets: [Sheet], contrast: Contrast) -> Print {
   Print { face: guess, untested, pairs: clear }
 }
 
+// The face has the pair in its favorite corner.
+spec fn shows(shown: Face, found: Finding) -> Bool {
+  shown.level(found.pair.first) == found.favorite.first
+    and shown.level(found.pair.second) == found.favorite.second
+}
+
+spec fn level_alone(sheets: [Sheet], feature: Feature, contrast: Contrast) -> Int {
+  if average.averages(sheets, feature) is some(found) { stretch(found, contrast) } else { 0 }
+}
+
+spec fn overlap(a: Finding, b: Finding) -> Bool {
+  a.pair.first == b.pair.first
+    or a.pair.first == b.pair.second
+    or a.pair.second == b.pair.first
+    or a.pair.second == b.pair.second
+}
+
+// Only clear findings are chosen, and no two that share a feature. A clear one is left out only for
+// another that's at least as strong.
+spec fn are_chosen_from(chosen: [Finding], findings: [Finding]) -> Bool {
+  are_clear = every found in chosen {
+    found.confidence == :clear and any other in findings { identical(found, other) }
+  }
+
+  are_apart = every later in 0..chosen.size {
+    every earlier in 0..later { not overlap(chosen[earlier], chosen[later]) }
+  }
+
+  miss_none = every found in findings {
+    found.confidence != :clear
+      or any other in chosen { overlap(other, found) and other.strength >= found.strength }
+  }
+
+  are_clear and are_apart and miss_none
+}
+
 fn stretch(found: Averages, contrast: Contrast) -> Level {
   level = found.rejected.mean() + F64(contrast) * found.difference()
   level.round().to_int_clamped(-max_level, max_level)
@@ -37,8 +84,13 @@ fn stretch(found: Averages, contrast: Contrast) -> Level {
 
 // Where two clear pairs share a feature, only the stronger is printed.
 fn clear_pairs(sheets: [Sheet]) -> List<Finding> {
+  claim are_chosen_from(result, pairs.findings(sheets))
+
   var clear = List<Finding>()
-  for found in pairs.findings(sheets) {
+  findings = pairs.findings(sheets)
+  for at, found in findings {
+    invariant are_chosen_from(clear, findings[..at])
+
     is_free =
       not clear.any(other => other.pair.has(found.pair.first) or other.pair.has(found.pair.second))
     if found.confidence == :clear and is_free { clear.push(found) }
@@ -48,11 +100,18 @@ fn clear_pairs(sheets: [Sheet]) -> List<Finding> {
 }
 
 pub fn Print.is_paired(self, feature: Feature) -> Bool {
+  claim result
+    == any found in @pairs { found.pair.first == feature or found.pair.second == feature }
+
   @pairs.any(found => found.pair.has(feature))
 }
 
 // The print says nothing about an untested feature, so that keeps its pose.
 pub fn Print.over(self, pose: Face) -> Face {
+  claim every feature: Feature {
+    result.level(feature) == (if @untested.has(feature) { pose } else { @face }).level(feature)
+  }
+
   var copied = @face
   for feature in @untested { copied.set(feature, pose.level(feature)) }
   copied

@@ -1,7 +1,9 @@
 import ./face { posed }
 import ./helpers { likes_smile, sheet_of, smiles }
+import ./pairs { Pair }
 import ./sheet { Setup }
 import ./sitting { Mood, Number, Sitting }
+import ./taste { Taste, Wish }
 
 test "contrast stretches the print away from the rejected average" {
   // The circled faces average 2, and the rejected ones -2.
@@ -15,6 +17,48 @@ test "copying the print leaves an untested feature as it was posed" {
   printed = develop([sheet_of(likes_smile(6), smiles([-4, 2, -2, 0]))], 2)
   expect printed.untested.size == 8 and not printed.untested.has(:smile)
   expect printed.over(posed([(:smile, -9), (:eyes, 3)])) == posed([(:smile, 6), (:eyes, 3)])
+}
+
+// Sheets on which she likes the pair's first feature high with its second low, and half likes the
+// reverse. One makes a hunch, two make it clear, and each one more makes it stronger.
+fn sheets_showing(pair: Pair, count: Int) -> List<Sheet> {
+  liked = [(6, -6), (6, -6), (1, -1), (-6, 6), (-1, 1), (-1, 1)]
+  faces = (liked + [(6, 6), (-6, -6)].repeat(3)).map(((first, second)) => {
+    posed([(pair.first, first), (pair.second, second)])
+  })
+
+  wishes: List<Wish> = [Wish { liking: :together(pair.first, pair.second), weight: 1 }]
+  [sheet_of(Taste { ideal: faces[0], wishes }, faces)].repeat(count)
+}
+
+const eyes_and_lips = Pair { first: :eyes, second: :lips }
+
+test "a pair is printed in its favorite corner once it's clear, and not while it's a hunch" {
+  // The circled eyes average 2, and the rejected ones -2/9.
+  hunch = develop(sheets_showing(eyes_and_lips, 1), 1)
+  expect hunch.pairs.is_empty() and hunch.face == posed([(:eyes, 2), (:lips, -2)])
+  clear = develop(sheets_showing(eyes_and_lips, 2), 1)
+  expect clear.face == posed([(:eyes, 6), (:lips, -6)])
+  expect Feature.all.filter(feature => clear.is_paired(feature)) == [:eyes, :lips]
+}
+
+test "of two clear pairs that share a feature, only the stronger is printed" {
+  // These share each side of the stronger pair, by each of their own sides.
+  weaker = each(
+    Pair { first: :brow_height, second: :eyes },
+    Pair { first: :eyes, second: :tilt },
+    Pair { first: :brow_height, second: :lips },
+    Pair { first: :lips, second: :tilt },
+  )
+
+  apart = Pair { first: :gaze, second: :blush }
+  sheets = sheets_showing(weaker, 3) + sheets_showing(eyes_and_lips, 4) + sheets_showing(apart, 2)
+  expect pairs.findings(sheets).count(found => found.confidence == :clear) == 3
+
+  printed = develop(sheets, 2)
+  expect printed.pairs.map(found => found.pair) == [eyes_and_lips, apart]
+  expect [Feature.eyes, :lips, :gaze, :blush].map(feature => printed.face.level(feature))
+    == [6, -6, 6, -6]
 }
 
 // The game has to reward thought. These two players see only what a person would.
