@@ -9,18 +9,42 @@ pub data Diary { number: Number, mood: Mood, sent: List<Setup> = [], portrait: F
 pub Diary is Json
 
 pub fn Diary.replay(self) -> Sitting {
+  claim result.number == @number and result.mood == @mood and result.portrait == @portrait
+  claim result.sheets.size == min(@sent.size, @mood.film)
+  claim every i in 0..result.sheets.size { result.has_shot(i, @sent[i]) }
+
   var replayed = Sitting(@number, @mood)
-  for setup in @sent { replayed.send(setup) }
+  for done, setup in @sent {
+    invariant replayed.number == @number and replayed.mood == @mood and replayed.portrait is none
+    invariant replayed.sheets.size == min(done, @mood.film)
+    invariant every i in 0..replayed.sheets.size { replayed.has_shot(i, @sent[i]) }
+
+    replayed.send(setup)
+  }
+
   if @portrait is some(pose) { replayed.take_portrait(pose) }
   replayed
 }
 
 // A replay sends every sheet before it takes the portrait, so a late sheet mustn't be written down.
 pub fn Diary.record_sheet(edit self, setup: Setup) {
+  spec before = (old self).replay()
+  claim @replay().continues(before) and @replay().portrait == before.portrait
+  claim if before.portrait is none and before.sheets.size < before.mood.film {
+    @replay().sheets.size == before.sheets.size + 1
+      and every frame in @replay().sheets[before.sheets.size].frames { setup.allows(frame.face) }
+  } else {
+    identical(self, old self)
+  }
+
   if @replay().can_send() { @sent.push(setup) }
 }
 
 pub fn Diary.record_portrait(edit self, pose: Face) {
+  spec before = (old self).replay()
+  claim @replay().continues(before) and @replay().sheets.size == before.sheets.size
+  claim @replay().portrait == (before.portrait else pose)
+
   if @portrait is none { @portrait = pose }
 }
 

@@ -29,15 +29,38 @@ pub type Sitting {
   claim every judged in @sheets { sheet.follows(judged.frames, @taste) }
   claim @sheets.size <= @mood.film
 
+  // So a friend who opens the link faces the same taste, and so does the player after a reload.
+  claim @taste == taste_for(@number, @mood)
+
 pub fn Sitting.new(number: Number, mood: Mood) -> Sitting {
+  Sitting { number, mood, sheets: [], portrait: none, taste: taste_for(number, mood) }
+}
+
+fn taste_for(number: Number, mood: Mood) -> Taste {
   var rng = random.stream(number, -1 - Int(mood))
-  Sitting {
-    number,
-    mood,
-    sheets: [],
-    portrait: none,
-    taste: taste.invent(edit rng, mood.singles, mood.pairs),
-  }
+  taste.invent(edit rng, mood.singles, mood.pairs)
+}
+
+fn shoot(number: Number, wanted: Taste, index: Int, setup: Setup) -> Sheet {
+  claim sheet.follows(result.frames, wanted)
+  claim every frame in result.frames { setup.allows(frame.face) }
+
+  var rng = random.stream(number, index)
+  sheet.judge(wanted, List.filled_by(sheet_size, _ => setup.twitch(edit rng)))
+}
+
+// The sheet at this place on the roll is the one that this setup gives there.
+pub spec fn Sitting.has_shot(self, index: Int, setup: Setup) -> Bool {
+  0 <= index < @sheets.size and @sheets[index] == shoot(@number, @taste, index, setup)
+}
+
+// It's the same sitting, later on: her taste and the sheets that she had judged are as they were.
+pub spec fn Sitting.continues(self, earlier: Sitting) -> Bool {
+  @number == earlier.number
+    and @mood == earlier.mood
+    and @taste == earlier.taste
+    and @sheets.size >= earlier.sheets.size
+    and every i, judged in earlier.sheets { @sheets[i] == judged }
 }
 
 pub fn Sitting.sheets_left(self) -> Int { @mood.film - @sheets.size }
@@ -58,10 +81,10 @@ pub fn Sitting.send(edit self, setup: Setup) {
     setup.allows(frame.face)
   }
 
+  claim if @sheets.size > before.sheets.size { @has_shot(before.sheets.size, setup) }
+
   if not @can_send() { return }
-  var rng = random.stream(@number, @sheets.size)
-  faces = List.filled_by(sheet_size, _ => setup.twitch(edit rng))
-  @sheets.push(sheet.judge(@taste, faces))
+  @sheets.push(shoot(@number, @taste, @sheets.size, setup))
 }
 
 // Only the first portrait counts.
