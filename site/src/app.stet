@@ -1,6 +1,10 @@
 import widgets/toasts
 import ./game
 import ./lobby
+import ./rules/diary { Diary }
+import ./rules/sheet
+import ./rules/sitting { Sitting }
+import ./rules/taste
 import ./views/contact_sheet { ContactSheet }
 import ./views/darkroom { Darkroom }
 import ./views/help { Help }
@@ -8,6 +12,13 @@ import ./views/new_sitting { NewSitting }
 import ./views/studio { Studio }
 import ./views/verdict { Verdict }
 import ./words
+
+// Every sheet on the page comes from replaying a diary, and so does every taste. No view can get a
+// look at hers by taking a portrait in a copy of the sitting, or of its diary.
+claim never uses sheet.judge except [Diary.replay]
+claim never uses taste.invent except [Diary.replay]
+claim never uses Sitting.take_portrait except [Diary.replay]
+claim never uses Diary.record_portrait except [game.take_portrait]
 
 view Page() {
   var shows_help = false

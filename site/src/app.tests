@@ -88,6 +88,40 @@ test "two tabs that send at once play one sitting" {
   expect first.count(role(:dialog)) == 0 and first.count(css("#verdict")) == 1
 }
 
+// What the browser holds for sitting 42, once this many sheets have been sent with the sliders as
+// they start. Players have this text saved, so it has to go on meaning the same.
+fn saved_text(sheets: Int, portrait: Str = "") -> Text {
+  setup = `{"pose":{"levels":[0,0,0,0,0,0,0,0,0]},"jiggles":[10,10,10,0,0,10,0,0,10]}`
+  sent = List.filled(sheets, Text(setup)).join(",")
+  "\{\"diary\":\{\"number\":42,\"mood\":\"patient\",\"sent\":[{sent}]{portrait}},\"setup\":{setup}}"
+}
+
+test "a sitting that an earlier version saved comes back with the same faces and circles" {
+  tab = open_blank_tab()
+  tab.store(:local, "perfect-smile", saved_text(2))
+  tab.visit("/")
+  tab.click(role(:tab, "Sheet 1"))
+  expect circled_numbers(tab) == [1, 4, 5, 7, 13, 19]
+  expect sheet_faces(tab)[23].levels == [2, 8, -9, 0, 0, 8, 0, 0, 1]
+  expect tab.is_visible("48 faces judged")
+}
+
+test "a tab that hasn't heard that the film ran out can't send another sheet, or hide the last" {
+  tab = open_sitting(42)
+  tab.store(:local, "perfect-smile", saved_text(8), is_heard: false)
+  tab.click("Send her a sheet")
+  expect tab.is_visible("No film left") and tab.stored(:local, "perfect-smile") == saved_text(8)
+  expect tab.is_visible("192 faces judged")
+}
+
+test "a tab that hasn't heard of the portrait can't take another" {
+  tab = open_sitting(42)
+  perfect = saved_text(1, portrait: `,"portrait":{"levels":[6,-4,0,0,0,7,0,6,0]}`)
+  tab.store(:local, "perfect-smile", perfect, is_heard: false)
+  take_portrait(tab)
+  expect tab.texts(css("#verdict h2")) == ["100 out of 100"]
+}
+
 test "damaged or full storage doesn't stop the game" {
   tab = open_blank_tab()
   tab.store(:local, "perfect-smile", `{"diary":{"number":-3}}`)

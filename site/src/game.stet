@@ -39,7 +39,7 @@ fn fresh(number: Number, mood: Mood) -> Saved {
     first.jiggles[Int(feature)] = face.max_level
   }
 
-  Saved { diary: Diary { number, mood }, setup: first }
+  Saved { diary: Diary(number, mood), setup: first }
 }
 
 pub fn start(number: Number, mood: Mood) {

@@ -5,8 +5,17 @@ import ./face { Face }
 import ./sheet { Setup }
 import ./sitting { Mood, Number, Sitting }
 
-pub data Diary { number: Number, mood: Mood, sent: List<Setup> = [], portrait: Face? = none }
+// Other modules can't write these fields, so a move that's been recorded can't be taken back.
+pub type Diary {
+  pub readonly number: Number,
+  pub readonly mood: Mood,
+  pub readonly sent: List<Setup> = [],
+  pub readonly portrait: Face? = none,
+}
+
 pub Diary is Json
+
+pub fn Diary.new(number: Number, mood: Mood) -> Diary { Diary { number, mood } }
 
 pub fn Diary.replay(self) -> Sitting {
   claim result.number == @number and result.mood == @mood and result.portrait == @portrait

@@ -31,3 +31,11 @@ test "a number always gives the same sitting, in which each sheet is new" (
   expect first == second
   expect first.sheets[0] != first.sheets[1]
 }
+
+// Saved sittings and shared links hold only a number and a mood, so these mustn't drift.
+test "a number and a mood hide the taste that they always have" {
+  expect Sitting(7, :patient).taste.ideal.levels == [0, 0, -6, 0, 0, 7, 0, 4, 6]
+  expect Sitting(7, :fussy).taste.ideal.levels == [0, 0, -6, 6, -7, 6, 0, 0, 6]
+  expect Sitting(7, :impossible).taste.ideal.levels == [-6, -6, 0, 6, 6, 6, -8, -6, 5]
+  expect Sitting(7, :impossible).taste.wishes.map(wish => wish.weight) == [5, 4, 3, 2, 6, 6]
+}
