@@ -46,7 +46,7 @@ The marks are statistics, and so can be wrong. Now and then chance earns a "!", 
 - The twitching preview is never judged or counted. A sheet's faces are drawn when it's sent.
 - She always wants some smile. A pair pleases her fully once both features are 6 levels her way, and half as much if both are reversed.
 - A sheet with nothing jiggling can be sent, after a warning. She circles the first six.
-- A mark of 0 means no better than a blank face.
+- A mark is the share of her displeasure at a blank face that the portrait removes, rounded down. So 0 means that it removed less than a hundredth, or made things worse.
 
 ## The code
 

@@ -70,16 +70,27 @@ fn miss_together(first: Progress, second: Progress) -> Int {
   pair_level * pair_level - (if first < 0 and second < 0 { harmony / 2 } else { harmony })
 }
 
-// Marks a portrait, from 0 for one that's no better than a blank face to 100 for a perfect one.
+// A portrait's mark is the share of a blank face's displeasure that it removes, rounded down. So
+// one that's only a shade better than a blank face gets 0, as a worse one does.
 pub fn Taste.grade(self, portrait: Face) -> Percent {
   claim (result == 100) == (@displeasure(portrait) == 0)
+  claim is_mark(result, @displeasure(Face {}), @displeasure(portrait))
 
   percent_won(@displeasure(Face {}), @displeasure(portrait))
 }
 
 // The same mark, for just one of her wishes.
 pub fn Taste.grade_of(self, wish: Wish, portrait: Face) -> Percent {
+  claim is_mark(result, @displeasure_over(wish, Face {}), @displeasure_over(wish, portrait))
+
   percent_won(@displeasure_over(wish, Face {}), @displeasure_over(wish, portrait))
+}
+
+spec fn is_mark(mark: Int, at_rest: Int, left: Int) -> Bool {
+  removed = at_rest - left
+  if left == 0 { return mark == 100 }
+  if 100 * removed < at_rest { return mark == 0 }
+  0 < mark < 100 and mark * at_rest <= 100 * removed < (mark + 1) * at_rest
 }
 
 fn percent_won(at_rest: Int, left: Int) -> Percent {

@@ -1,4 +1,5 @@
 import ./face { posed }
+import ./sitting { Sitting }
 
 // She wants a smile, and likes lowered brows only with wide eyes.
 fn sly() -> Taste {
@@ -34,6 +35,18 @@ test "a portrait's mark is the share of a blank face's displeasure that it remov
   expect sly().grade(posed([(:smile, 5)])) == 53
   expect sly().grade(posed([(:smile, 7), (:brow_height, -6), (:eyes, 6)])) == 89
   expect sly().grade(posed([(:smile, 5), (:brow_height, -6), (:eyes, 6), (:tilt, 9)])) == 100
+}
+
+test "a portrait that's better than a blank face by less than a hundredth is marked 0" {
+  var played = Sitting(7, :impossible)
+  portrait = posed([(:brow_height, -1), (:brow_slant, -1)])
+  played.take_portrait(portrait)
+  wanted = played.revealed_taste() else panic("the portrait has been taken")
+
+  // A blank face costs 5 × 27 + 4 × 39 + 3 × 27 + 2 × 21 + 2 × 6 × 36. The brows take off 6 × 1.
+  expect wanted.displeasure(Face {}) == 846 and wanted.displeasure(portrait) == 840
+  expect wanted.grade(portrait) == 0
+  expect wanted.grade(posed([(:brow_height, -1), (:brow_slant, -2)])) == 1
 }
 
 test "an invented taste has the wishes asked for, on different features" (
