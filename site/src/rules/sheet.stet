@@ -18,6 +18,10 @@ pub fn Setup.jiggle(self, feature: Feature) -> Amount { @jiggles[Int(feature)] }
 
 // The lowest and the highest level that the feature can take.
 pub fn Setup.range(self, feature: Feature) -> (Level, Level) {
+  claim every level: Level {
+    (result.0 <= level <= result.1) == ((level - @pose.level(feature)).abs() <= @jiggle(feature))
+  }
+
   (level, jiggle) = (@pose.level(feature), @jiggle(feature))
   (face.nearest_level(level - jiggle), face.nearest_level(level + jiggle))
 }
@@ -119,6 +123,10 @@ fn lowest_unmarked(costs: [Int], marks: [Bool]) -> Int {
 
 // The circled frames' numbers, which start at 1.
 pub fn Sheet.circled_numbers(self) -> List<Int> {
+  claim every number: Int {
+    result.has(number) == (1 <= number <= sheet_size and @frames[number - 1].is_circled)
+  }
+
   var numbers = List<Int>()
   for i, frame in @frames {
     if frame.is_circled { numbers.push(i + 1) }

@@ -22,7 +22,18 @@ pub fn Liking.features(self) -> List<Feature> {
 pub data Taste { ideal: Face, wishes: List<Wish> }
 
 pub fn Taste.ignored(self) -> List<Feature> {
+  claim every feature: Feature {
+    result.has(feature) == every wish in @wishes { not names(wish, feature) }
+  }
+
   Feature.all.filter(feature => not @wishes.any(wish => wish.liking.features().has(feature)))
+}
+
+spec fn names(wish: Wish, feature: Feature) -> Bool {
+  match wish.liking {
+    :alone(only) => feature == only
+    :together(first, second) => feature == first or feature == second
+  }
 }
 
 // Of two faces, she prefers the one with less of this.
@@ -121,6 +132,39 @@ pub proof fn ignored_features_are_free(taste: Taste, a: Face, b: Face) {
   }
 }
 
+// Of a feature that she likes by itself, the level nearer to her ideal always pleases her more.
+pub proof fn nearer_is_better(taste: Taste, feature: Feature, weight: Weight, a: Face, b: Face) {
+  spec wish = Wish { liking: :alone(feature), weight }
+  spec wanted = taste.ideal.level(feature)
+  claim (taste.displeasure_over(wish, a) < taste.displeasure_over(wish, b))
+    == ((a.level(feature) - wanted).abs() < (b.level(feature) - wanted).abs())
+}
+
+// Half of a pair does nothing for her, the whole of it pleases her fully, and its reverse pleases
+// her half as much.
+pub proof fn pairs_need_both(
+  taste: Taste,
+  first: Feature,
+  second: Feature,
+  weight: Weight,
+  shown: Face,
+) {
+  require taste.ideal.level(first).abs() == 6 and taste.ideal.level(second).abs() == 6
+
+  spec wish = Wish { liking: :together(first, second), weight }
+  spec at_rest = taste.displeasure_over(wish, Face {})
+  spec left = taste.displeasure_over(wish, shown)
+  spec a = levels_her_way(taste, first, shown)
+  spec b = levels_her_way(taste, second, shown)
+  claim if a == 0 or b == 0 { left == at_rest }
+  claim (left == 0) == (a >= 6 and b >= 6)
+  claim if a <= -6 and b <= -6 { 2 * left == at_rest }
+}
+
+spec fn levels_her_way(taste: Taste, feature: Feature, shown: Face) -> Int {
+  if taste.ideal.level(feature) < 0 { -shown.level(feature) } else { shown.level(feature) }
+}
+
 // The first wish is the loudest, and the last ones are hard to hear until it's held still.
 const single_weights: [Weight] = [5, 4, 3, 2]
 const pair_weight = 6
@@ -130,11 +174,19 @@ pub type PairCount = Int where 0 <= it <= 2
 
 // Makes up a taste, in which no feature is in two wishes. She always wants some sort of smile.
 pub fn invent(edit rng: random.Rng, singles: SingleCount, pairs: PairCount) -> Taste {
+  claim result.wishes.size == singles + pairs
+  claim result.wishes[0].liking == :alone(:smile) and result.ideal.level(:smile) > 0
+  claim every i, wish in result.wishes { (wish.liking is :alone(_)) == (i < singles) }
+  claim result.is_sound()
+
   var others = Feature.all.filter(feature => feature != :smile)
   rng.shuffle(edit others)
 
   var taste = Taste { ideal: Face {}, wishes: [] }
   for rank in 0..singles {
+    invariant taste.is_sound() and taste.leaves_free(others)
+    invariant taste.wishes.size == rank and (rank == 0 or taste.ideal.level(:smile) > 0)
+
     feature = if rank == 0 { Feature.smile } else { draw(edit others) }
     distance = rng.between(4, 8)
     taste.ideal.set(feature, if rank == 0 { distance } else { either_way(edit rng, distance) })
@@ -142,6 +194,8 @@ pub fn invent(edit rng: random.Rng, singles: SingleCount, pairs: PairCount) -> T
   }
 
   for _ in 0..pairs {
+    invariant taste.is_sound() and taste.leaves_free(others) and taste.ideal.level(:smile) > 0
+
     (first, second) = (draw(edit others), draw(edit others))
     taste.ideal.set(first, either_way(edit rng, pair_level))
     taste.ideal.set(second, either_way(edit rng, pair_level))
@@ -149,6 +203,28 @@ pub fn invent(edit rng: random.Rng, singles: SingleCount, pairs: PairCount) -> T
   }
 
   taste
+}
+
+// No feature is in two wishes, and a pair is of two features that she wants at 6 or -6.
+spec fn Taste.is_sound(self) -> Bool {
+  every i, wish in @wishes {
+    is_apart = every j in 0..i {
+      every feature: Feature { not (names(wish, feature) and names(@wishes[j], feature)) }
+    }
+
+    is_apart
+      and if wish.liking is :together(first, second) {
+        first != second and @ideal.level(first).abs() == 6 and @ideal.level(second).abs() == 6
+      }
+  }
+}
+
+// Each of these features is listed once, and is neither the smile nor in a wish.
+spec fn Taste.leaves_free(self, features: [Feature]) -> Bool {
+  every i, feature in features {
+    is_unused = every wish in @wishes { not names(wish, feature) }
+    is_unused and feature != :smile and every j in 0..i { features[j] != feature }
+  }
 }
 
 fn draw(edit features: List<Feature>) -> Feature {
