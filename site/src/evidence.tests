@@ -1,5 +1,10 @@
 import test_tabs { BrowserTab, css, wait }
-import ./helpers { color_on_plate, jiggle_only, open_pairs, open_sitting, send_sheet }
+import ./helpers {
+  circled_numbers, color_on_plate, face_in, jiggle_only, open_pairs, open_sitting, send_sheet,
+  sheet_faces,
+}
+import ./rules/face { Face, Feature }
+import ./words
 
 with test_tabs
 
@@ -42,4 +47,79 @@ test "a sheet counts for nothing until she has finished circling it, and then co
   after = conclusions(tab)
   expect during == before
   expect before.keys().filter(name => after[name] == before[name]) == []
+}
+
+test "the tip doesn't take the first sheet as judged while she's circling it" {
+  tab = open_sitting(42)
+  tab.click("Send her a sheet")
+  expect tab.has_text(css(".tip"), "Choose what to jiggle")
+}
+
+// A frame as it's read from the contact sheet, with the features that were jiggled for it.
+data Seen { shown: Face, is_circled: Bool, jiggled: List<Feature> }
+
+// Every sheet holds the head tilt still, and one other feature.
+fn send_whole_roll(tab: BrowserTab) -> List<Seen> {
+  var roll = List<Seen>()
+  for still in Feature.all[..8] {
+    jiggled = Feature.all.filter(feature => feature != still and feature != :tilt)
+    tab.click("Jiggle all")
+    for feature in [still, :tilt] { tab.type("{feature.label} jiggle", "0") }
+    send_sheet(tab)
+    numbers = circled_numbers(tab)
+    for i, shown in sheet_faces(tab) {
+      roll.push(Seen { shown, is_circled: numbers.has(i + 1), jiggled })
+    }
+  }
+
+  roll
+}
+
+// Whether the feature has a bar of this kind for each level, that counts these and stands on the
+// floor.
+fn has_bars(tab: BrowserTab, feature: Feature, kind: Str, levels: [Int], tallest: Int) -> Bool {
+  bars = List.filled_by(21, i => {
+    height = levels.count(level => level == i - 10)
+    "[data-feature={feature.name}] rect.{kind}[x='{i}.1'][y='{tallest - height}'][height='{height}']"
+  })
+
+  tab.count(css(bars.join(", "))) == 21
+}
+
+test "after a whole roll, every figure is what the contact sheets add up to" {
+  set_time_limit(120s)
+  tab = open_sitting(42)
+  roll = send_whole_roll(tab)
+  printed = face_in(tab.name_of(css(".tray canvas")))
+  for feature in Feature.all[..8] {
+    tests = roll.filter(seen => seen.jiggled.has(feature))
+    levels = tests.map(seen => Int(seen.shown.level(feature)))
+    chosen = tests.filter(seen => seen.is_circled).map(seen => Int(seen.shown.level(feature)))
+    (circled, rejected) = (F64(chosen.sum()) / 42.0, F64(levels.sum() - chosen.sum()) / 126.0)
+    lean = tab.texts(css("[data-feature={feature.name}] .lean"))[0]
+    expect lean.cut_last(' ').1 == words.signed_tenths(circled - rejected)
+
+    tallest = levels.map(level => levels.count(other => other == level)).max() else 0
+    expect has_bars(tab, feature, "shown", levels, tallest)
+    expect has_bars(tab, feature, "circled", chosen, tallest)
+
+    is_paired = feature == :brow_height or feature == :smirk
+    expect F64(printed.level(feature))
+      == if is_paired { 6.0 } else { (2.0 * circled - rejected).round().clamp(-10.0, 10.0) }
+  }
+
+  expect tab.texts(css("[data-feature=tilt] .lean")) == ["untested"]
+  expect has_bars(tab, :tilt, "shown", [], 1) and printed.level(:tilt) == 0
+
+  open_pairs(tab)
+  expect tab.is_checked("Brow height and Smirk: clear")
+  corners = [(-1, 1), (1, 1), (-1, -1), (1, -1)].map(((brows, smirk)) => {
+    inside = roll.filter(seen => {
+      brows * seen.shown.level(:brow_height) > 0 and smirk * seen.shown.level(:smirk) > 0
+    })
+
+    "{inside.count(seen => seen.is_circled)} of {inside.size}"
+  })
+
+  expect tab.texts(css(".corners strong")) == corners
 }
