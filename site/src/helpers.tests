@@ -68,6 +68,18 @@ pub fn color_on_plate(tab: BrowserTab, label: Str, x: F64, y: F64) -> TestColor 
   tab.color_at(role(:img, label), (x + 78.0) * scale, (y + 70.0) * scale)
 }
 
+// Whether the line between a portrait's closed lips is where a smile at this level puts it.
+pub fn is_painted_smiling(tab: BrowserTab, canvas: Str, level: Int) -> Bool {
+  color_in_portrait(tab, canvas, 0.0, 34.0 + 0.45 * F64(level)).g < 40
+}
+
+// How full a meter is drawn, from 0 to 1.
+pub fn meter_reading(tab: BrowserTab, meter: Str) -> F64 {
+  style = tab.attribute(css("{meter} i"), "style") else panic("a meter has a width")
+  percent = style.strip_prefix("width: ")?.strip_suffix("%;")?.to_float()
+  (percent else panic("no width in {style}")) / 100.0
+}
+
 // The level on a feature's scale that's at this distance across the window.
 pub fn level_under(tab: BrowserTab, feature: Feature, x: F64) -> F64 {
   scale = tab.bounding_box(css("[data-feature={feature.name}] .scale"))

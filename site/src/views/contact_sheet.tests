@@ -16,6 +16,13 @@ test "the circles are on the six smiles nearest to hers, and the earlier of two 
   numbers = List.filled_by(24, i => i + 1)
   ranking = numbers.sorted_by(number => ((faces[number - 1].level(:smile) - 7).abs(), number))
   expect circled_numbers(tab) == ranking[..6].sorted()
+
+  // A screen reader is told the same, and the frames that are dimmed are the rest.
+  expect numbers.filter(number => {
+    tab.name_of(css(".frames li:nth-child({number}) canvas")).starts_with("Circled:")
+  }) == ranking[..6].sorted()
+
+  expect tab.count(css(".frames .rejected")) == 18 and tab.count(css(".rejected .pencil")) == 0
 }
 
 test "a sheet varies only what jiggles, around the pose" {
@@ -59,6 +66,12 @@ test "an earlier sheet can be looked at again, and the preview has no circles" {
   expect sheet_faces(tab) == faces and circled_numbers(tab) == circled
   tab.click(role(:tab, "Next"))
   expect circled_numbers(tab) == [] and tab.count(css(".preview canvas")) == 24
+
+  // Sending a sheet brings it up, whichever one was open.
+  tab.click(role(:tab, "Sheet 1"))
+  send_sheet(tab)
+  expect tab.attribute(role(:tab, "Sheet 3"), "aria-selected") == "true"
+  expect tab.count(css(".roll .unused")) == 5
 }
 
 test "the film runs out after eight sheets" {

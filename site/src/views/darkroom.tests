@@ -1,7 +1,7 @@
 import test_tabs { css }
 import ../helpers {
-  circled_numbers, color_on_plate, face_in, jiggle_only, mouth_colors, open_sitting, send_sheet,
-  sheet_faces,
+  circled_numbers, color_on_plate, face_in, is_painted_smiling, jiggle_only, mouth_colors,
+  open_sitting, send_sheet, sheet_faces,
 }
 
 with test_tabs
@@ -59,6 +59,24 @@ test "the print starts at the circled average, and contrast adds the difference"
   tab.type("Contrast", "2")
   expect F64(face_in(tab.name_of(css(print))).level(:brow_slant))
     == (2.0 * circled - rejected).round()
+}
+
+test "the print is painted with the face that it describes, at each contrast" {
+  tab = open_sitting(42)
+  jiggle_only(tab, [:smile])
+
+  // Of these frowns she circles the mildest, so contrast turns the print into a smile.
+  tab.type("Smile pose", "-10")
+  send_sheet(tab)
+  var smiles = List<Int>()
+  for contrast in 1..=4 {
+    tab.type("Contrast", "{contrast}")
+    smile = face_in(tab.name_of(css(print))).level(:smile)
+    expect is_painted_smiling(tab, print, smile) and not is_painted_smiling(tab, print, smile - 4)
+    smiles.push(smile)
+  }
+
+  expect smiles[0] < 0 and smiles[3] == 10
 }
 
 test "the print leaves out what's untested, and says so" {

@@ -1,6 +1,7 @@
 import test_tabs { css, role }
 import ../helpers {
-  circled_numbers, face_in, jiggle_only, open_pairs, open_sitting, send_sheet, sheet_faces,
+  circled_numbers, color_in_portrait, face_in, jiggle_only, meter_reading, open_pairs, open_sitting,
+  send_sheet, sheet_faces, take_portrait,
 }
 
 with test_tabs
@@ -35,6 +36,35 @@ test "the pair that she likes lights up, with the right counts, and can be posed
   tab.type("Smile pose", "4")
   tab.click(css(".favorite"))
   expect tab.name_of(css(".mirror canvas")).ends_with("Brow height +6, Smile +4, Smirk +6")
+}
+
+test "each corner has its own picture, meter and pose, until the portrait is taken" {
+  tab = open_sitting(42)
+  jiggle_only(tab, [:brow_height, :smirk, :gaze])
+  for _ in 0..3 { send_sheet(tab) }
+  open_pairs(tab)
+  expect tab.attribute(role(:radio, "Brow height and Smirk: clear"), "style")
+    == "background-color: rgb(255, 97, 82);"
+
+  for i, (brows, smirk) in [(-6, 6), (6, 6), (-6, -6), (6, -6)] {
+    button = ".corners button:nth-child({i + 1})"
+
+    // The middle of a brow is at -32 when it's raised by 6, and at -23.6 when it's lowered.
+    raised = color_in_portrait(tab, "{button} canvas", 22.0, -32.0)
+    lowered = color_in_portrait(tab, "{button} canvas", 22.0, -23.6)
+    expect (raised.r < lowered.r - 40) == (brows > 0) and (lowered.r < raised.r - 40) == (brows < 0)
+
+    (circled, some(shown)) =
+      tab.texts(css("{button} strong"))[0].cut_text(" of ") else panic("no count")
+    rate = (circled.to_float() else panic("no number")) / (shown.to_float() else panic("no number"))
+    expect meter_reading(tab, "{button} .meter").is_near(rate, 0.01)
+
+    tab.click(css(button))
+    expect tab.value("Brow height pose") == "{brows}" and tab.value("Smirk pose") == "{smirk}"
+  }
+
+  take_portrait(tab)
+  expect tab.count(css(".corners button:disabled")) == 4
 }
 
 test "a hunch is called one, and isn't counted as found or printed" {

@@ -1,5 +1,8 @@
-import test_tabs { BrowserTab, becomes_true, css, role }
-import ../helpers { color_in_portrait, level_under, open_sitting, send_sheet, take_portrait }
+import test_tabs { BrowserTab, becomes_true, css, open_tab, role }
+import ../helpers {
+  color_in_portrait, is_painted_smiling, level_under, meter_reading, open_sitting, send_sheet,
+  take_portrait,
+}
 
 with test_tabs
 
@@ -22,6 +25,8 @@ test "the verdict marks the portrait, wish by wish" {
     "Stern brows She wanted −4. You posed −4. 100%",
     "A smirk right, but only with raised brows She wanted +6 and +6, or beyond. You posed 0 and +6. 0%",
   ]
+  expect [1, 2, 3].map(line => meter_reading(tab, "#verdict li:nth-child({line}) .meter"))
+    == [0.87, 1.0, 0.0]
   expect tab.is_visible("She never cared about: Eyes, Gaze, Blush, Lips, Head tilt.")
   expect tab.has_text(css("#verdict"), "It would do for a passport.")
   expect tab.name_of(css(".yours canvas"))
@@ -42,6 +47,30 @@ test "her ideal is perfect, whatever is done with the features that she ignores"
   expect becomes_true(10s, () => not tab.downloads().is_empty())
   [saved] = tab.downloads() else panic("there should be one download")
   expect saved.name == "portrait-42.png" and saved.body[1..4] == "PNG".bytes
+}
+
+test "the portrait that's saved is the player's own" {
+  pictures = ["-8", "8"].map(smile => {
+    tab = open_tab("/?sitting=42", browser: "smile {smile}")
+    tab.type("Smile pose", smile)
+    take_portrait(tab)
+    tab.click("Save the portrait")
+    expect becomes_true(10s, () => not tab.downloads().is_empty())
+    tab.downloads()[0].body
+  })
+
+  expect pictures[0] != pictures[1]
+}
+
+test "the viewfinder shows the pose that will count" {
+  tab = open_sitting(42)
+  send_sheet(tab)
+  tab.type("Smile pose", "-8")
+  tab.click("Take the portrait")
+  expect tab.name_of(css(".viewfinder canvas")) == "The pose: Smile −8"
+  expect is_painted_smiling(tab, ".viewfinder canvas", -8)
+  tab.click("Press the shutter")
+  expect is_painted_smiling(tab, ".yours canvas", -8) and is_painted_smiling(tab, ".hers canvas", 7)
 }
 
 test "backing out of the portrait gives nothing away" {
