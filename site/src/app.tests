@@ -74,6 +74,44 @@ test "a link asks before it replaces a sitting that's under way" {
   expect tab.is_visible("That link doesn’t name a sitting.") and tab.is_visible("7 sheets left")
 }
 
+test "a link is followed once, and asks if only the mood differs" {
+  tab = open_sitting(42)
+  tab.type("Smile pose", "7")
+  tab.reload()
+  expect tab.value("Smile pose") == "7"
+
+  send_sheet(tab)
+  tab.visit("/?sitting=42&mood=fussy")
+  expect tab.count(role(:dialog)) == 1 and heading(tab).starts_with("Sitting 42, patient:")
+}
+
+test "a link replaces a finished sitting without asking" {
+  tab = open_sitting(42)
+  send_sheet(tab)
+  take_portrait(tab)
+  tab.visit("/?sitting=5&mood=fussy")
+  expect tab.count(role(:dialog)) == 0 and heading(tab).starts_with("Sitting 5, fussy:")
+}
+
+test "a sitting that another tab starts isn't touched by what this one was doing" {
+  first = open_sitting(42)
+  second = open_tab("/")
+  second.set_frame_rate(2)
+  send_sheet(first)
+  first.type("Smile pose", "7")
+  first.click("Relax the face")
+  first.click("Send her a sheet")
+  first.click(role(:tab, "Next"))
+  expect first.is_visible("Undo") and first.is_visible("24 faces judged")
+
+  second.click("New sitting")
+  second.click("Begin")
+  second.click("Send her a sheet")
+  expect not first.is_visible("Undo") and first.is_visible("24 faces judged")
+  expect heading(first) == heading(second) and sheet_faces(first) == sheet_faces(second)
+  expect not first.has_text(css(".speech"), "Hush.")
+}
+
 test "two tabs that send at once play one sitting" {
   first = open_sitting(42)
   second = open_tab("/")

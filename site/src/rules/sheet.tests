@@ -28,3 +28,19 @@ test "a jiggled feature reaches every level in its range, which stops at the end
   seen = Set.of(List.filled_by(200, _ => setup.twitch(edit rng).level(:eyes)))
   expect seen == Set.of([6, 7, 8, 9, 10])
 }
+
+test "every feature jiggles evenly over its range, whatever the others do" {
+  var rng = random.new(1)
+  faces = List.filled_by(4200, _ => Setup { jiggles: [10; 9] }.twitch(edit rng))
+
+  // Each count should be 200, give or take 14.
+  for feature in Feature.all {
+    for level in -10..=10 {
+      expect 140 < faces.count(shown => shown.level(feature) == level) < 260
+    }
+
+    for other in Feature.all[..Int(feature)] {
+      expect 140 < faces.count(shown => shown.level(feature) == shown.level(other)) < 260
+    }
+  }
+}

@@ -8,6 +8,17 @@ test "the film runs out" {
   expect sitting.sheets.size == 6 and sitting.sheets_left() == 0
 }
 
+test "no face comes up twice on a whole roll, or in the next sitting" {
+  var seen = Set<Face>()
+  for number in [7, 8] {
+    var sitting = Sitting(number, :patient)
+    for _ in 0..8 { sitting.send(everything) }
+    for frame in sitting.sheets.flat_map(judged => judged.frames) { seen.add(frame.face) }
+  }
+
+  expect seen.size == 2 * 8 * 24
+}
+
 test "the portrait ends the sitting, and reveals her taste" {
   var sitting = Sitting(7, :fussy)
   expect sitting.revealed_taste() is none

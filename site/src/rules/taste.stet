@@ -41,6 +41,9 @@ pub fn Taste.displeasure(self, face: Face) -> Int {
   claim result >= 0
   claim if face == @ideal { result == 0 }
 
+  // She's never wholly pleased while one of her wishes is unmet.
+  claim (result == 0) == every wish in @wishes { @displeasure_over(wish, face) == 0 }
+
   @wishes.sum(wish => @displeasure_over(wish, face))
 }
 

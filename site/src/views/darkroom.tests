@@ -82,6 +82,7 @@ test "the print is painted with the face that it describes, at each contrast" {
 test "the print leaves out what's untested, and says so" {
   tab = open_sitting(42)
   expect tab.texts(css(".tray figcaption")) == ["The print · 9 untested"]
+  expect not is_painted_smiling(tab, print, 0)
   sketched = mouth_colors(tab, print)
   jiggle_only(tab, [:brow_slant, :eyes])
   send_sheet(tab)
