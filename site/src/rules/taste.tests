@@ -16,6 +16,14 @@ fn with_smile(brows: Level, eyes: Level) -> Int {
   sly().displeasure(posed([(:smile, 5), (:brow_height, brows), (:eyes, eyes)]))
 }
 
+test miss_alone {
+  0  => 0
+  1  => 1
+  3  => 9
+  4  => 15
+  20 => 111
+}
+
 test "half of a pair does nothing for her" {
   expect with_smile(0, 0) == 36
   expect with_smile(-6, 0) == 36 and with_smile(0, 6) == 36
