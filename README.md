@@ -20,33 +20,44 @@ Her mood sets how many wishes she has and how much film you get. The browser kee
 
 ## The rules, and how each is checked
 
-These are proved, in site/src/rules:
+### Proved
 
-- **She circles exactly the best quarter of a sheet.** No rejected face pleases her more than a circled one, and of two that tie she takes the earlier.
-- **Her taste is fixed.** One taste accounts for every sheet of a sitting. Neither sending a sheet nor taking the portrait changes it, or changes an earlier sheet.
-- **The average uses only faces that she has judged.** A feature's counts and totals are exactly those of the circled and the rejected faces, on the judged sheets where it varied. Dividing them is only tested.
-- **A feature that never varied is untested.** It has no reading, and the print lists it as untested, exactly when it didn't vary on any judged sheet. A pair has no finding unless both of its features varied on one sheet.
-- No feature on a sheet strays further from its pose than its jiggle.
-- A sitting never uses more than its film, and only the first portrait counts. A sitting doesn't reveal her taste before that.
-- Her ideal face gets 100, a face that she prefers never gets the lower mark, and a feature that she doesn't care about makes no difference to her.
+The claims are in site/src/rules, apart from those in drawing/plate.stet and app.stet. Each rule here ends with where its proof stops.
 
-These are only tested:
+- **She circles exactly the best quarter of a sheet.** No rejected face pleases her more than a circled one, and of two that tie she takes the earlier. The list of circled numbers is exactly those frames. Drawing the circles is only tested.
+- **Her taste is fixed.** It depends only on the sitting's number and her mood, and it accounts for every sheet. The page keeps a diary of moves, and replays it. Recording a sheet or the portrait leaves her taste and every earlier sheet as they were, and the page has no other way to edit a diary or to get a sheet. Keeping the diary in the browser, and replacing it only for a new sitting, are only tested.
+- **The average uses only faces that she has judged.** The counts and totals behind a feature's reading, and each of its bars, are exactly those of the circled and the rejected faces, on the judged sheets where it varied. Neither average is ever of no faces. Dividing them is only tested. So is the page's handing over every sheet but the one that she's still circling.
+- **A feature that never varied is untested.** It has no reading, and the print lists it as untested, exactly when it didn't vary on any judged sheet. The print leaves it at rest, and copying the print keeps its pose. Writing "untested" on the page is only tested.
+- **A pair is tested exactly when both of its features went to both sides of rest on one sheet.** Each corner counts exactly the faces in it on those sheets, and no corner is circled at a higher rate than the favorite. Every tested pair is listed, with the strongest first. Working out a rate or a strength is only tested.
+- **A feature gets a "?" at a strength of 2 and a "!" at 3,** and a pair at 2.3 and 3.3. A pair gets neither until she has seen all four of its corners. Writing the marks is only tested.
+- **The print has only clear pairs, and no two that share a feature.** Each is in its favorite corner, and a clear pair is left out only for one that shares a feature and is at least as strong. Every other level comes from that feature's own averages. Stretching those by the contrast is only tested.
+- The plates count every circled and every rejected face of the sheets that they're given. Their ink is only tested.
+- No feature on a sheet strays further from its pose than its jiggle. That it strays at all, and evenly, is only tested.
+- A sitting takes a sheet whenever it has film and no portrait, and at no other time. Only the first portrait counts.
+- A sitting doesn't reveal her taste before the portrait, and no view can take one in a copy to find out. It's no secret from a player who opens the same number in another browser.
+- A taste has as many wishes as it was asked for, with no feature in two, and the first is for some smile. Of a feature that she likes alone, the nearer level pleases her more. Half of a pair does nothing for her, the whole of it pleases her fully, and its reverse half as much. Just what a miss costs, and adding up the wishes, are only tested.
+- A mark is the share of her displeasure at a blank face that the portrait removes, rounded down, and is 100 exactly when every wish is met. Her ideal face gets 100, a face that she prefers never gets the lower mark, and a feature that she doesn't care about makes no difference to her.
 
-- How much each face pleases her, and that half of a pair does nothing for her.
-- Inventing a taste, the counts and strengths of pairs, the "!" and "?" marks, and the print's levels. Simulated players check that the print gets near her ideal, and that care beats idly jiggling everything.
-- Saving and replaying a sitting, links, and two tabs at once.
-- All that the page shows. Page tests read back the circles, the figures, the bars and some pixels of the canvases.
+### Checked as it runs
+
+The proofs are about calls that return, and don't show that nothing panics. An index, a sum or a range that the compiler couldn't prove safe is checked on each call. Saved text is checked as it's read, and a new sitting starts if it's damaged.
+
+### Only tested
+
+- The strengths, against figures worked out by hand and a plain count. A feature that she ignores gets a mark about one time in twenty. Simulated players check that the print gets near her ideal, and that care beats idly jiggling everything.
+- Saving, links, two tabs at once, and a tab that has missed another's moves. A saved text and a few tastes are written out in the tests, so that old sittings and links keep their meaning.
+- All that the page shows. Page tests read back the circles, the marks and some pixels of the canvases. One plays a whole roll, and adds up each average, each bar, the print and one pair's corners from the contact sheets. Another checks that none of the evidence moves while she's circling.
 
 The marks are statistics, and so can be wrong. Now and then chance earns a "!", and the print may pick a pair's reversed corner.
 
 ## Where the brief was silent
 
 - A feature "varied" if two faces on one sheet differed in it. Moving its pose between sheets doesn't test it, since she never had the choice.
-- A feature's average leaves out the sheets on which it was held still. The darkroom's three plates use every judged face, and what never varied cancels there.
+- A feature's average leaves out the sheets on which it was held still. The darkroom's three plates use every judged face, and a line that never varied on a sheet cancels there.
 - The twitching preview is never judged or counted. A sheet's faces are drawn when it's sent.
 - She always wants some smile. A pair pleases her fully once both features are 6 levels her way, and half as much if both are reversed.
 - A sheet with nothing jiggling can be sent, after a warning. She circles the first six.
-- A mark is the share of her displeasure at a blank face that the portrait removes, rounded down. So 0 means that it removed less than a hundredth, or made things worse.
+- Marks round down. So 0 means that the portrait is worse than a blank face, the same, or better by less than a hundredth of her displeasure.
 
 ## The code
 
