@@ -160,6 +160,15 @@ test "a tab that hasn't heard of the portrait can't take another" {
   expect tab.texts(css("#verdict h2")) == ["100 out of 100"]
 }
 
+test "a tab that still shows an old sitting can't take the portrait in the new one" {
+  tab = open_sitting(7)
+  tab.type("Smile pose", "7")
+  tab.store(:local, "perfect-smile", saved_text(2), is_heard: false)
+  take_portrait(tab)
+  expect tab.stored(:local, "perfect-smile") == saved_text(2)
+  expect heading(tab).starts_with("Sitting 42,") and tab.count(css("#verdict")) == 0
+}
+
 test "damaged or full storage doesn't stop the game" {
   tab = open_blank_tab()
   tab.store(:local, "perfect-smile", `{"diary":{"number":-3}}`)
