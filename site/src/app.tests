@@ -1,5 +1,7 @@
 import test_tabs { BrowserTab, css, open_blank_tab, open_tab, role, wait }
-import ./helpers { circled_numbers, open_sitting, send_sheet, sheet_faces, take_portrait }
+import ./helpers {
+  circled_numbers, open_pairs, open_sitting, send_sheet, sheet_faces, take_portrait,
+}
 
 with test_tabs
 
@@ -167,6 +169,87 @@ test "a tab that still shows an old sitting can't take the portrait in the new o
   take_portrait(tab)
   expect tab.stored(:local, "perfect-smile") == saved_text(2)
   expect heading(tab).starts_with("Sitting 42,") and tab.count(css("#verdict")) == 0
+}
+
+// Each way that the page has to change what's saved, up to its last press.
+type Change =
+  | pose
+  | jiggle
+  | jiggle_all
+  | relax
+  | undo
+  | copy_print
+  | corner
+  | send
+  | shutter
+  | begin
+
+fn make_change(tab: BrowserTab, change: Change, before_last_press: fn()) {
+  match change {
+    :undo => tab.click("Relax the face")
+    :corner => open_pairs(tab)
+    :shutter => tab.click("Take the portrait")
+    :begin => tab.click("New sitting")
+    else => {}
+  }
+
+  before_last_press()
+  match change {
+    :pose => tab.type("Gaze pose", "3")
+    :jiggle => tab.type("Gaze jiggle", "3")
+    :jiggle_all => tab.click("Jiggle all")
+    :relax => tab.click("Relax the face")
+    :undo => tab.click("Undo")
+    :copy_print => tab.click("Pose like the print")
+    :corner => tab.click(css(".corners button:first-child"))
+    :send => tab.click("Send her a sheet")
+    :shutter => tab.click("Press the shutter")
+    :begin => tab.click("Begin")
+  }
+}
+
+// Sitting 42, with one sheet sent and the smile posed.
+fn open_under_way(browser: Str) -> BrowserTab {
+  tab = open_tab("/?sitting=42", browser: browser)
+  tab.set_frame_rate(2)
+  send_sheet(tab)
+  tab.type("Smile pose", "7")
+  tab
+}
+
+fn saved_in(tab: BrowserTab) -> Text {
+  tab.stored(:local, "perfect-smile") else panic("nothing is saved")
+}
+
+test "a tab changes only the sitting that it shows, and otherwise catches up and says so" {
+  set_time_limit(120s)
+  change = each(Change.all)
+  current = open_under_way("current")
+  var before = ""
+  make_change(current, change, () => before = saved_in(current))
+  expect saved_in(current) != before and current.count(css(".toast"), showing: "another tab") == 0
+
+  // The other tab has begun a sitting, sent a sheet or moved a slider.
+  missed = [
+    before.replace(`"number":42`, `"number":7`),
+    before.replace(
+      `"sent":[`,
+      `"sent":[{"pose":{"levels":[0,0,0,0,0,0,0,0,0]},"jiggles":[0,0,0,0,0,0,0,0,0]},`,
+    ),
+    before.replace(`"setup":{"pose":{"levels":[0,`, `"setup":{"pose":{"levels":[-9,`),
+  ]
+
+  for i, newer in missed {
+    stale = open_under_way("stale {i}")
+    make_change(stale, change, () => stale.store(:local, "perfect-smile", newer, is_heard: false))
+    expect saved_in(stale) == newer
+    expect stale.count(css(".toast"), showing: "another tab") == 1
+    expect [
+      heading(stale).starts_with("Sitting 7,"),
+      stale.is_visible("48 faces judged"),
+      stale.value("Brow height pose") == "-9",
+    ][i]
+  }
 }
 
 test "damaged or full storage doesn't stop the game" {
