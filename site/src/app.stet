@@ -20,6 +20,9 @@ claim never uses taste.invent except [Diary.replay]
 claim never uses Sitting.take_portrait except [Diary.replay]
 claim never uses Diary.record_portrait except [game.take_portrait]
 
+// Nothing is saved without a check that this tab is up to date.
+claim never uses Storage.set except [game.change_saved]
+
 view Page() {
   var shows_help = false
 

@@ -208,13 +208,17 @@ fn make_change(tab: BrowserTab, change: Change, before_last_press: fn()) {
   }
 }
 
-// Sitting 42, with one sheet sent and the smile posed.
-fn open_under_way(browser: Str) -> BrowserTab {
-  tab = open_tab("/?sitting=42", browser: browser)
-  tab.set_frame_rate(2)
-  send_sheet(tab)
-  tab.type("Smile pose", "7")
-  tab
+// What another tab has changed, without this one's hearing of it.
+type Missed = nothing | sitting | sheet | slider
+
+fn after(missed: Missed, saved: Str) -> Text {
+  still = `{"pose":{"levels":[0,0,0,0,0,0,0,0,0]},"jiggles":[0,0,0,0,0,0,0,0,0]}`
+  match missed {
+    :nothing => saved
+    :sitting => saved.replace(`"number":42`, `"number":7`)
+    :sheet => saved.replace(`"sent":[`, "\"sent\":[{still},")
+    :slider => saved.replace(`"setup":{"pose":{"levels":[0,`, `"setup":{"pose":{"levels":[-9,`)
+  }
 }
 
 fn saved_in(tab: BrowserTab) -> Text {
@@ -224,31 +228,24 @@ fn saved_in(tab: BrowserTab) -> Text {
 test "a tab changes only the sitting that it shows, and otherwise catches up and says so" {
   set_time_limit(120s)
   change = each(Change.all)
-  current = open_under_way("current")
-  var before = ""
-  make_change(current, change, () => before = saved_in(current))
-  expect saved_in(current) != before and current.count(css(".toast"), showing: "another tab") == 0
+  tab = open_blank_tab()
+  tab.set_frame_rate(2)
+  for missed in Missed.all {
+    tab.store(:local, "perfect-smile", saved_text(1))
+    tab.visit("/")
+    tab.type("Smile pose", "7")
 
-  // The other tab has begun a sitting, sent a sheet or moved a slider.
-  missed = [
-    before.replace(`"number":42`, `"number":7`),
-    before.replace(
-      `"sent":[`,
-      `"sent":[{"pose":{"levels":[0,0,0,0,0,0,0,0,0]},"jiggles":[0,0,0,0,0,0,0,0,0]},`,
-    ),
-    before.replace(`"setup":{"pose":{"levels":[0,`, `"setup":{"pose":{"levels":[-9,`),
-  ]
+    var newest = ""
+    make_change(tab, change, () => {
+      newest = after(missed, saved_in(tab))
+      tab.store(:local, "perfect-smile", newest, is_heard: false)
+    })
 
-  for i, newer in missed {
-    stale = open_under_way("stale {i}")
-    make_change(stale, change, () => stale.store(:local, "perfect-smile", newer, is_heard: false))
-    expect saved_in(stale) == newer
-    expect stale.count(css(".toast"), showing: "another tab") == 1
-    expect [
-      heading(stale).starts_with("Sitting 7,"),
-      stale.is_visible("48 faces judged"),
-      stale.value("Brow height pose") == "-9",
-    ][i]
+    expect (saved_in(tab) == newest) == (missed != :nothing)
+    expect tab.has_text(css("body"), "moved on in another tab") == (missed != :nothing)
+    expect heading(tab).starts_with("Sitting 7,") == (missed == :sitting)
+    expect tab.is_visible("48 faces judged") == (missed == :sheet)
+    expect (tab.value("Brow height pose") == "-9") == (missed == :slider)
   }
 }
 

@@ -42,9 +42,27 @@ fn fresh(number: Number, mood: Mood) -> Saved {
   Saved { diary: Diary(number, mood), setup: first }
 }
 
-pub fn start(number: Number, mood: Mood) {
+// A tab that was frozen may have missed another's moves. The player meant this change for what was
+// on show, so such a tab only catches up, and this returns false.
+fn change_saved(make_change: pure fn(edit Saved)) -> ignorable Bool {
+  shown = copy @saved.value
+  is_changed = @saved.change(it => {
+    if it != shown { return false }
+    make_change(edit it)
+    true
+  })
+
+  if not is_changed {
+    toasts.show("The game had moved on in another tab, so that wasn’t done.", kind: :warning)
+  }
+
+  is_changed
+}
+
+// Returns false if the sitting wasn't started.
+pub fn start(number: Number, mood: Mood) -> ignorable Bool {
   settle()
-  @saved.set(fresh(number, mood))
+  change_saved(it => it = fresh(number, mood))
 }
 
 // Lets go of everything that was about the sitting as it stood.
@@ -55,25 +73,26 @@ fn settle() {
 }
 
 pub fn set_level(feature: Feature, level: Level) {
-  @saved.change(it => it.setup.pose.set(feature, level))
+  change_saved(it => it.setup.pose.set(feature, level))
 }
 
 // This can wipe out a lot of careful posing at a stroke, so it offers to undo it.
 pub action replace_pose(pose: Face, notice: Text) {
   restart if running
 
-  before = @saved.change(it => replace(edit it.setup.pose, pose))
+  before = copy @setup.pose
+  if not change_saved(it => it.setup.pose = pose) { return }
   if await toasts.show_with_button(notice, "Undo", duration: 6s) {
-    @saved.change(it => it.setup.pose = before)
+    change_saved(it => it.setup.pose = before)
   }
 }
 
 pub fn set_jiggle(feature: Feature, amount: Amount) {
-  @saved.change(it => it.setup.jiggles[Int(feature)] = amount)
+  change_saved(it => it.setup.jiggles[Int(feature)] = amount)
 }
 
 pub fn set_all_jiggles(amount: Amount) {
-  @saved.change(it => it.setup.jiggles = [amount; feature_count])
+  change_saved(it => it.setup.jiggles = [amount; feature_count])
 }
 
 pub fn look_at(index: Int) { @chosen_sheet = index }
@@ -84,13 +103,12 @@ pub action send() {
 
   if not @current.can_send() { return }
   @chosen_sheet = none
-  @saved.change(it => it.diary.record_sheet(it.setup))
-  await sleep(judging_time)
+  if change_saved(it => it.diary.record_sheet(it.setup)) { await sleep(judging_time) }
 }
 
 pub fn is_being_judged(index: Int) -> Bool { send.running and index == @current.sheets.size - 1 }
 
 pub fn take_portrait() {
   settle()
-  @saved.change(it => it.diary.record_portrait(it.setup.pose))
+  change_saved(it => it.diary.record_portrait(it.setup.pose))
 }

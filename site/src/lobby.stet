@@ -16,9 +16,9 @@ pub fn open() {
 
 pub fn close() { @proposal = none }
 
+// If the tab was out of date, the dialog stays open, to say what would now be abandoned.
 pub fn accept(booking: Booking) {
-  game.start(booking.number, booking.mood)
-  close()
+  if game.start(booking.number, booking.mood) { close() }
 }
 
 // A link such as `?sitting=42&mood=fussy` starts that sitting, but asks first if another is under
