@@ -87,6 +87,14 @@ test "a link is followed once, and asks if only the mood differs" {
   expect tab.count(role(:dialog)) == 1 and heading(tab).starts_with("Sitting 42, patient:")
 }
 
+test "opening one's own challenge keeps a portrait that was taken without a sheet" {
+  tab = open_sitting(42)
+  tab.type("Smile pose", "7")
+  take_portrait(tab)
+  tab.visit("/?sitting=42&mood=patient")
+  expect tab.texts(css("#verdict h2")) == ["37 out of 100"]
+}
+
 test "a link replaces a finished sitting without asking" {
   tab = open_sitting(42)
   send_sheet(tab)
