@@ -95,11 +95,25 @@ test "opening one's own challenge keeps a portrait that was taken without a shee
   expect tab.texts(css("#verdict h2")) == ["37 out of 100"]
 }
 
-test "a link replaces a finished sitting without asking" {
+test "no link erases anything that the player has made, until they agree" {
   tab = open_sitting(42)
-  send_sheet(tab)
-  take_portrait(tab)
+  (has_posed, has_jiggled) = each((false, false), (true, false), (false, true))
+  (has_sent, has_finished) = (each(false, true), each(false, true))
+  if has_posed { tab.type("Smile pose", "7") }
+  if has_jiggled { tab.type("Gaze jiggle", "3") }
+  if has_sent { send_sheet(tab) }
+  if has_finished { take_portrait(tab) }
+  made = saved_in(tab)
+
+  tab.visit("/?sitting=42&mood=patient")
+  expect saved_in(tab) == made and tab.count(role(:dialog)) == 0
+
   tab.visit("/?sitting=5&mood=fussy")
+  if has_posed or has_jiggled or has_sent or has_finished {
+    expect saved_in(tab) == made and tab.has_text(css("dialog .warning"), "sitting 42")
+    tab.click("Begin")
+  }
+
   expect tab.count(role(:dialog)) == 0 and heading(tab).starts_with("Sitting 5, fussy:")
 }
 
