@@ -21,11 +21,14 @@ live saved = storage.slot("perfect-smile", @first_visit, on.outside_change: sett
 // The sheet that the player has chosen to look at, if it isn't just the latest.
 var chosen_sheet: Int? = none
 
-pub live moves = @saved.value.diary
+live moves = @saved.value.diary
 pub live setup = @saved.value.setup
 pub live current = @moves.replay()
 pub live is_over = @current.portrait is not none
 pub live model = Sitter(@current.number)
+
+// Whether another sitting could replace this one without throwing any work away.
+pub live is_untouched = @saved.value == fresh(@moves.number, @moves.mood)
 
 // The sheet that's on show. One past the last is the preview of the next.
 pub live open_sheet = @chosen_sheet else max(@current.sheets.size - 1, 0)

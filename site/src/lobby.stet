@@ -21,8 +21,8 @@ pub fn accept(booking: Booking) {
   if game.start(booking.number, booking.mood) { close() }
 }
 
-// A link such as `?sitting=42&mood=fussy` starts that sitting, but asks first if another is under
-// way. It's then taken out of the address, so that a reload doesn't follow it again.
+// A link such as `?sitting=42&mood=fussy` starts that sitting, but asks first if that would erase
+// anything. It's then taken out of the address, so that a reload doesn't follow it again.
 task follow_link {
   text = router.query("sitting") else return
   mood = Mood.from_name(router.query("mood") else "") else :patient
@@ -32,14 +32,10 @@ task follow_link {
     return
   }
 
-  if game.moves.number == number and game.moves.mood == mood and not game.moves.sent.is_empty() {
-    return
-  }
-
-  if game.moves.is_under_way() {
-    @proposal = Booking { number, mood }
-  } else {
+  if game.is_untouched {
     game.start(number, mood)
+  } else if game.current.number != number or game.current.mood != mood {
+    @proposal = Booking { number, mood }
   }
 }
 

@@ -56,6 +56,3 @@ pub fn Diary.record_portrait(edit self, pose: Face) {
 
   if @portrait is none { @portrait = pose }
 }
-
-// Whether starting another sitting would throw work away.
-pub fn Diary.is_under_way(self) -> Bool { @portrait is none and not @sent.is_empty() }

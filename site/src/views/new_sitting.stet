@@ -35,7 +35,9 @@ pub view NewSitting(proposal: Booking) {
         <input inputmode="numeric" aria-label="Sitting number" required value={edit @number}/>
         <small>"The same number and mood always hide the same taste."</small>
       </label>
-      if game.moves.is_under_way() {
+      if game.is_over {
+        <p class="warning">"This replaces sitting {game.current.number} and its portrait."</p>
+      } else if not game.is_untouched {
         <p class="warning">"This abandons sitting {game.current.number}, which isn’t finished."</p>
       }
       <footer>
