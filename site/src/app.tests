@@ -76,6 +76,12 @@ test "a link asks before it replaces a sitting that's under way" {
   expect tab.is_visible("That link doesn’t name a sitting.") and tab.is_visible("7 sheets left")
 }
 
+test "a link with a damaged mood doesn't start a sitting with another taste" {
+  tab = open_sitting(42)
+  tab.visit("/?sitting=9&mood=fussy.")
+  expect heading(tab).starts_with("Sitting 42,")
+}
+
 test "a link is followed once, and asks if only the mood differs" {
   tab = open_sitting(42)
   tab.type("Smile pose", "7")
