@@ -82,6 +82,23 @@ test "a link with a damaged mood doesn't start a sitting with another taste" {
   expect heading(tab).starts_with("Sitting 42,")
 }
 
+test "a link that's cut short or run on starts just the sitting that it names, or else warns" {
+  whole = "sitting=12&mood=fussy."
+  query = whole[..each("sitting=".size..=whole.size)]
+  named = match query {
+    "sitting=1" => "Sitting 1, patient:"
+    "sitting=12" | "sitting=12&" => "Sitting 12, patient:"
+    "sitting=12&m" | "sitting=12&mo" | "sitting=12&moo" => "Sitting 12, patient:"
+    "sitting=12&mood=fussy" => "Sitting 12, fussy:"
+    else => ""
+  }
+
+  tab = open_sitting(42)
+  tab.visit("/?{query}")
+  expect tab.is_visible("That link doesn’t name a sitting.") == named.is_empty()
+  expect heading(tab).starts_with(if named.is_empty() { "Sitting 42, patient:" } else { named })
+}
+
 test "a link is followed once, and asks if only the mood differs" {
   tab = open_sitting(42)
   tab.type("Smile pose", "7")
