@@ -24,19 +24,23 @@ pub fn accept(booking: Booking) {
 // A link such as `?sitting=42&mood=fussy` starts that sitting, but asks first if that would erase
 // anything. It's then taken out of the address, so that a reload doesn't follow it again.
 task follow_link {
-  text = router.query("sitting") else return
-  mood = Mood.from_name(router.query("mood") else "") else :patient
+  number_text = router.query("sitting") else return
+  linked = read_booking(number_text, router.query("mood") else Mood.patient.name)
   router.replace("?")
-  number = Number.of(text.to_int() else 0) else {
+  booking = linked else {
     toasts.show("That link doesn’t name a sitting.", kind: :warning)
     return
   }
 
   if game.is_untouched {
-    game.start(number, mood)
-  } else if game.current.number != number or game.current.mood != mood {
-    @proposal = Booking { number, mood }
+    game.start(booking.number, booking.mood)
+  } else if game.current.number != booking.number or game.current.mood != booking.mood {
+    @proposal = booking
   }
+}
+
+fn read_booking(number: Str, mood: Str) -> Booking? {
+  Booking { number: try Number.of(try number.to_int()), mood: try Mood.from_name(mood) }
 }
 
 pub fn copy_link() {
