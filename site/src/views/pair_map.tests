@@ -67,6 +67,17 @@ test "each corner has its own picture, meter and pose, until the portrait is tak
   expect tab.count(css(".corners button:disabled")) == 4
 }
 
+test "a double click on a corner can be undone" {
+  tab = open_sitting(42)
+  jiggle_only(tab, [:brow_height, :smirk])
+  send_sheet(tab)
+  open_pairs(tab)
+  tab.type("Smirk pose", "2")
+  tab.double_click(css(".corners button:first-child"))
+  tab.click("Undo")
+  expect tab.name_of(css(".mirror canvas")) == "The sitter, posed with Smirk +2"
+}
+
 test "a hunch is called one, and isn't counted as found or printed" {
   tab = open_sitting(5)
   tab.click("Jiggle all")

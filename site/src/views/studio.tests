@@ -20,6 +20,15 @@ test "the sliders pose the sitter, who can be relaxed again" {
   expect tab.value("Lips pose") == "0" and mouth_colors(tab, mirror) == at_rest
 }
 
+test "Undo leaves alone a slider that has been moved since" {
+  tab = open_sitting(42)
+  tab.type("Smile pose", "7")
+  tab.click("Relax the face")
+  tab.type("Gaze pose", "3")
+  tab.click("Undo")
+  expect tab.name_of(css(mirror)) == "The sitter, posed with Gaze +3, Smile +7"
+}
+
 test "the sitter twitches only while something jiggles and the twitching isn't stopped" {
   tab = open_sitting(42)
   at_rest = mouth_colors(tab, mirror)
