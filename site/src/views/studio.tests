@@ -1,7 +1,7 @@
 import test_tabs { BrowserTab, css, wait }
 import ../helpers {
-  circled_numbers, color_in_portrait, level_under, jiggle_only, mouth_colors, open_sitting,
-  send_sheet, sheet_faces,
+  circled_numbers, color_in_portrait, level_under, jiggle_only, mouth_colors, open_pairs,
+  open_sitting, send_sheet, sheet_faces,
 }
 
 with test_tabs
@@ -27,6 +27,33 @@ test "Undo leaves alone a slider that has been moved since" {
   tab.type("Gaze pose", "3")
   tab.click("Undo")
   expect tab.name_of(css(mirror)) == "The sitter, posed with Gaze +3, Smile +7"
+}
+
+// Each button that poses several features at once.
+const posing_buttons: [Str] = [
+  ".studio footer button:first-child",
+  ".tray button",
+  ".corners button:first-child",
+]
+
+test "Undo takes back just what a button did to the pose, however often it was pressed" {
+  button = css(each(posing_buttons))
+  tab = open_sitting(42)
+  jiggle_only(tab, [:brow_height, :smirk])
+  send_sheet(tab)
+  open_pairs(tab)
+  for presses in 1..=3 {
+    tab.type("Smirk pose", "-1")
+    tab.type("Gaze pose", "0")
+    for _ in 0..presses {
+      if tab.is_enabled(button) { tab.click(button) }
+    }
+
+    expect tab.value("Smirk pose") != "-1"
+    tab.type("Gaze pose", "{presses}")
+    tab.click("Undo")
+    expect tab.name_of(css(mirror)) == "The sitter, posed with Gaze +{presses}, Smirk −1"
+  }
 }
 
 test "the sitter twitches only while something jiggles and the twitching isn't stopped" {
