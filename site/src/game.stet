@@ -71,7 +71,7 @@ pub fn start(number: Number, mood: Mood) -> ignorable Bool {
 // Lets go of everything that was about the sitting as it stood.
 fn settle() {
   send.stop()
-  replace_pose.stop()
+  offer_undo.stop()
   @chosen_sheet = none
 }
 
@@ -79,14 +79,18 @@ pub fn set_level(feature: Feature, level: Level) {
   change_saved(it => it.setup.pose.set(feature, level))
 }
 
-// This can wipe out a lot of careful posing at a stroke, so it offers to undo it.
-pub action replace_pose(pose: Face, notice: Text) {
+// This can wipe out a lot of careful posing at a stroke, so it offers to undo it. A press that
+// moves nothing, such as the second of a double click, leaves the last offer standing.
+pub fn replace_pose(pose: Face, notice: Text) {
+  before = copy @setup.pose
+  if pose != before and change_saved(it => it.setup.pose = pose) { offer_undo(before, pose, notice) }
+}
+
+action offer_undo(before: Face, after: Face, notice: Text) {
   restart if running
 
-  before = copy @setup.pose
-  if not change_saved(it => it.setup.pose = pose) { return }
   if await toasts.show_with_button(notice, "Undo", duration: 6s) {
-    change_saved(it => it.setup.pose = before)
+    change_saved(it => it.setup.pose.undo(before, after))
   }
 }
 

@@ -37,6 +37,18 @@ pub fn Face.set(edit self, feature: Feature, level: Level) {
   @levels[Int(feature)] = level
 }
 
+// Takes back a change from `before` to `after`, and leaves every feature that it didn't move.
+pub fn Face.undo(edit self, before: Face, after: Face) {
+  claim every feature: Feature {
+    was_moved = before.level(feature) != after.level(feature)
+    @level(feature) == (if was_moved { before } else { old self }).level(feature)
+  }
+
+  for feature in Feature.all {
+    if before.level(feature) != after.level(feature) { @set(feature, before.level(feature)) }
+  }
+}
+
 // A face that's at rest, apart from the features that are listed.
 pub fn posed(levels: [(Feature, Level)]) -> Face {
   var face = Face {}
