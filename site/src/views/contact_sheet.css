@@ -41,7 +41,10 @@ li {
 
 li :global(canvas) { transition: filter 0.5s }
 
-.frames:not(.fresh) .rejected:not(:hover) :global(canvas) { filter: sepia(0.45) brightness(0.72) }
+.frames:not(.fresh) .rejected :global(canvas) { filter: var(--dimming, sepia(0.45) brightness(0.72)) }
+
+/* Dimming hides a blush, so the pointer lifts it from one frame, and the keyboard from the sheet. */
+.rejected:hover, .film:focus-visible { --dimming: none }
 
 .pencil {
   position: absolute;

@@ -93,7 +93,7 @@ button {
 
 button:disabled { opacity: 1 }
 
-button:enabled:hover { background: var(--hairline) }
+button:enabled:hover, button:focus-visible { background: var(--hairline) }
 
 button.favorite { border-color: var(--circled) }
 
