@@ -13,11 +13,14 @@ import ./views/studio { Studio }
 import ./views/verdict { Verdict }
 import ./words
 
-// Every sheet on the page comes from replaying a diary, and so does every taste. No view can get a
-// look at hers by taking a portrait in a copy of the sitting, or of its diary.
+// Every sheet on the page comes from replaying the saved diary, and so does every taste. No view
+// can get a free sheet or a look at her taste from a copy of the sitting, or from a diary of its
+// own.
 claim never uses sheet.judge except [Diary.replay]
 claim never uses taste.invent except [Diary.replay]
 claim never uses Sitting.take_portrait except [Diary.replay]
+claim never uses Diary.replay except [game.replay_saved, Diary.record_sheet]
+claim never uses Diary.record_sheet except [game.send]
 claim never uses Diary.record_portrait except [game.take_portrait]
 
 // Nothing is saved without a check that this tab is up to date.

@@ -6,7 +6,7 @@ import ./drawing/sitter { Sitter }
 import ./rules/diary { Diary }
 import ./rules/face { Face, Feature, Level, feature_count }
 import ./rules/sheet { Amount, Setup }
-import ./rules/sitting { Mood, Number }
+import ./rules/sitting { Mood, Number, Sitting }
 
 // How long she takes to draw her circles.
 const judging_time = 1800ms
@@ -23,7 +23,7 @@ var chosen_sheet: Int? = none
 
 live moves = @saved.value.diary
 pub live setup = @saved.value.setup
-pub live current = @moves.replay()
+pub live current = replay_saved()
 pub live is_over = @current.portrait is not none
 pub live model = Sitter(@current.number)
 
@@ -32,6 +32,9 @@ pub live is_untouched = @saved.value == fresh(@moves.number, @moves.mood)
 
 // The sheet that's on show. One past the last is the preview of the next.
 pub live open_sheet = @chosen_sheet else max(@current.sheets.size - 1, 0)
+
+// This has a name so that a claim in app.stet can rule out replaying any other diary.
+fn replay_saved() -> Sitting { @moves.replay() }
 
 pub fn random_number() -> Number { 1 + Random.below(sitting.last_number) }
 
@@ -83,7 +86,9 @@ pub fn set_level(feature: Feature, level: Level) {
 // moves nothing, such as the second of a double click, leaves the last offer standing.
 pub fn replace_pose(pose: Face, notice: Text) {
   before = copy @setup.pose
-  if pose != before and change_saved(it => it.setup.pose = pose) { offer_undo(before, pose, notice) }
+  if pose != before and change_saved(it => it.setup.pose = pose) {
+    offer_undo(before, pose, notice)
+  }
 }
 
 action offer_undo(before: Face, after: Face, notice: Text) {
