@@ -102,3 +102,28 @@ test "her taste emerges in the print, and more clearly for a careful player" {
   expect idle >= 50
   expect mean_grade(:careful, mood) >= idle + 5
 }
+
+// The README gives these rates. Over 500 sittings, they're 75 reversed and 13 imagined in 389.
+test "about one printed pair in five is reversed, and few are imagined" {
+  set_time_limit(120s)
+  var printed = 0, reversed = 0, imagined = 0
+  for number in 1..=100 {
+    var game = Sitting(number, :fussy)
+    while game.can_send() { game.send(next_setup(:idle, game)) }
+    game.take_portrait(Face {})
+    wanted = game.revealed_taste() else panic("the portrait has been taken")
+    for found in develop(game.sheets, 2).pairs {
+      printed += 1
+      if not wanted.wishes.any(
+        wish => wish.liking.features().count(it => found.pair.has(it)) == 2
+      ) {
+        imagined += 1
+      } else if found.favorite.first != wanted.ideal.level(found.pair.first) {
+        reversed += 1
+      }
+    }
+  }
+
+  expect printed >= 60 and 10 * imagined <= printed
+  expect printed <= 10 * reversed and 4 * reversed <= printed
+}
