@@ -8,6 +8,12 @@ It's a web page that draws on 2D canvases, written in Stet. Stet's pages are exp
     stet test           # most page tests need Chromium
     stet prove
 
+## Questions for the owner
+
+- **Should the game warn that a pair may be reversed?** About one printed pair in five is in the corner opposite the one that she wants, which earns half of that wish. The tip then says to hold it still, so the player never finds out. The tip could first ask for two sheets that jiggle only that pair, which about halved the mistakes in a trial. Or she could like the reverse less, which would change the circles in saved sittings.
+- **Should she stop saying "When it's all the same to me"?** She says it whenever she has circled the first six of a sheet that varied. With a narrow jiggle that can be luck, as in sitting 35 with only the smile jiggling, by 1 at a pose of 10. It then suggests that she doesn't care about a feature that she does. She could make an ordinary remark there, and the player would lose a hint that's usually right.
+- **Should more be kept?** A browser that's killed can lose its last minute of moves, and the sturdier kind of storage would need the old saves moved over. "Jiggle none" and "Jiggle all" have no Undo. A reload forgets the contrast, and a first sitting in which nothing has been touched.
+
 ## How to play
 
 1. In the studio, pose each of the nine features, and choose how far it jiggles.
@@ -25,7 +31,7 @@ Her mood sets how many wishes she has and how much film you get. The browser kee
 The claims are in site/src/rules, apart from those in drawing/plate.stet and app.stet. Each rule here ends with where its proof stops.
 
 - **She circles exactly the best quarter of a sheet.** No rejected face pleases her more than a circled one, and of two that tie she takes the earlier. The list of circled numbers is exactly those frames. Drawing the circles is only tested.
-- **Her taste is fixed.** It depends only on the sitting's number and her mood, and it accounts for every sheet. The page keeps a diary of moves, and replays it. Recording a sheet or the portrait leaves her taste and every earlier sheet as they were, and the page has no other way to edit a diary or to get a sheet. Keeping the diary in the browser, and replacing it only for a new sitting, are only tested.
+- **Her taste is fixed.** It depends only on the sitting's number and her mood, and it accounts for every sheet. The page keeps a diary of moves, and replays it. Recording a sheet or the portrait leaves her taste and every earlier sheet as they were, and a view can get a sheet only from a replay of the saved diary. Keeping the diary in the browser, and replacing it only for a new sitting, are only tested.
 - **The average uses only faces that she has judged.** The counts and totals behind a feature's reading, and each of its bars, are exactly those of the circled and the rejected faces, on the judged sheets where it varied. Neither average is ever of no faces. Dividing them is only tested. So is the page's handing over every sheet but the one that she's still circling.
 - **A feature that never varied is untested.** It has no reading, and the print lists it as untested, exactly when it didn't vary on any judged sheet. The print leaves it at rest, and copying the print keeps its pose. Writing "untested" on the page is only tested.
 - **A pair is tested exactly when both of its features went to both sides of rest on one sheet.** Each corner counts exactly the faces in it on those sheets, and no corner is circled at a higher rate than the favorite. Every tested pair is listed, with the strongest first. Working out a rate or a strength is only tested.
@@ -34,7 +40,9 @@ The claims are in site/src/rules, apart from those in drawing/plate.stet and app
 - The plates count every circled and every rejected face of the sheets that they're given. Their ink is only tested.
 - No feature on a sheet strays further from its pose than its jiggle. That it strays at all, and evenly, is only tested.
 - A sitting takes a sheet whenever it has film and no portrait, and at no other time. Only the first portrait counts.
-- A sitting doesn't reveal her taste before the portrait, and no view can take one in a copy to find out. It's no secret from a player who opens the same number in another browser.
+- A sitting doesn't reveal her taste before the portrait, and no view can take one in a copy, or replay a diary of its own, to find out. It's no secret from a player who opens the same number in another browser.
+- Undo puts back each feature that the button moved, and no other. Which poses the page gives it is only tested.
+- Everything that's saved goes through one function in game.stet. That it refuses a tab that's out of date is only tested.
 - A taste has as many wishes as it was asked for, with no feature in two, and the first is for some smile. Of a feature that she likes alone, the nearer level pleases her more. Half of a pair does nothing for her, the whole of it pleases her fully, and its reverse half as much. Just what a miss costs, and adding up the wishes, are only tested.
 - A mark is the share of her displeasure at a blank face that the portrait removes, rounded down, and is 100 exactly when every wish is met. Her ideal face gets 100, a face that she prefers never gets the lower mark, and a feature that she doesn't care about makes no difference to her.
 
@@ -45,10 +53,11 @@ The proofs are about calls that return, and don't show that nothing panics. An i
 ### Only tested
 
 - The strengths, against figures worked out by hand and a plain count. A feature that she ignores gets a mark about one time in twenty. Simulated players check that the print gets near her ideal, and that care beats idly jiggling everything.
-- Saving, links, two tabs at once, and a tab that has missed another's moves. A saved text and a few tastes are written out in the tests, so that old sittings and links keep their meaning.
+- Saving, links, two tabs at once, and each kind of move in a tab that has missed another's. A saved text and a few tastes are written out in the tests, so that old sittings and links keep their meaning.
 - All that the page shows. Page tests read back the circles, the marks and some pixels of the canvases. One plays a whole roll, and adds up each average, each bar, the print and one pair's corners from the contact sheets. Another checks that none of the evidence moves while she's circling.
+- A script checks that each style for hovering has one for the keyboard's focus beside it. What those styles look like isn't tested.
 
-The marks are statistics, and so can be wrong. Now and then chance earns a "!", and the print may pick a pair's reversed corner.
+The marks are statistics, and so can be wrong. Now and then chance earns a "!". For a player who jiggles everything, about one printed pair in five is in its reversed corner, and about one in thirty is no pair at all. With a new random pose on each sheet, as many as one in seven is no pair.
 
 ## Where the brief was silent
 
@@ -57,6 +66,9 @@ The marks are statistics, and so can be wrong. Now and then chance earns a "!", 
 - The twitching preview is never judged or counted. A sheet's faces are drawn when it's sent.
 - She always wants some smile. A pair pleases her fully once both features are 6 levels her way, and half as much if both are reversed.
 - A sheet with nothing jiggling can be sent, after a warning. She circles the first six.
+- A link asks first if it would erase a slider's setting, a sheet or a portrait, and a link to the sitting that's already there changes nothing. One with no mood means patient, and one whose number or mood can't be read is refused.
+- A tab that has missed another's moves doesn't make the move that's asked of it. It catches up, and says so.
+- Rejected frames are dimmed. Hovering lights one up, and tabbing to the sheet lights them all.
 - Marks round down. So 0 means that the portrait is worse than a blank face, the same, or better by less than a hundredth of her displeasure.
 
 ## The code
