@@ -50,3 +50,27 @@ test "a number and a mood hide the taste that they always have" {
   expect Sitting(7, :impossible).taste.ideal.levels == [-6, -6, 0, 6, 6, 6, -8, -6, 5]
   expect Sitting(7, :impossible).taste.wishes.map(wish => wish.weight) == [5, 4, 3, 2, 6, 6]
 }
+
+// Every face and circle of the first fifty sittings' rolls, and the marks of some portraits, boiled
+// down to one number.
+fn fingerprint(mood: Mood) -> Int {
+  var figures = List<Int>()
+  for number in 1..=50 {
+    var sitting = Sitting(number, mood)
+    sitting.send(everything)
+    narrow = Setup { pose: sitting.sheets[0].frames[0].face, jiggles: [0, 1, 2, 3, 4, 5, 6, 7, 8] }
+    while sitting.can_send() { sitting.send(narrow) }
+    for frame in sitting.sheets.flat_map(judged => judged.frames) {
+      figures += frame.face.levels.map(level => Int(level))
+      figures += [Int(frame.is_circled), sitting.taste.grade(frame.face)]
+    }
+  }
+
+  var folded = 0
+  for figure in figures { folded = (31 * folded + figure).floor_mod(1_000_000_007) }
+  folded
+}
+
+test "old sittings give the faces, circles and marks that they always have" {
+  expect Mood.all.map(fingerprint) == [343833622, 834997740, 380662394]
+}
