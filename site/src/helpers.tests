@@ -25,6 +25,13 @@ pub fn jiggle_only(tab: BrowserTab, features: [Feature]) {
   for feature in features { tab.type("{feature.label} jiggle", "10") }
 }
 
+// Sends four sheets that jiggle everything, which is often enough for a pair to be printed.
+pub fn survey(tab: BrowserTab) {
+  tab.click("Jiggle all")
+  for _ in 0..4 { send_sheet(tab) }
+  tab.click("Jiggle none")
+}
+
 // Reads a face back from a label such as "Circled: Eyes −2, Smile +4".
 pub fn face_in(label: Str) -> Face {
   (levels, _) = label.cut('.')

@@ -1,7 +1,7 @@
 import test_tabs { css }
 import ../helpers {
   circled_numbers, color_on_plate, face_in, is_painted_smiling, jiggle_only, mouth_colors,
-  open_sitting, send_sheet, sheet_faces,
+  open_sitting, send_sheet, sheet_faces, survey,
 }
 
 with test_tabs
@@ -124,4 +124,16 @@ test "the tip follows the evidence and the sliders" {
   expect tab.has_text(css(".tip"), "To fine-tune")
   for _ in 0..4 { send_sheet(tab) }
   expect tab.has_text(css(".tip"), "That’s all the film.")
+}
+
+// In sitting 8 she wants the gaze at -6 and the lips at 6. That corner has 11 circles in 26, and
+// its reverse has 7 in 16.
+test "the tip doesn't say to hold still a pair whose corners are too close to call" {
+  tab = open_sitting(8)
+  survey(tab)
+  printed = face_in(tab.name_of(css(print)))
+  expect printed.level(:gaze) == 6 and printed.level(:lips) == -6
+  expect tab.texts(css(".tip")) == [
+    "Gaze and Lips go together, but it may be the other way round. Pose both at 0, and keep them swinging both ways.",
+  ]
 }
