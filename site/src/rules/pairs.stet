@@ -25,6 +25,17 @@ pub table Corner | first: Level | second: Level {
   high_low       | pair_level   | -pair_level
 }
 
+fn Corner.reversed(self) -> Corner {
+  claim result.first == -@first and result.second == -@second
+
+  match self {
+    :low_high => :high_low
+    :high_high => :low_low
+    :low_low => :high_high
+    :high_low => :low_high
+  }
+}
+
 spec fn is_in(corner: Corner, pair: Pair, shown: Face) -> Bool {
   (first, second) = (shown.level(pair.first), shown.level(pair.second))
   match corner {
@@ -84,6 +95,29 @@ pub data Finding {
 }
 
 pub fn Finding.share(self, corner: Corner) -> Share { @shares[Int(corner)] }
+
+// She half likes a pair's reverse, so being sure of a pair isn't being sure of its corner. A clear
+// pair is settled when this is false.
+pub fn Finding.may_be_reversed(self) -> Bool {
+  claim if result { @confidence == :clear }
+
+  // No pair is settled while its reverse is circled just as often, or has never been shown.
+  spec best = @share(@favorite)
+  spec across = @share(@favorite.reversed())
+  claim if @confidence == :clear and not result {
+    best.circled * across.shown > across.circled * best.shown
+  }
+
+  @confidence == :clear and not is_well_ahead(@share(@favorite), @share(@favorite.reversed()))
+}
+
+// Whether one rate leads the other by at least 2 × √(3/16 × (1/m + 1/n)). Both sides are multiplied
+// by m × n and squared, so that rounding can't decide a lead that's exactly enough.
+fn is_well_ahead(ahead: Share, behind: Share) -> Bool {
+  (m, n) = (Int(ahead.shown), Int(behind.shown))
+  lead = ahead.circled * n - behind.circled * m
+  lead > 0 and 4 * lead * lead >= 3 * m * n * (m + n)
+}
 
 // This is none for a pair that's untested.
 pub fn finding(sheets: [Sheet], pair: Pair) -> Finding? {

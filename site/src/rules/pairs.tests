@@ -68,6 +68,47 @@ test "a face with either feature at rest is in no corner" {
   expect found.shares.map(share => share.shown) == [0, 6, 6, 0] and found.strength == 0.0
 }
 
+// A pair with these circles and faces in its favorite corner and in the opposite one. Neither of
+// the other two corners has a circle.
+fn pair_with(
+  best: (Size, Size),
+  across: (Size, Size),
+  favorite: Corner,
+  confidence: Confidence = :clear,
+) -> Finding {
+  var shares = [Share { shown: 24 }; 4]
+  shares[Int(favorite)] = Share { circled: best.0, shown: best.1 }
+  shares[3 - Int(favorite)] = Share { circled: across.0, shown: across.1 }
+  Finding { pair: eyes_and_smirk, shares, favorite, strength: 4.0, confidence }
+}
+
+test "a lead of exactly what's needed settles a pair, and one circle fewer doesn't" {
+  favorite = each(Corner.all)
+  expect not pair_with((12, 24), (6, 24), favorite).may_be_reversed()
+  expect pair_with((11, 24), (6, 24), favorite).may_be_reversed()
+}
+
+test "a tie never settles a clear pair, and a weaker pair isn't said to be reversed" {
+  confidence = each(Confidence.all)
+  tie = pair_with((48, 96), (48, 96), :low_low, confidence: confidence)
+  expect tie.may_be_reversed() == (confidence == :clear)
+}
+
+test "a pair is settled just when its lead is 2 × √(3/16 × (1/m + 1/n)) or more" {
+  for m in 1..=48 {
+    for n in 1..=48 {
+      needed = 2.0 * (3.0 / 16.0 * (1.0 / F64(m) + 1.0 / F64(n))).sqrt()
+      for best in 0..=m {
+        for across in 0..=n {
+          // The allowance is for this test's own rounding, where the lead is exactly enough.
+          is_settled = F64(best) / F64(m) - F64(across) / F64(n) >= needed - 1e-12
+          expect pair_with((best, m), (across, n), :high_low).may_be_reversed() == not is_settled
+        }
+      }
+    }
+  }
+}
+
 // Each corner's faces and circles, counted slowly, in the order of `Corner.all`.
 fn plain_corners(sheets: [Sheet], pair: Pair) -> List<(Int, Int)> {
   tests = sheets.filter(judged => [pair.first, pair.second].all(feature => {
