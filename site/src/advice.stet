@@ -10,6 +10,15 @@ import ./words
 const loud_jiggle = 5
 
 pub fn tip(sheets: [Sheet], printed: Print, setup: Setup, mood: Mood) -> Text {
+  // Two tips say to hold something still. Neither covers a printed pair that may be reversed.
+  claim every found in printed.pairs {
+    if found.may_be_reversed() { not result.starts_with("To fine-tune") }
+  }
+
+  claim every feature: Feature {
+    if printed.is_paired(feature) { not result.starts_with("{feature.label}: ") }
+  }
+
   if sheets.is_empty() {
     return "Choose what to jiggle, and send her a sheet. Her choices pile up here."
   }

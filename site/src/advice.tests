@@ -18,3 +18,28 @@ test "the tip doesn't take half of a printed pair for a feature that she likes a
   everything = Setup { jiggles: [10; 9] }
   expect tip(played.sheets, printed, everything, :patient).starts_with("To fine-tune")
 }
+
+// The tip that's due for the print's pairs, once no other tip is.
+fn tip_for_pairs(printed: Print) -> Text {
+  unsettled = printed.pairs.filter(found => found.may_be_reversed())
+  strongest = unsettled.max_by(found => found.strength)?.pair
+    else return "To fine-tune, hold the pairs still in their best corner, and jiggle the rest around the print."
+  "{strongest.first.label} and {strongest.second.label} go together, but it may be the other way round. Pose both at 0, and keep them swinging both ways."
+}
+
+test "fine-tuning waits for every printed pair to settle, and the other tips come first" {
+  (number, mood) = (each(1..=40), each(Mood.all))
+  var played = Sitting(number, mood)
+  while played.can_send() {
+    played.send(Setup { jiggles: [10; 9] })
+    printed = print.develop(played.sheets, 2)
+    given = tip(played.sheets, printed, Setup {}, mood)
+    if not played.can_send() {
+      expect given.starts_with("That’s all the film.")
+    } else if printed.pairs.size < mood.pairs {
+      expect given.starts_with("A pair is still hiding.")
+    } else {
+      expect given == tip_for_pairs(printed)
+    }
+  }
+}
