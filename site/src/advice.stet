@@ -46,5 +46,9 @@ pub fn tip(sheets: [Sheet], printed: Print, setup: Setup, mood: Mood) -> Text {
     return "A pair is still hiding. Keep the unclear features swinging both ways, and watch Pairs."
   }
 
+  if printed.unsettled().first() is some(found) {
+    return "{found.pair.first.label} and {found.pair.second.label} go together, but it may be the other way round. Pose both at 0, and keep them swinging both ways."
+  }
+
   "To fine-tune, hold the pairs still in their best corner, and jiggle the rest around the print."
 }

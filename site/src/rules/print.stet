@@ -106,6 +106,9 @@ pub fn Print.is_paired(self, feature: Feature) -> Bool {
   @pairs.any(found => found.pair.has(feature))
 }
 
+// The printed pairs that may be reversed, with the strongest first.
+pub fn Print.unsettled(self) -> List<Finding> { @pairs.filter(found => found.may_be_reversed()) }
+
 // The print says nothing about an untested feature, so that keeps its pose.
 pub fn Print.over(self, pose: Face) -> Face {
   claim every feature: Feature {

@@ -120,9 +120,13 @@ test "the tip follows the evidence and the sliders" {
   expect tab.has_text(css(".tip"), "Smile: she clearly cares")
   jiggle_only(tab, [:brow_height, :smirk])
   expect tab.has_text(css(".tip"), "A pair is still hiding.")
+
+  // The pair's two best corners have 9 of 15 and 8 of 16, and later 18 of 26 and 11 of 26.
+  for _ in 0..2 { send_sheet(tab) }
+  expect tab.has_text(css(".tip"), "Brow height and Smirk go together, but")
   for _ in 0..2 { send_sheet(tab) }
   expect tab.has_text(css(".tip"), "To fine-tune")
-  for _ in 0..4 { send_sheet(tab) }
+  for _ in 0..2 { send_sheet(tab) }
   expect tab.has_text(css(".tip"), "That’s all the film.")
 }
 
