@@ -16,6 +16,7 @@ fn conclusions(tab: BrowserTab) -> Map<Text, Text> {
   seen["leans"] = tab.texts(css(".lean")).join("\n")
   seen["bars"] = "{tab.count(css(".histogram rect[height='0']"))}"
   seen["print"] = tab.name_of(css(".tray canvas"))
+  seen["caption"] = tab.texts(css(".tray figcaption")).join("\n")
   seen["tip"] = tab.texts(css(".tip")).join("\n")
   seen["captions"] = tab.texts(css(".sum figcaption")).join("\n")
   seen["plate"] = "{color_on_plate(tab, "The rejected faces, averaged", 22.0, -32.0).b}"

@@ -33,8 +33,9 @@ pub fn pairing(pair: Pair, found: Finding?) -> Text {
   finding = found
     else return "{names} are untested as a pair. Jiggle each to both sides of 0 on the same sheet."
   favorite = pair.describe(finding.favorite)
+  doubt = if finding.may_be_reversed() { " It may be the other way round." } else { "" }
   match finding.confidence {
-    :clear => "These go together! She circles {favorite} most often."
+    :clear => "These go together! She circles {favorite} most often.{doubt}"
     :hunch => "A hunch, which may be chance: she circles {favorite} most often."
     :unclear => "There’s no sign yet that {names} go together."
   }

@@ -61,6 +61,17 @@ test "of two clear pairs that share a feature, only the stronger is printed" {
     == [6, -6, 6, -6]
 }
 
+test "the print doesn't count a pair that may be reversed unless it's printed" {
+  // Two sheets give 8 of 12 against 4 of 12, which isn't settled, and a third settles it.
+  weaker = Pair { first: :eyes, second: :tilt }
+  alone = sheets_showing(weaker, 2)
+  expect develop(alone, 2).unsettled().map(found => found.pair) == [weaker]
+
+  both = alone + sheets_showing(eyes_and_lips, 3)
+  expect pairs.findings(both).count(found => found.may_be_reversed()) == 1
+  expect develop(both, 2).unsettled().is_empty()
+}
+
 // The game has to reward thought. These two players see only what a person would.
 type Player = idle | careful
 

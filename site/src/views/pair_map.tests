@@ -1,7 +1,7 @@
-import test_tabs { css, role }
+import test_tabs { BrowserTab, css, role }
 import ../helpers {
   circled_numbers, color_in_portrait, face_in, jiggle_only, meter_reading, open_pairs, open_sitting,
-  send_sheet, sheet_faces, take_portrait,
+  send_sheet, sheet_faces, survey, take_portrait,
 }
 
 with test_tabs
@@ -127,4 +127,62 @@ test "a pair that never varied together is shown as untested" {
   tab.click(role(:radio, "Eyes and Gaze: untested"))
   expect tab.has_text(css(".detail"), "Eyes and Gaze are untested as a pair.")
   expect tab.count(css(".corners")) == 0
+}
+
+// The open pair's counts, in the order of `Corner.all`.
+fn corner_counts(tab: BrowserTab) -> List<Text> { tab.texts(css(".corners strong")) }
+
+fn sentence(tab: BrowserTab) -> Text { tab.texts(css(".detail p"))[0] }
+
+// The print's caption and its spoken label both end with this.
+fn is_print_warning(tab: BrowserTab, warning: Str) -> Bool {
+  tab.texts(css(".tray figcaption")) == ["The print · {warning}"]
+    and tab.name_of(css(".tray canvas")).ends_with(". {warning}")
+}
+
+test "a pair that's printed the wrong way round is warned of" {
+  tab = open_sitting(8)
+  survey(tab)
+  expect is_print_warning(tab, "1 pair may be reversed")
+  open_pairs(tab)
+  expect tab.is_checked("Gaze and Lips: clear")
+  expect corner_counts(tab) == ["11 of 26", "2 of 26", "1 of 22", "7 of 16"]
+  expect sentence(tab)
+    == "These go together! She circles a glance right with tight lips most often. It may be the other way round."
+}
+
+test "a pair with a lead of 0.263, where 0.251 is needed, has no warning anywhere" {
+  tab = open_sitting(14)
+  survey(tab)
+  expect tab.texts(css(".tip"))[0].starts_with("To fine-tune")
+  expect tab.texts(css(".tray figcaption")) == ["The print"]
+  expect not tab.name_of(css(".tray canvas")).contains("reversed")
+  open_pairs(tab)
+  expect tab.is_checked("Smirk and Head tilt: clear")
+  expect corner_counts(tab) == ["17 of 35", "3 of 20", "0 of 16", "4 of 18"]
+  expect sentence(tab)
+    == "These go together! She circles a smirk left with a head tilt right most often."
+}
+
+test "a pair with a lead of 0.250, where 0.271 is needed, is warned of although it's right" {
+  tab = open_sitting(38)
+  survey(tab)
+  expect tab.texts(css(".tip"))[0].starts_with("Brow height and Head tilt go together, but")
+  expect is_print_warning(tab, "1 pair may be reversed")
+  open_pairs(tab)
+  expect corner_counts(tab) == ["14 of 28", "4 of 26", "0 of 18", "4 of 16"]
+  expect sentence(tab).ends_with("It may be the other way round.")
+
+  // Her taste, once it's revealed, changes nothing.
+  tab.click("Pose like the print")
+  take_portrait(tab)
+  expect tab.texts(css("#verdict li:last-child .number")) == ["100%"]
+  expect is_print_warning(tab, "1 pair may be reversed")
+}
+
+test "the print counts each pair that may be reversed, and the tip names the strongest" {
+  tab = open_sitting(30)
+  survey(tab)
+  expect is_print_warning(tab, "2 pairs may be reversed")
+  expect tab.texts(css(".tip"))[0].starts_with("Blush and Head tilt go together, but")
 }

@@ -7,8 +7,11 @@ import ./canvas { Canvas }
 pub view PrintTray() {
   live printed = evidence.best_guess
   live untested = words.names(@printed.untested)
+  live unsettled = @printed.unsettled().size
+  live warning = "{@unsettled.with_noun("pair", "pairs")} may be reversed"
   live label = "The print, with {words.describe(@printed.face)}"
     + (if @untested.is_empty() { "" } else { ". Untested: {@untested}" })
+    + (if @unsettled == 0 { "" } else { ". {@warning}" })
   live copied = @printed.over(game.setup.pose)
 
   <div class="tray">
@@ -17,6 +20,7 @@ pub view PrintTray() {
       <figcaption>
         "The print"
         if not @printed.untested.is_empty() { <span>" · {@printed.untested.size} untested"</span> }
+        if @unsettled > 0 { <span>" · {@warning}"</span> }
       </figcaption>
     </figure>
     <label>
