@@ -10,7 +10,6 @@ It's a web page that draws on 2D canvases, written in Stet. Stet's pages are exp
 
 ## Questions for the owner
 
-- **Should the game warn that a pair may be reversed?** About one printed pair in five is in the corner opposite the one that she wants, which earns half of that wish. The tip then says to hold it still, so the player never finds out. The tip could first ask for two sheets that jiggle only that pair, which about halved the mistakes in a trial. Or she could like the reverse less, which would change the circles in saved sittings.
 - **Should she stop saying "When it's all the same to me"?** She says it whenever she has circled the first six of a sheet that varied. With a narrow jiggle that can be luck, as in sitting 35 with only the smile jiggling, by 1 at a pose of 10. It then suggests that she doesn't care about a feature that she does. She could make an ordinary remark there, and the player would lose a hint that's usually right.
 - **Should more be kept?** A browser that's killed can lose its last minute of moves, and the sturdier kind of storage would need the old saves moved over. "Jiggle none" and "Jiggle all" have no Undo. A reload forgets the contrast, and a first sitting in which nothing has been touched.
 
@@ -19,16 +18,22 @@ It's a web page that draws on 2D canvases, written in Stet. Stet's pages are exp
 1. In the studio, pose each of the nine features, and choose how far it jiggles.
 2. Send her a sheet of 24 faces. She circles six.
 3. Read the evidence. Each slider has its feature's average, the darkroom subtracts the faces as pictures, and Pairs finds the features that she likes only together. The print is the best guess so far.
-4. Hold still what you've learned, so that her quieter wishes get a say, and send more sheets.
+4. Hold still what you've learned, so that her quieter wishes get a say, and send more sheets. Keep a pair swinging while it may be reversed.
 5. Take one portrait. She marks it out of 100, and shows you what she wanted.
 
 Her mood sets how many wishes she has and how much film you get. The browser keeps your sitting, and a link such as `?sitting=42&mood=fussy` gives a friend the same one.
+
+## When a pair may be reversed
+
+She half likes a pair's reverse, so a pair can be clear before its corner is. A clear pair is *settled* when its favorite corner's rate leads the diagonally opposite corner's by at least 2 × √(3/16 × (1/m + 1/n)), where m and n are the faces shown in those two corners. Exactly that lead counts. Otherwise it *may be reversed*, and Pairs says so. The print counts such pairs among those that it has printed, and the tip asks you to keep the strongest of those swinging, in place of fine-tuning.
+
+Even a settled pair is sometimes reversed. For a player who jiggles everything for a whole roll, over every number and mood, that was 131 of 5,600 settled pairs, or about one in 43. It ran from one in 106 when she's patient to one in 22 when she's impossible. The other 21,658 printed pairs had the warning, and 4,853 of those were reversed, or about two in nine.
 
 ## The rules, and how each is checked
 
 ### Proved
 
-The claims are in site/src/rules, apart from those in drawing/plate.stet and app.stet. Each rule here ends with where its proof stops.
+The claims are in site/src/rules, apart from those in drawing/plate.stet, advice.stet and app.stet. Each rule here ends with where its proof stops.
 
 - **She circles exactly the best quarter of a sheet.** No rejected face pleases her more than a circled one, and of two that tie she takes the earlier. The list of circled numbers is exactly those frames. Drawing the circles is only tested.
 - **Her taste is fixed.** It depends only on the sitting's number and her mood, and it accounts for every sheet. The page keeps a diary of moves, and replays it. Recording a sheet or the portrait leaves her taste and every earlier sheet as they were, and a view can get a sheet only from a replay of the saved diary. Keeping the diary in the browser, and replacing it only for a new sitting, are only tested.
@@ -37,6 +42,7 @@ The claims are in site/src/rules, apart from those in drawing/plate.stet and app
 - **A pair is tested exactly when both of its features went to both sides of rest on one sheet.** Each corner counts exactly the faces in it on those sheets, and no corner is circled at a higher rate than the favorite. Every tested pair is listed, with the strongest first. Working out a rate or a strength is only tested.
 - **A feature gets a "?" at a strength of 2 and a "!" at 3,** and a pair at 2.3 and 3.3. A pair gets neither until she has seen all four of its corners. Writing the marks is only tested.
 - **The print has only clear pairs, and no two that share a feature.** Each is in its favorite corner, and a clear pair is left out only for one that shares a feature and is at least as strong. Every other level comes from that feature's own averages. Stretching those by the contrast is only tested.
+- **The tip never says to fine-tune while a printed pair may be reversed,** and never says to turn down half of a printed pair. Only a clear pair may be reversed, and none is settled unless its favorite corner is ahead of the opposite one. That goes by the corners' counts, which are of judged faces alone. The size of the lead that's needed, which tip comes instead, and writing the warnings are only tested.
 - The plates count every circled and every rejected face of the sheets that they're given. Their ink is only tested.
 - No feature on a sheet strays further from its pose than its jiggle. That it strays at all, and evenly, is only tested.
 - A sitting takes a sheet whenever it has film and no portrait, and at no other time. Only the first portrait counts.
@@ -53,11 +59,11 @@ The proofs are about calls that return, and don't show that nothing panics. An i
 ### Only tested
 
 - The strengths, against figures worked out by hand and a plain count. A feature that she ignores gets a mark about one time in twenty. Simulated players check that the print gets near her ideal, and that care beats idly jiggling everything.
-- Saving, links, two tabs at once, and each kind of move in a tab that has missed another's. A saved text and a few tastes are written out in the tests, so that old sittings and links keep their meaning.
+- Saving, links, two tabs at once, and each kind of move in a tab that has missed another's. A saved text, a few tastes and a fingerprint of 150 whole sittings are written out in the tests, so that old sittings and links keep their meaning.
 - All that the page shows. Page tests read back the circles, the marks and some pixels of the canvases. One plays a whole roll, and adds up each average, each bar, the print and one pair's corners from the contact sheets. Another checks that none of the evidence moves while she's circling.
 - A script checks that each style for hovering has one for the keyboard's focus beside it. What those styles look like isn't tested.
 
-The marks are statistics, and so can be wrong. Now and then chance earns a "!". For a player who jiggles everything, about one printed pair in five is in its reversed corner, and about one in thirty is no pair at all. With a new random pose on each sheet, as many as one in seven is no pair.
+The marks are statistics, and so can be wrong. Now and then chance earns a "!". For a player who jiggles everything, about one printed pair in five is in its reversed corner, and about one in seventy is no pair at all. With a new random pose on each sheet, as many as one in seven is no pair.
 
 ## Where the brief was silent
 

@@ -114,27 +114,47 @@ test "her taste emerges in the print, and more clearly for a careful player" {
   expect mean_grade(:careful, mood) >= idle + 5
 }
 
-// The README gives these rates. Over 500 sittings, they're 75 reversed and 13 imagined in 389.
-test "about one printed pair in five is reversed, and few are imagined" {
-  set_time_limit(120s)
-  var printed = 0, reversed = 0, imagined = 0
-  for number in 1..=100 {
-    var game = Sitting(number, :fussy)
+// What a printed pair turns out to be.
+type Truth = right | reversed | imagined
+
+// Each pair that the idle player has printed at the end of a roll, in the first sittings.
+fn printed_pairs(mood: Mood, last: Number) -> List<(Finding, Truth)> {
+  var printed = List<(Finding, Truth)>()
+  for number in 1..=last {
+    var game = Sitting(number, mood)
     while game.can_send() { game.send(next_setup(:idle, game)) }
     game.take_portrait(Face {})
     wanted = game.revealed_taste() else panic("the portrait has been taken")
-    for found in develop(game.sheets, 2).pairs {
-      printed += 1
-      if not wanted.wishes.any(
-        wish => wish.liking.features().count(it => found.pair.has(it)) == 2
-      ) {
-        imagined += 1
-      } else if found.favorite.first != wanted.ideal.level(found.pair.first) {
-        reversed += 1
-      }
-    }
+    for found in develop(game.sheets, 2).pairs { printed.push((found, truth_of(found, wanted))) }
   }
 
+  printed
+}
+
+fn truth_of(found: Finding, wanted: Taste) -> Truth {
+  is_wish = wanted.wishes.any(wish => wish.liking.features().count(it => found.pair.has(it)) == 2)
+  if not is_wish { return :imagined }
+  if found.favorite.first == wanted.ideal.level(found.pair.first) { :right } else { :reversed }
+}
+
+// The README gives these rates. Over every number and mood, they're 4,984 reversed and 404 imagined
+// in 27,258.
+test "about one printed pair in five is reversed, and few are imagined" {
+  set_time_limit(120s)
+  truths = printed_pairs(:fussy, 100).map(((_, truth)) => truth)
+  printed = truths.size
+  reversed = truths.count(truth => truth == :reversed)
+  imagined = truths.count(truth => truth == :imagined)
   expect printed >= 60 and 10 * imagined <= printed
   expect printed <= 10 * reversed and 4 * reversed <= printed
+}
+
+// Over every number and mood, 131 are reversed of the 5,600 that are settled, and 4,853 of the
+// 21,658 that aren't.
+test "a settled pair is seldom reversed, but sometimes" {
+  set_time_limit(120s)
+  printed = Mood.all.flat_map(mood => printed_pairs(mood, 500))
+  settled = printed.filter(((found, _)) => not found.may_be_reversed())
+  expect (printed.count(((_, truth)) => truth == :reversed), printed.size) == (252, 1364)
+  expect (settled.count(((_, truth)) => truth == :reversed), settled.size) == (6, 318)
 }
