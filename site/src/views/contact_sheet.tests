@@ -39,6 +39,19 @@ test "a sheet varies only what jiggles, around the pose" {
   expect tab.has_text(css(".speech"), "The first six will do.")
 }
 
+// In sitting 35 she cares about the smile more than anything. The first six faces just happen to
+// have the best ones.
+test "she doesn't say that it's all the same to her when the first six were luck" {
+  tab = open_sitting(35)
+  tab.click("Jiggle none")
+  tab.type("Smile pose", "10")
+  tab.type("Smile jiggle", "1")
+  send_sheet(tab)
+  expect circled_numbers(tab) == [1, 2, 3, 4, 5, 6]
+  expect tab.texts(css(".speech p"))
+    == ["“The first six. Perhaps it’s all the same to me, darling, or perhaps that’s luck.”"]
+}
+
 test "a sheet of identical faces is warned about, and she circles its first six" {
   tab = open_sitting(42)
   tab.click("Jiggle none")
