@@ -10,7 +10,6 @@ It's a web page that draws on 2D canvases, written in Stet. Stet's pages are exp
 
 ## Questions for the owner
 
-- **Should she stop saying "When it's all the same to me"?** She says it whenever she has circled the first six of a sheet that varied. With a narrow jiggle that can be luck, as in sitting 35 with only the smile jiggling, by 1 at a pose of 10. It then suggests that she doesn't care about a feature that she does. She could make an ordinary remark there, and the player would lose a hint that's usually right.
 - **Should more be kept?** A browser that's killed can lose its last minute of moves, and the sturdier kind of storage would need the old saves moved over. "Jiggle none" and "Jiggle all" have no Undo. A reload forgets the contrast, and a first sitting in which nothing has been touched.
 
 ## How to play
@@ -72,6 +71,7 @@ The marks are statistics, and so can be wrong. Now and then chance earns a "!". 
 - The twitching preview is never judged or counted. A sheet's faces are drawn when it's sent.
 - She always wants some smile. A pair pleases her fully once both features are 6 levels her way, and half as much if both are reversed.
 - A sheet with nothing jiggling can be sent, after a warning. She circles the first six.
+- When she circles the first six of a sheet that varied, she says that it may be all the same to her, or may be luck. The circles can't show which.
 - A link asks first if it would erase a slider's setting, a sheet or a portrait, and a link to the sitting that's already there changes nothing. One with no mood means patient, and one whose number or mood can't be read is refused.
 - A tab that has missed another's moves doesn't make the move that's asked of it. It catches up, and says so.
 - Rejected frames are dimmed. Hovering lights one up, and tabbing to the sheet lights them all.

@@ -44,7 +44,7 @@ pub fn about_sheet(judged: Sheet, index: Int) -> Remark {
 
   if judged.circled_numbers() == [1, 2, 3, 4, 5, 6] {
     return Remark {
-      text: "The first six will do. When it’s all the same to me, I start at the top.",
+      text: "The first six. Perhaps it’s all the same to me, darling, or perhaps that’s luck.",
       face: shrug,
     }
   }

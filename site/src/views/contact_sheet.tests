@@ -36,7 +36,7 @@ test "a sheet varies only what jiggles, around the pose" {
   faces = sheet_faces(tab)
   expect Set.of(faces.map(shown => shown.level(:eyes))) == Set.of([3, 4, 5, 6, 7])
   expect faces.all(shown => shown.level(:smirk) == -4 and shown.level(:smile) == 0)
-  expect tab.has_text(css(".speech"), "The first six will do.")
+  expect tab.has_text(css(".speech"), "The first six. Perhaps it’s all the same to me")
 }
 
 // In sitting 35 she cares about the smile more than anything. The first six faces just happen to
