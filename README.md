@@ -28,6 +28,12 @@ She half likes a pair's reverse, so a pair can be clear before its corner is. A 
 
 Even a settled pair is sometimes reversed. For a player who jiggles everything for a whole roll, over every number and mood, that was 131 of 5,600 settled pairs, or about one in 43. It ran from one in 106 when she's patient to one in 22 when she's impossible. The other 21,658 printed pairs had the warning, and 4,853 of those were reversed, or about two in nine.
 
+## What's kept
+
+The browser keeps the sitting and its sliders. It also keeps the contrast, which starts at 2, is shared by every tab, and carries into the next sitting. The contrast isn't work, so changing it never makes a link or a new sitting warn.
+
+There are two limits. A first sitting in which nothing but the contrast has been touched may be forgotten at a reload. And a browser that's killed may lose its last minute of moves.
+
 ## The rules, and how each is checked
 
 ### Proved
@@ -47,7 +53,7 @@ The claims are in site/src/rules, apart from those in drawing/plate.stet, advice
 - A sitting takes a sheet whenever it has film and no portrait, and at no other time. Only the first portrait counts.
 - A sitting doesn't reveal her taste before the portrait, and no view can take one in a copy, or replay a diary of its own, to find out. It's no secret from a player who opens the same number in another browser.
 - Undo puts back each feature that the button moved, and no other. Which poses the page gives it is only tested.
-- Everything that's saved goes through one function in game.stet. That it refuses a tab that's out of date is only tested.
+- Everything that's saved goes through one function in game.stet, or the one in evidence.stet that saves the contrast. That the first refuses a tab that's out of date, and that the second leaves the sitting alone, are only tested.
 - A taste has as many wishes as it was asked for, with no feature in two, and the first is for some smile. Of a feature that she likes alone, the nearer level pleases her more. Half of a pair does nothing for her, the whole of it pleases her fully, and its reverse half as much. Just what a miss costs, and adding up the wishes, are only tested.
 - A mark is the share of her displeasure at a blank face that the portrait removes, rounded down, and is 100 exactly when every wish is met. Her ideal face gets 100, a face that she prefers never gets the lower mark, and a feature that she doesn't care about makes no difference to her.
 

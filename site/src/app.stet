@@ -1,4 +1,5 @@
 import widgets/toasts
+import ./evidence
 import ./game
 import ./lobby
 import ./rules/diary { Diary }
@@ -23,8 +24,8 @@ claim never uses Diary.replay except [game.replay_saved, Diary.record_sheet]
 claim never uses Diary.record_sheet except [game.send]
 claim never uses Diary.record_portrait except [game.take_portrait]
 
-// Nothing is saved without a check that this tab is up to date.
-claim never uses Storage.set except [game.change_saved]
+// Nothing but the contrast is saved without a check that this tab is up to date.
+claim never uses Storage.set except [game.change_saved, evidence.set_contrast]
 
 view Page() {
   var shows_help = false

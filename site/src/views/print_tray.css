@@ -26,3 +26,8 @@ input {
   flex: 1;
   min-width: 0;
 }
+
+label span {
+  color: var(--paper);
+  font-variant-numeric: tabular-nums;
+}

@@ -32,6 +32,7 @@ pub view PrintTray() {
         value={evidence.contrast}
         on.input={evidence.set_contrast(value)}
       />
+      <span aria-hidden="true">"{evidence.contrast}"</span>
     </label>
     <button
       class="small"
