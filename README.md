@@ -8,10 +8,6 @@ It's a web page that draws on 2D canvases, written in Stet. Stet's pages are exp
     stet test           # most page tests need Chromium
     stet prove
 
-## Questions for the owner
-
-- **Should more be kept?** A browser that's killed can lose its last minute of moves, and the sturdier kind of storage would need the old saves moved over. "Jiggle none" and "Jiggle all" have no Undo. A reload forgets the contrast, and a first sitting in which nothing has been touched.
-
 ## How to play
 
 1. In the studio, pose each of the nine features, and choose how far it jiggles.
@@ -52,7 +48,7 @@ The claims are in site/src/rules, apart from those in drawing/plate.stet, advice
 - No feature on a sheet strays further from its pose than its jiggle. That it strays at all, and evenly, is only tested.
 - A sitting takes a sheet whenever it has film and no portrait, and at no other time. Only the first portrait counts.
 - A sitting doesn't reveal her taste before the portrait, and no view can take one in a copy, or replay a diary of its own, to find out. It's no secret from a player who opens the same number in another browser.
-- Undo puts back each feature that the button moved, and no other. Which poses the page gives it is only tested.
+- Undo puts back each pose or jiggle that the button moved, and no other slider. Which settings the page gives it is only tested.
 - Everything that's saved goes through one function in game.stet, or the one in evidence.stet that saves the contrast. That the first refuses a tab that's out of date, and that the second leaves the sitting alone, are only tested.
 - A taste has as many wishes as it was asked for, with no feature in two, and the first is for some smile. Of a feature that she likes alone, the nearer level pleases her more. Half of a pair does nothing for her, the whole of it pleases her fully, and its reverse half as much. Just what a miss costs, and adding up the wishes, are only tested.
 - A mark is the share of her displeasure at a blank face that the portrait removes, rounded down, and is 100 exactly when every wish is met. Her ideal face gets 100, a face that she prefers never gets the lower mark, and a feature that she doesn't care about makes no difference to her.
@@ -79,6 +75,7 @@ The marks are statistics, and so can be wrong. Now and then chance earns a "!". 
 - A sheet with nothing jiggling can be sent, after a warning. She circles the first six.
 - When she circles the first six of a sheet that varied, she says that it may be all the same to her, or may be luck. The circles can't show which.
 - A link asks first if it would erase a slider's setting, a sheet or a portrait, and a link to the sitting that's already there changes nothing. One with no mood means patient, and one whose number or mood can't be read is refused.
+- "Jiggle none", "Jiggle all" and the buttons that pose several features share one offer of Undo, for the last press that moved something.
 - A tab that has missed another's moves doesn't make the move that's asked of it. It catches up, and says so.
 - Rejected frames are dimmed. Hovering lights one up, and tabbing to the sheet lights them all.
 - Marks round down. So 0 means that the portrait is worse than a blank face, the same, or better by less than a hundredth of her displeasure.

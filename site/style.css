@@ -55,8 +55,8 @@ p { margin: 0 }
   box-shadow: 0 4px 14px rgb(0 0 0 / 0.5);
 }
 
-/* The bottom right corner has the print's buttons. */
-.toasts { --toasts-inset: auto auto 1rem 1rem }
+/* Both bottom corners have buttons that offer Undo, and a double click mustn't land on the offer. */
+.toasts { --toasts-inset: 0.3rem auto auto 1rem }
 
 .meter {
   height: 4px;

@@ -199,6 +199,15 @@ test "a tab that hasn't heard that the film ran out can't send another sheet, or
   expect tab.is_visible("192 faces judged")
 }
 
+test "a tab that's out of date catches up even if the press would move nothing that it shows" {
+  tab = open_sitting(42)
+  tab.click("Jiggle none")
+  tab.store(:local, "perfect-smile", saved_text(2), is_heard: false)
+  tab.click("Jiggle none")
+  expect saved_in(tab) == saved_text(2) and tab.value("Smile jiggle") == "10"
+  expect tab.has_text(css("body"), "moved on in another tab") and not tab.is_visible("Undo")
+}
+
 test "a tab that hasn't heard of the portrait can't take another" {
   tab = open_sitting(42)
   perfect = saved_text(1, portrait: `,"portrait":{"levels":[6,-4,0,0,0,7,0,6,0]}`)

@@ -82,29 +82,29 @@ pub fn set_level(feature: Feature, level: Level) {
   change_saved(it => it.setup.pose.set(feature, level))
 }
 
-// This can wipe out a lot of careful posing at a stroke, so it offers to undo it. A press that
-// moves nothing, such as the second of a double click, leaves the last offer standing.
-pub fn replace_pose(pose: Face, notice: Text) {
-  before = copy @setup.pose
-  if pose != before and change_saved(it => it.setup.pose = pose) {
-    offer_undo(before, pose, notice)
-  }
-}
-
-action offer_undo(before: Face, after: Face, notice: Text) {
-  restart if running
-
-  if await toasts.show_with_button(notice, "Undo", duration: 6s) {
-    change_saved(it => it.setup.pose.undo(before, after))
-  }
-}
-
 pub fn set_jiggle(feature: Feature, amount: Amount) {
   change_saved(it => it.setup.jiggles[Int(feature)] = amount)
 }
 
-pub fn set_all_jiggles(amount: Amount) {
-  change_saved(it => it.setup.jiggles = [amount; feature_count])
+pub fn replace_pose(pose: Face, notice: Text) { replace_setup(Setup { ..@setup, pose }, notice) }
+
+pub fn set_all_jiggles(amount: Amount, notice: Text) {
+  replace_setup(Setup { ..@setup, jiggles: [amount; feature_count] }, notice)
+}
+
+// This can wipe out a lot of careful work at a stroke, so it offers to undo it. A press that moves
+// nothing, such as the second of a double click, leaves the last offer standing.
+fn replace_setup(after: Setup, notice: Text) {
+  before = copy @setup
+  if change_saved(it => it.setup = after) and after != before { offer_undo(before, after, notice) }
+}
+
+action offer_undo(before: Setup, after: Setup, notice: Text) {
+  restart if running
+
+  if await toasts.show_with_button(notice, "Undo", duration: 6s) {
+    change_saved(it => it.setup.undo(before, after))
+  }
 }
 
 pub fn look_at(index: Int) { @chosen_sheet = index }

@@ -26,6 +26,24 @@ pub fn Setup.range(self, feature: Feature) -> (Level, Level) {
   (face.nearest_level(level - jiggle), face.nearest_level(level + jiggle))
 }
 
+// Takes back a change from `before` to `after`, and leaves every slider that it didn't move.
+pub fn Setup.undo(edit self, before: Setup, after: Setup) {
+  claim every feature: Feature {
+    was_moved = before.pose.level(feature) != after.pose.level(feature)
+    @pose.level(feature) == (if was_moved { before } else { old self }).pose.level(feature)
+  }
+
+  claim every feature: Feature {
+    was_moved = before.jiggle(feature) != after.jiggle(feature)
+    @jiggle(feature) == (if was_moved { before } else { old self }).jiggle(feature)
+  }
+
+  @pose.undo(before.pose, after.pose)
+  for i, amount in before.jiggles {
+    if amount != after.jiggles[i] { @jiggles[i] = amount }
+  }
+}
+
 // No feature strays further from its pose than its jiggle.
 pub spec fn Setup.allows(self, shown: Face) -> Bool {
   every feature: Feature {

@@ -33,13 +33,17 @@ pub view Studio() {
       >
         "Relax the face"
       </button>
-      <button class="ghost small end" disabled={game.is_over} on.click={game.set_all_jiggles(0)}>
+      <button
+        class="ghost small end"
+        disabled={game.is_over}
+        on.click={game.set_all_jiggles(0, "Every feature is still.")}
+      >
         "Jiggle none"
       </button>
       <button
         class="ghost small"
         disabled={game.is_over}
-        on.click={game.set_all_jiggles(max_level)}
+        on.click={game.set_all_jiggles(max_level, "Every feature jiggles.")}
       >
         "Jiggle all"
       </button>

@@ -3,6 +3,7 @@ import ../helpers {
   circled_numbers, color_in_portrait, level_under, jiggle_only, mouth_colors, open_pairs,
   open_sitting, send_sheet, sheet_faces,
 }
+import ../rules/face { Feature }
 
 with test_tabs
 
@@ -54,6 +55,63 @@ test "Undo takes back just what a button did to the pose, however often it was p
     tab.click("Undo")
     expect tab.name_of(css(mirror)) == "The sitter, posed with Gaze +{presses}, Smirk −1"
   }
+}
+
+// Where each feature's slider of this kind is.
+fn sliders(tab: BrowserTab, kind: Str) -> List<Int> {
+  Feature.all.filter_map(feature => tab.value("{feature.label} {kind}").to_int())
+}
+
+test "Undo puts back the jiggles that Jiggle none moved, and no other slider" {
+  tab = open_sitting(42)
+  tab.type("Smile jiggle", "3")
+  for _ in 0..2 { tab.click("Jiggle none") }
+  tab.type("Gaze jiggle", "2")
+  tab.type("Gaze pose", "5")
+  tab.click("Undo")
+  expect sliders(tab, "jiggle") == [10, 10, 10, 2, 0, 3, 0, 0, 10]
+  expect sliders(tab, "pose") == [0, 0, 0, 5, 0, 0, 0, 0, 0]
+}
+
+test "Undo puts back the jiggles that Jiggle all moved, even one that has been moved again" {
+  tab = open_sitting(42)
+  tab.type("Smile jiggle", "3")
+  tab.double_click("Jiggle all")
+  tab.type("Eyes jiggle", "4")
+  tab.type("Gaze jiggle", "2")
+  tab.click("Undo")
+  expect sliders(tab, "jiggle") == [10, 10, 4, 0, 0, 3, 0, 0, 10]
+}
+
+test "the offer of Undo covers none of the studio's buttons, on a desk or a phone" {
+  (width, height) = each((1280, 800), (1100, 640), (390, 800))
+  tab = open_sitting(42)
+  tab.resize(width, height)
+  tab.type("Smile pose", "7")
+  for button in ["Jiggle none", "Jiggle none", "Relax the face", "Jiggle all", "Jiggle all"] {
+    tab.click(button)
+    expect tab.is_visible("Undo")
+  }
+
+  tab.click("Send her a sheet")
+  expect sliders(tab, "jiggle") == [10; 9] and tab.is_visible("7 sheets left")
+}
+
+test "the posing and jiggling buttons share one offer, of the last press that moved something" {
+  tab = open_sitting(42)
+  tab.type("Smile pose", "7")
+  tab.click("Jiggle none")
+  tab.click("Relax the face")
+  tab.click("Jiggle none")
+  tab.type("Gaze jiggle", "2")
+  tab.click("Undo")
+  expect tab.value("Smile pose") == "7" and sliders(tab, "jiggle") == [0, 0, 0, 2, 0, 0, 0, 0, 0]
+
+  tab.click("Relax the face")
+  tab.click("Jiggle all")
+  tab.click("Undo")
+  expect tab.value("Smile pose") == "0" and sliders(tab, "jiggle") == [0, 0, 0, 2, 0, 0, 0, 0, 0]
+  expect not tab.is_visible("Undo")
 }
 
 test "the sitter twitches only while something jiggles and the twitching isn't stopped" {
