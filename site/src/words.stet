@@ -43,8 +43,14 @@ pub fn pairing(pair: Pair, found: Finding?) -> Text {
 
 pub fn names(features: [Feature]) -> Text { features.map(feature => copy feature.label).join(", ") }
 
+// One level needs no name, but a pair's two have to be told apart.
 pub fn levels(shown: Face, features: [Feature]) -> Text {
-  features.map(feature => signed(shown.level(feature))).join(" and ")
+  if features is [only] { return signed(shown.level(only)) }
+  features.map(feature => named_level(shown, feature)).join(" and ")
+}
+
+fn named_level(shown: Face, feature: Feature) -> Text {
+  "{feature.label} {signed(shown.level(feature))}"
 }
 
 pub fn wish(wanted: Wish, ideal: Face) -> Text {
@@ -61,7 +67,7 @@ pub fn terms(mood: Mood) -> Text {
 pub fn describe(shown: Face) -> Text {
   moved = Feature.all.filter(feature => shown.level(feature) != 0)
   if moved.is_empty() { return "a blank face" }
-  moved.map(feature => "{feature.label} {signed(shown.level(feature))}").join(", ")
+  moved.map(feature => named_level(shown, feature)).join(", ")
 }
 
 expect describe(face.posed([(:smile, 4), (:eyes, -2)])) == "Eyes −2, Smile +4"

@@ -1,7 +1,7 @@
 import test_tabs { BrowserTab, becomes_true, css, open_tab, role }
 import ../helpers {
   color_in_portrait, is_painted_smiling, level_under, meter_reading, open_sitting, send_sheet,
-  take_portrait,
+  survey, take_portrait,
 }
 
 with test_tabs
@@ -23,7 +23,7 @@ test "the verdict marks the portrait, wish by wish" {
   expect tab.texts(css("#verdict li")) == [
     "A smile She wanted +7. You posed +5. 87%",
     "Stern brows She wanted −4. You posed −4. 100%",
-    "A smirk right, but only with raised brows She wanted +6 and +6, or beyond. You posed 0 and +6. 0%",
+    "A smirk right, but only with raised brows She wanted Smirk +6 and Brow height +6, or beyond. You posed Smirk 0 and Brow height +6. 0%",
   ]
   expect [1, 2, 3].map(line => meter_reading(tab, "#verdict li:nth-child({line}) .meter"))
     == [0.87, 1.0, 0.0]
@@ -34,6 +34,16 @@ test "the verdict marks the portrait, wish by wish" {
   expect tab.name_of(css(".hers canvas"))
     == "What she wanted: Brow height +6, Brow slant −4, Smile +7, Smirk +6"
   expect tab.is_focused(css("#verdict"))
+}
+
+test "a pair that was posed the wrong way round has each level named" {
+  tab = open_sitting(8)
+  survey(tab)
+  tab.click("Pose like the print")
+  take_portrait(tab)
+  expect tab.texts(css("#verdict h2")) == ["60 out of 100"]
+  expect tab.texts(css("#verdict li:last-child small"))
+    == ["She wanted Gaze −6 and Lips +6, or beyond. You posed Gaze +6 and Lips −6."]
 }
 
 test "her ideal is perfect, whatever is done with the features that she ignores" {
