@@ -11,6 +11,7 @@ figcaption {
   color: #2b211d;
   font: italic 0.9rem / 1.2 var(--font-heading);
   text-align: center;
+  text-wrap: balance;
 }
 
 label {
