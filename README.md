@@ -43,7 +43,7 @@ The claims are in site/src/rules, apart from those in drawing/plate.stet, advice
 - **A pair is tested exactly when both of its features went to both sides of rest on one sheet.** Each corner counts exactly the faces in it on those sheets, and no corner is circled at a higher rate than the favorite. Every tested pair is listed, with the strongest first. Working out a rate or a strength is only tested.
 - **A feature gets a "?" at a strength of 2 and a "!" at 3,** and a pair at 2.3 and 3.3. A pair gets neither until she has seen all four of its corners. Writing the marks is only tested.
 - **The print has only clear pairs, and no two that share a feature.** Each is in its favorite corner, and a clear pair is left out only for one that shares a feature and is at least as strong. Every other level comes from that feature's own averages. Stretching those by the contrast is only tested.
-- **The tip never says to fine-tune while a printed pair may be reversed,** and never says to turn down half of a printed pair. Only a clear pair may be reversed, and none is settled unless its favorite corner is ahead of the opposite one. That goes by the corners' counts, which are of judged faces alone. The size of the lead that's needed, which tip comes instead, and writing the warnings are only tested.
+- **The tip never says to fine-tune while a printed pair may be reversed,** and never says to turn down half of a printed pair. The claims know those two tips by their opening words. Only a clear pair may be reversed, and none is settled unless its favorite corner is ahead of the opposite one. That goes by the corners' counts, which are of judged faces alone, and not by her taste. The size of the lead that's needed, which tip comes instead, and writing the warnings are only tested.
 - The plates count every circled and every rejected face of the sheets that they're given. Their ink is only tested.
 - No feature on a sheet strays further from its pose than its jiggle. That it strays at all, and evenly, is only tested.
 - A sitting takes a sheet whenever it has film and no portrait, and at no other time. Only the first portrait counts.
@@ -60,7 +60,7 @@ The proofs are about calls that return, and don't show that nothing panics. An i
 ### Only tested
 
 - The strengths, against figures worked out by hand and a plain count. A feature that she ignores gets a mark about one time in twenty. Simulated players check that the print gets near her ideal, and that care beats idly jiggling everything.
-- Saving, links, two tabs at once, and each kind of move in a tab that has missed another's. A saved text, a few tastes and a fingerprint of 150 whole sittings are written out in the tests, so that old sittings and links keep their meaning.
+- Saving, the contrast, links, two tabs at once, and each kind of move in a tab that has missed another's. A saved text, a few tastes and a fingerprint of 150 whole sittings are written out in the tests, so that old sittings and links keep their meaning.
 - All that the page shows. Page tests read back the circles, the marks and some pixels of the canvases. One plays a whole roll, and adds up each average, each bar, the print and one pair's corners from the contact sheets. Another checks that none of the evidence moves while she's circling.
 - A script checks that each style for hovering has one for the keyboard's focus beside it. What those styles look like isn't tested.
 
