@@ -43,3 +43,13 @@ test "fine-tuning waits for every printed pair to settle, and the other tips com
     }
   }
 }
+
+// The stronger pair has 16 of 28 against 4 of 18, and the weaker 13 of 29 against 10 of 31.
+test "the tip passes over a stronger pair that's settled" {
+  var played = Sitting(379, :patient)
+  for _ in 0..5 { played.send(Setup { jiggles: [10; 9] }) }
+  printed = print.develop(played.sheets, 2)
+  expect printed.pairs.map(found => found.pair.first) == [:brow_slant, :brow_height]
+  expect tip(played.sheets, printed, Setup {}, :patient)
+    .starts_with("Brow height and Head tilt go together, but")
+}
