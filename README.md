@@ -14,19 +14,32 @@ It's a web page that draws on 2D canvases, written in Stet. Stet's pages are exp
 2. Send her a sheet of 24 faces. She circles six.
 3. Read the evidence. Each slider has its feature's average, the darkroom subtracts the faces as pictures, and Pairs finds the features that she likes only together. The print is the best guess so far.
 4. Hold still what you've learned, so that her quieter wishes get a say, and send more sheets. Keep a pair swinging while it may be reversed.
-5. Take one portrait. She marks it out of 100, and shows you what she wanted.
+5. Ask her directly with a test strip, to settle a pair's corner or to narrow down a level.
+6. Take one portrait. She marks it out of 100, and shows you what she wanted.
 
 Her mood sets how many wishes she has and how much film you get. The browser keeps your sitting, and a link such as `?sitting=42&mood=fussy` gives a friend the same one.
 
 ## When a pair may be reversed
 
-She half likes a pair's reverse, so a pair can be clear before its corner is. A clear pair is *settled* when its favorite corner's rate leads the diagonally opposite corner's by at least 2 × √(3/16 × (1/m + 1/n)), where m and n are the faces shown in those two corners. Exactly that lead counts. Otherwise it *may be reversed*, and Pairs says so. The print counts such pairs among those that it has printed, and the tip asks you to keep the strongest of those swinging, in place of fine-tuning.
+She half likes a pair's reverse, so a pair can be clear before its corner is. A clear pair is *settled* when its favorite corner's rate leads the diagonally opposite corner's by at least 2 × √(3/16 × (1/m + 1/n)), where m and n are the faces shown in those two corners. Exactly that lead counts. A corner strip settles it too. Otherwise it *may be reversed*, and Pairs says so. The print counts such pairs among those that it has printed. In place of fine-tuning, the tip suggests a corner strip of the strongest of those, or with no strip left, keeping it swinging.
 
-Even a settled pair is sometimes reversed. For a player who jiggles everything for a whole roll, over every number and mood, that was 131 of 5,600 settled pairs, or about one in 43. It ran from one in 106 when she's patient to one in 22 when she's impossible. The other 21,658 printed pairs had the warning, and 4,853 of those were reversed, or about two in nine.
+Even a pair that its counts have settled is sometimes reversed. For a player who jiggles everything for a whole roll, over every number and mood, that was 131 of 5,600 settled pairs, or about one in 43. It ran from one in 106 when she's patient to one in 22 when she's impossible. The other 21,658 printed pairs had the warning, and 4,853 of those were reversed, or about two in nine.
+
+## Test strips
+
+Every sitting has six, under Strips in the darkroom. They use no film, and can be sent until the portrait. A strip is four faces in the current pose, with no jiggle, and she circles the best one, or the earliest of those that tie. An untested feature or pair, or a repeated level, is refused, and that spends nothing.
+
+A *level strip* shows one feature at four levels, lowest first. It rules out each level that's nearer to a rejected face's than to the circled one's, or just as near to an earlier rejected one's. The levels that no strip has ruled out are *open*, and the feature's slider shows them. They're where she wants it *if* she wants it by itself, so if none is open, she doesn't. The print moves a level that's been ruled out to the nearest open one, at any contrast. With none open it goes by the averages, and a printed pair's corner still comes first.
+
+A *corner strip* shows two features at −6 and +6, in the order of the corners under Pairs. It never makes a pair clear, since two separate wishes have a best corner too. But whenever that pair is clear, it's settled, and the corner circled on its latest strip is its favorite.
+
+Strips stay out of the averages, bars, plates, marks, corner counts and the count of faces judged, and later sheets are as they would have been.
+
+Once the film is gone, the tip names the next strip, while one is left. That's the strongest printed pair that may be reversed. Failing that, it's the feature with a "?" or "!", outside the printed pairs, that has the most open levels, two at least. The stronger wins a tie. With no strip to name, "That's all the film" warns of each printed pair that may be reversed.
 
 ## What's kept
 
-The browser keeps the sitting and its sliders. It also keeps the contrast, which starts at 2, is shared by every tab, and carries into the next sitting. The contrast isn't work, so changing it never makes a link or a new sitting warn.
+The browser keeps the sitting, its strips and its sliders. A sitting that was saved before there were strips has all six. It also keeps the contrast, which starts at 2, is shared by every tab, and carries into the next sitting. The contrast isn't work, so changing it never makes a link or a new sitting warn.
 
 There are two limits. A first sitting in which nothing but the contrast has been touched may be forgotten at a reload. And a browser that's killed may lose its last minute of moves.
 
