@@ -377,6 +377,26 @@ test "damaged or full storage doesn't stop the game" {
   expect shows_contrast(tab, 3)
 }
 
+test "a contrast that can't be saved is warned of, and holds until this tab saves another" {
+  warning = "Your changes couldn't be saved on this device."
+  tab = open_sitting(42)
+  tab.set_storage_full(true)
+  for contrast in [4, 3] { tab.type("Contrast", "{contrast}") }
+  wait(30s)
+  expect shows_contrast(tab, 3) and tab.is_visible(warning)
+
+  tab.set_storage_full(false)
+  tab.store(:local, "perfect-smile-contrast", "4")
+  wait(30s)
+  expect shows_contrast(tab, 3)
+
+  tab.type("Contrast", "1")
+  expect shows_contrast(tab, 1) and not tab.is_visible(warning)
+  expect tab.stored(:local, "perfect-smile-contrast") == "1"
+  tab.store(:local, "perfect-smile-contrast", "4")
+  expect shows_contrast(tab, 4)
+}
+
 test "the help opens and closes" {
   tab = open_sitting(42)
   tab.click("How to play")
