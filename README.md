@@ -62,7 +62,7 @@ The claims are in site/src/rules, apart from those in drawing/plate.stet, advice
 - A sitting takes a sheet whenever it has film and no portrait, and at no other time. Only the first portrait counts.
 - A sitting doesn't reveal her taste before the portrait, and no view can take one in a copy, or replay a diary of its own, to find out. It's no secret from a player who opens the same number in another browser.
 - Undo puts back each pose or jiggle that the button moved, and no other slider. Which settings the page gives it is only tested.
-- Everything that's saved goes through one function in game.stet, or the one in evidence.stet that saves the contrast. That the first refuses a tab that's out of date, and that the second leaves the sitting alone, are only tested.
+- Nothing overwrites the sitting but one function in game.stet, which has the check for a tab that's out of date. Whatever else is saved, such as the contrast, goes under another key. That the check refuses such a tab is only tested.
 - A taste has as many wishes as it was asked for, with no feature in two, and the first is for some smile. Of a feature that she likes alone, the nearer level pleases her more. Half of a pair does nothing for her, the whole of it pleases her fully, and its reverse half as much. Just what a miss costs, and adding up the wishes, are only tested.
 - A mark is the share of her displeasure at a blank face that the portrait removes, rounded down, and is 100 exactly when every wish is met. Her ideal face gets 100, a face that she prefers never gets the lower mark, and a feature that she doesn't care about makes no difference to her.
 

@@ -1,5 +1,4 @@
 import widgets/toasts
-import ./evidence
 import ./game
 import ./lobby
 import ./rules/diary { Diary }
@@ -24,8 +23,10 @@ claim never uses Diary.replay except [game.replay_saved, Diary.record_sheet]
 claim never uses Diary.record_sheet except [game.send]
 claim never uses Diary.record_portrait except [game.take_portrait]
 
-// Nothing but the contrast is saved without a check that this tab is up to date.
-claim never uses Storage.set except [game.change_saved, evidence.set_contrast]
+// Nothing overwrites the sitting without a check that this tab is up to date. Any other code can
+// save only by a plain `Storage.set`, and not through a slot, and never under the sitting's key.
+claim never uses Storage.set except [game.change_saved, Storage.set]
+claim before Storage.set(_, key, _) { key != game.storage_key }
 
 view Page() {
   var shows_help = false

@@ -11,12 +11,15 @@ import ./rules/sitting { Mood, Number, Sitting }
 // How long she takes to draw her circles.
 const judging_time = 1800ms
 
+// Where the browser keeps the sitting.
+pub const storage_key = "perfect-smile"
+
 // `setup` is where the sliders are now.
 data Saved { diary: Diary, setup: Setup }
 Saved is Json
 
 var first_visit = fresh(random_number(), :patient)
-live saved = storage.slot("perfect-smile", @first_visit, on.outside_change: settle())
+live saved = storage.slot(storage_key, @first_visit, on.outside_change: settle())
 
 // The sheet that the player has chosen to look at, if it isn't just the latest.
 var chosen_sheet: Int? = none
