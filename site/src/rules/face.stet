@@ -19,6 +19,8 @@ pub table Feature | label: Str    | low: Str   | high: Str | low_look: Str      
   tilt            | "Head tilt"   | "left"     | "right"   | "a head tilt left" | "a head tilt right"
 }
 
+pub Feature is Json
+
 // How the feature looks on this level's side of rest, as in "raised brows".
 pub fn Feature.look(self, level: Int) -> Str {
   if level < 0 { @low_look } else { @high_look }

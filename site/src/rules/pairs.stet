@@ -1,5 +1,6 @@
 // What her choices say about two features at once. A pair that she likes only together hardly shows
 // in either feature's average, since each helps as often as it hurts.
+import json { Json }
 import ./average { Confidence, Share }
 import ./face { Face, Feature, Level }
 import ./sheet { Frame, Sheet }
@@ -7,6 +8,7 @@ import ./taste { pair_level }
 
 // The earlier feature is first, so that a pair has only one name.
 pub data Pair { first: Feature, second: Feature } where Int(first) < Int(second)
+pub Pair is Json
 
 pub fn Pair.has(self, feature: Feature) -> Bool { feature == @first or feature == @second }
 
@@ -82,7 +84,7 @@ fn swings(judged: Sheet, feature: Feature) -> Bool {
 }
 
 // A sheet tests a pair if both features go to both sides of rest on it.
-fn Pair.is_tested_by(self, judged: Sheet) -> Bool {
+pub fn Pair.is_tested_by(self, judged: Sheet) -> Bool {
   swings(judged, @first) and swings(judged, @second)
 }
 
