@@ -19,7 +19,7 @@ import ./words
 claim never uses sheet.judge except [Diary.replay]
 claim never uses taste.invent except [Diary.replay]
 claim never uses Sitting.take_portrait except [Diary.replay]
-claim never uses Diary.replay except [game.replay_saved, Diary.record_sheet]
+claim never uses Diary.replay except [game.replay_saved, Diary.record_sheet, Diary.record_strip]
 claim never uses Diary.record_sheet except [game.send]
 claim never uses Diary.record_portrait except [game.take_portrait]
 

@@ -1,4 +1,4 @@
-type Move = send(Setup) | take_portrait(Face)
+type Move = send(Setup) | send_strip(Request) | take_portrait(Face)
 
 test "a saved diary replays to the sitting that was played" (
   number: Number,
@@ -11,6 +11,10 @@ test "a saved diary replays to the sitting that was played" (
       :send(setup) => {
         played.send(setup)
         diary.record_sheet(setup)
+      }
+      :send_strip(request) => {
+        if request.question.refusal(played.sheets) is none { played.send_strip(request) }
+        diary.record_strip(request)
       }
       :take_portrait(pose) => {
         played.take_portrait(pose)
@@ -25,4 +29,25 @@ test "a saved diary replays to the sitting that was played" (
 test "a diary that has been padded by hand gets no extra film" {
   padded = Diary { number: 1, mood: :fussy, sent: List.filled(20, Setup {}) }
   expect padded.replay().sheets.size == 6
+}
+
+const everything = Setup { jiggles: [10; 9] }
+const smile_strip = Request { question: :levels(:smile, [3, 5, 7, 9]), pose: Face {} }
+
+test "there are six strips, even in a diary that has been padded by hand" {
+  var diary = Diary(8, :patient)
+  diary.record_sheet(everything)
+  for _ in 0..7 { diary.record_strip(smile_strip) }
+  expect diary.strips.size == 6 and diary.replay().sheets_left() == 7
+  expect Diary { ..diary, strips: List.filled(20, smile_strip) }.replay().strips.size == 6
+}
+
+test "a strip that's refused, or comes after the portrait, spends nothing" {
+  var diary = Diary(8, :patient)
+  diary.record_strip(smile_strip)
+  diary.record_sheet(everything)
+  diary.record_strip(Request { ..smile_strip, question: :levels(:smile, [4, 4, 6, 8]) })
+  diary.record_portrait(Face {})
+  diary.record_strip(smile_strip)
+  expect diary.replay().strips_left() == 6
 }

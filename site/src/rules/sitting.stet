@@ -1,8 +1,9 @@
-// One whole game: some sheets, and then a portrait.
+// One whole game: some sheets and test strips, and then a portrait.
 import json { Json }
 import random
 import ./face { Face }
 import ./sheet { Setup, Sheet, sheet_size }
+import ./strip { Request, Strip }
 import ./taste { PairCount, SingleCount, Taste }
 
 pub table Mood | label: Str   | singles: SingleCount | pairs: PairCount | film: Int {
@@ -13,6 +14,8 @@ pub table Mood | label: Str   | singles: SingleCount | pairs: PairCount | film: 
 
 pub Mood is Json
 
+pub const strip_count = 6
+
 pub const last_number = 9999
 
 // A sitting's number and her mood settle everything that's random in it.
@@ -22,18 +25,20 @@ pub type Sitting {
   pub readonly number: Number,
   pub readonly mood: Mood,
   pub readonly sheets: List<Sheet>,
+  pub readonly strips: List<Strip>,
   pub readonly portrait: Face?,
   taste: Taste,
 }
-  // One taste explains every sheet of the sitting.
+  // One taste explains every sheet and strip of the sitting.
   claim every judged in @sheets { sheet.follows(judged.frames, @taste) }
-  claim @sheets.size <= @mood.film
+  claim every judged in @strips { judged.follows(@taste) }
+  claim @sheets.size <= @mood.film and @strips.size <= 6
 
   // So a friend who opens the link faces the same taste, and so does the player after a reload.
   claim @taste == taste_for(@number, @mood)
 
 pub fn Sitting.new(number: Number, mood: Mood) -> Sitting {
-  Sitting { number, mood, sheets: [], portrait: none, taste: taste_for(number, mood) }
+  Sitting { number, mood, sheets: [], strips: [], portrait: none, taste: taste_for(number, mood) }
 }
 
 fn taste_for(number: Number, mood: Mood) -> Taste {
@@ -54,13 +59,20 @@ pub spec fn Sitting.has_shot(self, index: Int, setup: Setup) -> Bool {
   0 <= index < @sheets.size and @sheets[index] == shoot(@number, @taste, index, setup)
 }
 
-// It's the same sitting, later on: her taste and the sheets that she had judged are as they were.
+// The strip at this place is her answer to this request.
+pub spec fn Sitting.has_answered(self, index: Int, request: Request) -> Bool {
+  0 <= index < @strips.size and @strips[index] == strip.judge(@taste, request)
+}
+
+// It's the same sitting, later on: her taste and all that she had judged are as they were.
 pub spec fn Sitting.continues(self, earlier: Sitting) -> Bool {
   @number == earlier.number
     and @mood == earlier.mood
     and @taste == earlier.taste
     and @sheets.size >= earlier.sheets.size
     and every i, judged in earlier.sheets { @sheets[i] == judged }
+    and @strips.size >= earlier.strips.size
+    and every i, judged in earlier.strips { @strips[i] == judged }
 }
 
 pub fn Sitting.sheets_left(self) -> Int { @mood.film - @sheets.size }
@@ -85,6 +97,25 @@ pub fn Sitting.send(edit self, setup: Setup) {
 
   if not @can_send() { return }
   @sheets.push(shoot(@number, @taste, @sheets.size, setup))
+}
+
+pub fn Sitting.strips_left(self) -> Int { strip_count - @strips.size }
+
+pub fn Sitting.can_send_strip(self) -> Bool { @portrait is none and @strips_left() > 0 }
+
+// Has her judge a strip. This does nothing once the strips or the sitting are finished.
+pub fn Sitting.send_strip(edit self, request: Request) {
+  spec before = old self
+  claim identical(self, Sitting { ..before, strips: @strips })
+  claim if before.portrait is none and before.strips.size < 6 {
+    @strips.size == before.strips.size + 1
+      and @strips[..before.strips.size] == before.strips
+      and @has_answered(before.strips.size, request)
+  } else {
+    identical(self, before)
+  }
+
+  if @can_send_strip() { @strips.push(strip.judge(@taste, request)) }
 }
 
 // Only the first portrait counts.

@@ -74,3 +74,18 @@ fn fingerprint(mood: Mood) -> Int {
 test "old sittings give the faces, circles and marks that they always have" {
   expect Mood.all.map(fingerprint) == [343833622, 834997740, 380662394]
 }
+
+test "later sheets are as they would have been with no strips" (
+  number: Number,
+  mood: Mood,
+  requests: [Request; 3],
+) {
+  var plain = Sitting(number, mood), asked = Sitting(number, mood)
+  for request in requests {
+    asked.send_strip(request)
+    asked.send(everything)
+    plain.send(everything)
+  }
+
+  expect asked.sheets == plain.sheets and asked.strips_left() == 3
+}
