@@ -12,7 +12,7 @@ test "the tip doesn't take half of a printed pair for a feature that she likes a
   setup.pose = posed([(:brow_height, 6)])
   setup.jiggles[Int(Feature.brow_height)] = 0
   for _ in 0..3 { played.send(setup) }
-  printed = print.develop(played.sheets, 2)
+  printed = print.develop(played.sheets, [], 2)
   expect printed.is_paired(:smirk) and average.reading(played.sheets, :smirk)?.confidence == :clear
 
   everything = Setup { jiggles: [10; 9] }
@@ -32,7 +32,7 @@ test "fine-tuning waits for every printed pair to settle, and the other tips com
   var played = Sitting(number, mood)
   while played.can_send() {
     played.send(Setup { jiggles: [10; 9] })
-    printed = print.develop(played.sheets, 2)
+    printed = print.develop(played.sheets, [], 2)
     given = tip(played.sheets, printed, Setup {}, mood)
     if not played.can_send() {
       expect given.starts_with("That’s all the film.")
@@ -48,7 +48,7 @@ test "fine-tuning waits for every printed pair to settle, and the other tips com
 test "the tip passes over a stronger pair that's settled" {
   var played = Sitting(379, :patient)
   for _ in 0..5 { played.send(Setup { jiggles: [10; 9] }) }
-  printed = print.develop(played.sheets, 2)
+  printed = print.develop(played.sheets, [], 2)
   expect printed.pairs.map(found => found.pair.first) == [:brow_slant, :brow_height]
   expect tip(played.sheets, printed, Setup {}, :patient)
     .starts_with("Brow height and Head tilt go together, but")

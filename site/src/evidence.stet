@@ -22,8 +22,10 @@ pub live sheets = if game.send.running {
   game.current.sheets
 }
 
+pub live strips = game.current.strips
+
 pub live findings = pairs.findings(@sheets)
-pub live best_guess = print.develop(@sheets, @contrast)
+pub live best_guess = print.develop(@sheets, @strips, @contrast)
 
 // A proof can't see which key a slot writes to. So the slot only reads, and this names the key
 // itself, which lets app.stet prove that it isn't the sitting's.

@@ -1,6 +1,7 @@
 import ./face { Face, Level, posed }
 import ./sheet { Setup, Sheet, sheet_size }
 import ./sitting { Mood, Number, Sitting }
+import ./strip { Request, Strip }
 import ./taste { Taste, Wish }
 
 pub fn likes_smile(level: Level) -> Taste {
@@ -20,4 +21,19 @@ pub fn sheets_after(number: Number, mood: Mood, setups: [Setup]) -> List<Sheet> 
   var played = Sitting(number, mood)
   for setup in [Setup { jiggles: [10; 9] }].repeat(2) + setups { played.send(setup) }
   played.sheets
+}
+
+// A level strip of the smile, as she'd judge it if she wanted just this one.
+pub fn smile_strip(wanted: Level, levels: [Level; 4]) -> Strip {
+  strip.judge(likes_smile(wanted), Request { question: :levels(:smile, levels), pose: Face {} })
+}
+
+pub fn levels_from(low: Level, high: Level) -> List<Level> {
+  List.filled_by(high - low + 1, i => low + i)
+}
+
+pub fn taste_in(number: Number, mood: Mood) -> Taste {
+  var played = Sitting(number, mood)
+  played.take_portrait(Face {})
+  played.revealed_taste() else panic("the portrait has been taken")
 }

@@ -1,8 +1,10 @@
-// The print is the best guess at her ideal that the judged sheets give.
+// The print is the best guess at her ideal that the judged sheets and strips give.
 import ./average { Averages }
 import ./face { Face, Feature, Level, max_level }
+import ./open_levels
 import ./pairs { Finding }
 import ./sheet { Sheet }
+import ./strip { Strip }
 
 // The print starts from the rejected average, and goes this many times the difference toward the
 // circled one. So at 1 it's just the circled average.
@@ -11,7 +13,7 @@ pub type Contrast = Int where 1 <= it <= 4
 // An untested feature is at rest in `face`.
 pub data Print { face: Face, untested: List<Feature>, pairs: List<Finding> }
 
-pub fn develop(sheets: [Sheet], contrast: Contrast) -> Print {
+pub fn develop(sheets: [Sheet], strips: [Strip], contrast: Contrast) -> Print {
   claim every feature: Feature {
     result.untested.has(feature) == every judged in sheets { not average.varies(judged, feature) }
   }
@@ -23,14 +25,15 @@ pub fn develop(sheets: [Sheet], contrast: Contrast) -> Print {
   claim every found in result.pairs { shows(result.face, found) }
 
   claim every feature: Feature {
-    result.is_paired(feature)
-      or result.face.level(feature) == level_alone(sheets, feature, contrast)
+    if not result.is_paired(feature) and average.averages(sheets, feature) is some(found) {
+      is_nearest_open(result.face.level(feature), stretch(found, contrast), strips, feature)
+    }
   }
 
   var guess = Face {}
   for feature in Feature.all {
     if average.averages(sheets, feature) is some(found) {
-      guess.set(feature, stretch(found, contrast))
+      guess.set(feature, nearest_open(stretch(found, contrast), strips, feature))
     }
   }
 
@@ -47,8 +50,15 @@ spec fn shows(shown: Face, found: Finding) -> Bool {
     and shown.level(found.pair.second) == found.favorite.second
 }
 
-spec fn level_alone(sheets: [Sheet], feature: Feature, contrast: Contrast) -> Int {
-  if average.averages(sheets, feature) is some(found) { stretch(found, contrast) } else { 0 }
+// The level is the open one that's nearest to the averages' level. With none open, it's theirs.
+spec fn is_nearest_open(level: Int, averaged: Int, strips: [Strip], feature: Feature) -> Bool {
+  is_any_open = any open: Level { open_levels.is_open(strips, feature, open) }
+  if not is_any_open { return level == averaged }
+  open_levels.is_open(strips, feature, level) and every open: Level {
+    if open_levels.is_open(strips, feature, open) {
+      (level - averaged).abs() <= (open - averaged).abs()
+    }
+  }
 }
 
 spec fn overlap(a: Finding, b: Finding) -> Bool {
@@ -80,6 +90,12 @@ spec fn are_chosen_from(chosen: [Finding], findings: [Finding]) -> Bool {
 fn stretch(found: Averages, contrast: Contrast) -> Level {
   level = found.rejected.mean() + F64(contrast) * found.difference()
   level.round().to_int_clamped(-max_level, max_level)
+}
+
+fn nearest_open(averaged: Level, strips: [Strip], feature: Feature) -> Level {
+  claim is_nearest_open(result, averaged, strips, feature)
+
+  open_levels.of(strips, feature).min_by(open => (open - averaged).abs()) else averaged
 }
 
 // Where two clear pairs share a feature, only the stronger is printed.

@@ -1,5 +1,5 @@
 import ./face { posed }
-import ./helpers { likes_smile, sheet_of, smiles }
+import ./helpers { likes_smile, sheet_of, smile_strip, smiles }
 import ./pairs { Pair }
 import ./sheet { Setup }
 import ./sitting { Mood, Number, Sitting }
@@ -8,13 +8,33 @@ import ./taste { Taste, Wish }
 test "contrast stretches the print away from the rejected average" {
   // The circled faces average 2, and the rejected ones -2.
   sheets = [sheet_of(likes_smile(6), smiles([-4, 2, -2, 0]))]
-  expect develop(sheets, 1).face == posed([(:smile, 2)])
-  expect develop(sheets, 2).face == posed([(:smile, 6)])
-  expect develop(sheets, 4).face == posed([(:smile, 10)])
+  expect develop(sheets, [], 1).face == posed([(:smile, 2)])
+  expect develop(sheets, [], 2).face == posed([(:smile, 6)])
+  expect develop(sheets, [], 4).face == posed([(:smile, 10)])
+}
+
+// At contrasts from 1 to 4, the averages alone put the smile at 2, 6, 10 and 10.
+fn printed_smiles(strips: [Strip]) -> List<Level> {
+  sheets = [sheet_of(likes_smile(6), smiles([-4, 2, -2, 0]))]
+  [1, 2, 3, 4].map(contrast => develop(sheets, strips, contrast).face.level(:smile))
+}
+
+test "a level that's been ruled out moves to the nearest open one, and an open one stays" {
+  expect printed_smiles([smile_strip(6, [1, 6, 9, 10])]) == [4, 6, 7, 7]
+}
+
+test "with no level open, the print goes by the averages" {
+  expect printed_smiles([smile_strip(6, [-6, -2, 2, 6]), smile_strip(-6, [-6, -2, 2, 6])])
+    == [2, 6, 10, 10]
+}
+
+test "a printed pair's corner comes before the open levels" {
+  sheets = sheets_showing(Pair { first: :eyes, second: :smile }, 2)
+  expect develop(sheets, [smile_strip(9, [3, 5, 7, 9])], 2).face.level(:smile) == -6
 }
 
 test "copying the print leaves an untested feature as it was posed" {
-  printed = develop([sheet_of(likes_smile(6), smiles([-4, 2, -2, 0]))], 2)
+  printed = develop([sheet_of(likes_smile(6), smiles([-4, 2, -2, 0]))], [], 2)
   expect printed.untested.size == 8 and not printed.untested.has(:smile)
   expect printed.over(posed([(:smile, -9), (:eyes, 3)])) == posed([(:smile, 6), (:eyes, 3)])
 }
@@ -35,9 +55,9 @@ const eyes_and_lips = Pair { first: :eyes, second: :lips }
 
 test "a pair is printed in its favorite corner once it's clear, and not while it's a hunch" {
   // The circled eyes average 2, and the rejected ones -2/9.
-  hunch = develop(sheets_showing(eyes_and_lips, 1), 1)
+  hunch = develop(sheets_showing(eyes_and_lips, 1), [], 1)
   expect hunch.pairs.is_empty() and hunch.face == posed([(:eyes, 2), (:lips, -2)])
-  clear = develop(sheets_showing(eyes_and_lips, 2), 1)
+  clear = develop(sheets_showing(eyes_and_lips, 2), [], 1)
   expect clear.face == posed([(:eyes, 6), (:lips, -6)])
   expect Feature.all.filter(feature => clear.is_paired(feature)) == [:eyes, :lips]
 }
@@ -55,7 +75,7 @@ test "of two clear pairs that share a feature, only the stronger is printed" {
   sheets = sheets_showing(weaker, 3) + sheets_showing(eyes_and_lips, 4) + sheets_showing(apart, 2)
   expect pairs.findings(sheets).count(found => found.confidence == :clear) == 3
 
-  printed = develop(sheets, 2)
+  printed = develop(sheets, [], 2)
   expect printed.pairs.map(found => found.pair) == [eyes_and_lips, apart]
   expect [Feature.eyes, :lips, :gaze, :blush].map(feature => printed.face.level(feature))
     == [6, -6, 6, -6]
@@ -65,11 +85,11 @@ test "the print doesn't count a pair that may be reversed unless it's printed" {
   // Two sheets give 8 of 12 against 4 of 12, which isn't settled, and a third settles it.
   weaker = Pair { first: :eyes, second: :tilt }
   alone = sheets_showing(weaker, 2)
-  expect develop(alone, 2).unsettled().map(found => found.pair) == [weaker]
+  expect develop(alone, [], 2).unsettled().map(found => found.pair) == [weaker]
 
   both = alone + sheets_showing(eyes_and_lips, 3)
   expect pairs.findings(both).count(found => found.may_be_reversed()) == 1
-  expect develop(both, 2).unsettled().is_empty()
+  expect develop(both, [], 2).unsettled().is_empty()
 }
 
 // The game has to reward thought. These two players see only what a person would.
@@ -81,7 +101,7 @@ fn next_setup(player: Player, game: Sitting) -> Setup {
   var setup = Setup { jiggles: [10; 9] }
   if player == :idle or game.sheets.size < 2 { return setup }
 
-  printed = develop(game.sheets, 2)
+  printed = develop(game.sheets, [], 2)
   for feature in Feature.all {
     is_paired = printed.is_paired(feature)
     is_clear = average.reading(game.sheets, feature)?.confidence == :clear
@@ -97,7 +117,7 @@ fn next_setup(player: Player, game: Sitting) -> Setup {
 fn grade_of_print(player: Player, number: Number, mood: Mood) -> Int {
   var game = Sitting(number, mood)
   while game.can_send() { game.send(next_setup(player, game)) }
-  portrait = develop(game.sheets, 2).face
+  portrait = develop(game.sheets, [], 2).face
   game.take_portrait(portrait)
   game.revealed_taste()?.grade(portrait) else panic("the portrait has been taken")
 }
@@ -125,7 +145,9 @@ fn printed_pairs(mood: Mood, last: Number) -> List<(Finding, Truth)> {
     while game.can_send() { game.send(next_setup(:idle, game)) }
     game.take_portrait(Face {})
     wanted = game.revealed_taste() else panic("the portrait has been taken")
-    for found in develop(game.sheets, 2).pairs { printed.push((found, truth_of(found, wanted))) }
+    for found in develop(game.sheets, [], 2).pairs {
+      printed.push((found, truth_of(found, wanted)))
+    }
   }
 
   printed

@@ -1,12 +1,8 @@
 import random
 import ./face { posed }
-import ./helpers { likes_smile, sheet_of, smiles }
+import ./helpers { likes_smile, sheet_of, smile_strip, smiles }
 
 fn faces_of(request: Request) -> List<Face> { places.map(place => request.face(place)) }
-
-fn smile_strip(wanted: Level, levels: [Level; 4]) -> Strip {
-  judge(likes_smile(wanted), Request { question: :levels(:smile, levels), pose: Face {} })
-}
 
 test "a level strip has its levels lowest first, in the pose" {
   request = Request {
