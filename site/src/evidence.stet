@@ -24,7 +24,7 @@ pub live sheets = if game.send.running {
 
 pub live strips = game.current.strips
 
-pub live findings = pairs.findings(@sheets)
+pub live findings = pairs.findings(@sheets, @strips)
 pub live best_guess = print.develop(@sheets, @strips, @contrast)
 
 // A proof can't see which key a slot writes to. So the slot only reads, and this names the key

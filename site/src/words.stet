@@ -34,10 +34,14 @@ pub fn pairing(pair: Pair, found: Finding?) -> Text {
     else return "{names} are untested as a pair. Jiggle each to both sides of 0 on the same sheet."
   favorite = pair.describe(finding.favorite)
   doubt = if finding.may_be_reversed() { " It may be the other way round." } else { "" }
+  choice =
+    finding.chosen.map(corner => " On a test strip she chose {pair.describe(corner)}.") else ""
   match finding.confidence {
+    // The favorite is then the strip's corner, which needn't be the one that's circled most.
+    :clear if finding.chosen is not none => "These go together!{choice}"
     :clear => "These go together! She circles {favorite} most often.{doubt}"
-    :hunch => "A hunch, which may be chance: she circles {favorite} most often."
-    :unclear => "There’s no sign yet that {names} go together."
+    :hunch => "A hunch, which may be chance: she circles {favorite} most often.{choice}"
+    :unclear => "There’s no sign yet that {names} go together.{choice}"
   }
 }
 

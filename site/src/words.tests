@@ -19,3 +19,18 @@ test lean {
   :eyes, reading_of(52, :clear), false   => "wider! +5.2"
   :eyes, reading_of(-12, :clear), true   => "in a pair! −1.2"
 }
+
+fn pairing_after_strip(confidence: Confidence, favorite: pairs.Corner) -> Text {
+  pair = Pair { first: :gaze, second: :lips }
+  shares = [average.Share { shown: 9, circled: 2 }; 4]
+  pairing(pair, Finding { pair, shares, favorite, strength: 9.9, confidence, chosen: :low_high })
+}
+
+test "Pairs says what she chose on a strip, whether or not the pair is clear" {
+  choice = "On a test strip she chose a glance left with an open mouth."
+  expect pairing_after_strip(:clear, :low_high) == "These go together! {choice}"
+  expect pairing_after_strip(:hunch, :high_low)
+    == "A hunch, which may be chance: she circles a glance right with tight lips most often. {choice}"
+  expect pairing_after_strip(:unclear, :high_low)
+    == "There’s no sign yet that Gaze and Lips go together. {choice}"
+}

@@ -4,6 +4,7 @@ import json { Json }
 import ./average { Confidence, Share }
 import ./face { Face, Feature, Level }
 import ./sheet { Frame, Sheet }
+import ./strip { Strip }
 import ./taste { pair_level }
 
 // The earlier feature is first, so that a pair has only one name.
@@ -88,12 +89,14 @@ pub fn Pair.is_tested_by(self, judged: Sheet) -> Bool {
   swings(judged, @first) and swings(judged, @second)
 }
 
+// `chosen` is the corner that she circled on the pair's latest corner strip.
 pub data Finding {
   pair: Pair,
   shares: [Share; 4],
   favorite: Corner,
   strength: F64,
   confidence: Confidence,
+  chosen: Corner?,
 }
 
 pub fn Finding.share(self, corner: Corner) -> Share { @shares[Int(corner)] }
@@ -101,16 +104,18 @@ pub fn Finding.share(self, corner: Corner) -> Share { @shares[Int(corner)] }
 // She half likes a pair's reverse, so being sure of a pair isn't being sure of its corner. A clear
 // pair is settled when this is false.
 pub fn Finding.may_be_reversed(self) -> Bool {
-  claim if result { @confidence == :clear }
+  claim if result { @confidence == :clear and @chosen is none }
 
-  // No pair is settled while its reverse is circled just as often, or has never been shown.
+  // Only a strip settles a pair whose reverse is circled just as often, or has never been shown.
   spec best = @share(@favorite)
   spec across = @share(@favorite.reversed())
-  claim if @confidence == :clear and not result {
+  claim if @confidence == :clear and @chosen is none and not result {
     best.circled * across.shown > across.circled * best.shown
   }
 
-  @confidence == :clear and not is_well_ahead(@share(@favorite), @share(@favorite.reversed()))
+  @confidence == :clear
+    and @chosen is none
+    and not is_well_ahead(@share(@favorite), @share(@favorite.reversed()))
 }
 
 // Whether one rate leads the other by at least 2 × √(3/16 × (1/m + 1/n)). Both sides are multiplied
@@ -122,7 +127,7 @@ fn is_well_ahead(ahead: Share, behind: Share) -> Bool {
 }
 
 // This is none for a pair that's untested.
-pub fn finding(sheets: [Sheet], pair: Pair) -> Finding? {
+pub fn finding(sheets: [Sheet], strips: [Strip], pair: Pair) -> Finding? {
   claim (result is not none)
     == any judged in sheets { swings(judged, pair.first) and swings(judged, pair.second) }
 
@@ -130,8 +135,13 @@ pub fn finding(sheets: [Sheet], pair: Pair) -> Finding? {
     found.pair == pair and are_corners(found.shares, evidence_on(sheets, pair), pair)
   }
 
+  claim if result is some(found) { is_latest_choice(found.chosen, strips, pair) }
   claim if result is some(found) {
-    every other in found.shares { rate(other) <= rate(found.share(found.favorite)) }
+    if found.confidence == :clear and found.chosen is some(corner) {
+      found.favorite == corner
+    } else {
+      every other in found.shares { rate(other) <= rate(found.share(found.favorite)) }
+    }
   }
 
   // No pair gets a mark on the strength of a corner that she has never been shown.
@@ -156,12 +166,33 @@ pub fn finding(sheets: [Sheet], pair: Pair) -> Finding? {
   same = (shares[Int(Corner.high_high)], shares[Int(Corner.low_low)])
   opposite = (shares[Int(Corner.high_low)], shares[Int(Corner.low_high)])
   strength = max(crossover(same, opposite), crossover(opposite, same))
-  favorite =
+  most_circled =
     Corner.all.max_by(corner => rate(shares[Int(corner)])) else panic("there are four corners")
 
   // There are 36 pairs for chance to favor, so a pair needs more evidence than one feature does.
   confidence = average.confidence_in(strength, hunch_at: 2.3, clear_at: 3.3)
-  Finding { pair, shares, favorite, strength, confidence }
+
+  // Two separate wishes have a best corner too, so a strip counts only for a pair that's clear.
+  chosen = latest_choice(strips, pair)
+  favorite = if confidence == :clear and chosen is some(corner) { corner } else { most_circled }
+  Finding { pair, shares, favorite, strength, confidence, chosen }
+}
+
+fn latest_choice(strips: [Strip], pair: Pair) -> Corner? {
+  claim is_latest_choice(result, strips, pair)
+
+  latest = try strips.last_where(judged => judged.request.question == :corners(pair))
+  Corner.all[latest.circled]
+}
+
+// The circled face of the pair's last corner strip is in this corner, or there's no such strip.
+spec fn is_latest_choice(chosen: Corner?, strips: [Strip], pair: Pair) -> Bool {
+  corner = chosen else return every judged in strips { judged.request.question != :corners(pair) }
+  any at, judged in strips {
+    judged.request.question == :corners(pair)
+      and is_in(corner, pair, judged.request.face(judged.circled))
+      and every later in at + 1..strips.size { strips[later].request.question != :corners(pair) }
+  }
 }
 
 // Every face on the judged sheets where both features swung.
@@ -222,15 +253,15 @@ fn pooled(shares: (Share, Share)) -> Share {
 }
 
 // Every pair that has been tested, with the strongest first.
-pub fn findings(sheets: [Sheet]) -> List<Finding> {
-  claim every found in result { identical(finding(sheets, found.pair), some(found)) }
+pub fn findings(sheets: [Sheet], strips: [Strip]) -> List<Finding> {
+  claim every found in result { identical(finding(sheets, strips, found.pair), some(found)) }
   claim every pair: Pair {
-    finding(sheets, pair) is none or any found in result { found.pair == pair }
+    finding(sheets, strips, pair) is none or any found in result { found.pair == pair }
   }
 
   claim every later in 0..result.size {
     every earlier in 0..later { result[earlier].strength >= result[later].strength }
   }
 
-  all().filter_map(pair => finding(sheets, pair)).sorted_by(found => -found.strength)
+  all().filter_map(pair => finding(sheets, strips, pair)).sorted_by(found => -found.strength)
 }

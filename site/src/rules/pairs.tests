@@ -2,6 +2,7 @@ import ./face { posed }
 import ./helpers { sheet_of, sheets_after }
 import ./sheet { Setup }
 import ./sitting { Mood, Number }
+import ./strip { Request }
 import ./taste { Taste, Wish }
 
 const eyes_and_smirk = Pair { first: :eyes, second: :smirk }
@@ -27,19 +28,19 @@ test "a pair that the averages miss shows in its corners" {
   sheets = [sheet_of(wanting([:together(:eyes, :smirk)]), every_corner())].repeat(2)
   expect average.averages(sheets, :eyes)?.difference() == 0.0
 
-  found = finding(sheets, eyes_and_smirk) else panic("both features swung")
+  found = finding(sheets, [], eyes_and_smirk) else panic("both features swung")
   expect found.share(:high_low) == Share { shown: 12, circled: 6 }
   expect found.share(:high_high) == Share { shown: 12, circled: 0 }
 
   // The diagonals' rates are a half and nothing, and chance's deviation is √(3/16 × 2/24) = 1/8.
   expect found.strength.is_near(4.0, 0.000001) and found.confidence == :clear
-  expect findings(sheets) == [found]
+  expect findings(sheets, []) == [found]
 }
 
 test "one sheet of that pair is only a hunch, and sheets that don't test it add nothing" {
   wanted = wanting([:together(:eyes, :smirk)])
   one_sided = sheet_of(wanted, mixes([(6, -6), (6, 6), (2, -2)]))
-  found = finding([one_sided, sheet_of(wanted, every_corner()), one_sided], eyes_and_smirk)
+  found = finding([one_sided, sheet_of(wanted, every_corner()), one_sided], [], eyes_and_smirk)
     else panic("both features swung")
   expect found.shares.map(share => (share.circled, share.shown)) == [(3, 6), (0, 6), (0, 6), (3, 6)]
 
@@ -49,7 +50,7 @@ test "one sheet of that pair is only a hunch, and sheets that don't test it add 
 
 test "two features that she likes separately aren't taken for a pair" {
   sheets = [sheet_of(wanting([:alone(:eyes), :alone(:smirk)]), every_corner())].repeat(6)
-  found = finding(sheets, eyes_and_smirk) else panic("both features swung")
+  found = finding(sheets, [], eyes_and_smirk) else panic("both features swung")
   expect found.favorite == :high_low and found.confidence == :unclear
   expect eyes_and_smirk.describe(found.favorite) == "wide eyes with a smirk left"
 }
@@ -59,13 +60,50 @@ test "a pair is untested until both features swing both ways on one sheet" {
   only_eyes = sheet_of(wanted, mixes([(6, 0), (-6, 0)]))
   only_smirk = sheet_of(wanted, mixes([(0, 6), (0, -6)]))
   one_sided = sheet_of(wanted, mixes([(6, 2), (-6, 8)]))
-  expect findings([only_eyes, only_smirk, one_sided]) == []
+  expect findings([only_eyes, only_smirk, one_sided], []) == []
 }
 
 test "a face with either feature at rest is in no corner" {
   judged = sheet_of(wanting([:alone(:eyes)]), mixes([(0, 6), (6, 0), (3, 3), (-3, -3)]))
-  found = finding([judged], eyes_and_smirk) else panic("both features swung")
+  found = finding([judged], [], eyes_and_smirk) else panic("both features swung")
   expect found.shares.map(share => share.shown) == [0, 6, 6, 0] and found.strength == 0.0
+}
+
+// A corner strip on which she circles this corner.
+fn choosing(pair: Pair, corner: Corner) -> Strip {
+  wanted = Taste {
+    ideal: pair.posed(Face {}, corner),
+    wishes: [Wish { liking: :together(pair.first, pair.second), weight: 1 }],
+  }
+
+  strip.judge(wanted, Request { question: :corners(pair), pose: Face {} })
+}
+
+test "a strip that's sent for a hunch settles the pair once it's clear, and not before" {
+  corner = each(Corner.all)
+  judged = sheet_of(wanting([:together(:eyes, :smirk)]), every_corner())
+  strips = [choosing(eyes_and_smirk, corner)]
+
+  hunch = finding([judged], [], eyes_and_smirk) else panic("both features swung")
+  expect hunch.confidence == :hunch
+  expect finding([judged], strips, eyes_and_smirk) == Finding { ..hunch, chosen: corner }
+
+  clear = finding([judged, judged], [], eyes_and_smirk) else panic("both features swung")
+  settled = finding([judged, judged], strips, eyes_and_smirk) else panic("both features swung")
+  expect settled == Finding { ..clear, favorite: corner, chosen: corner }
+  expect clear.may_be_reversed() and not settled.may_be_reversed()
+}
+
+test "only the pair's own latest strip counts" {
+  sheets = [sheet_of(wanting([:together(:eyes, :smirk)]), every_corner())].repeat(2)
+  strips = [
+    choosing(eyes_and_smirk, :high_low),
+    choosing(eyes_and_smirk, :low_low),
+    choosing(Pair { first: :eyes, second: :tilt }, :high_high),
+  ]
+
+  expect finding(sheets, strips, eyes_and_smirk)?.favorite == :low_low
+  expect finding(sheets, strips[2..], eyes_and_smirk) == finding(sheets, [], eyes_and_smirk)
 }
 
 // A pair with these circles and faces in its favorite corner and in the opposite one. Neither of
@@ -79,7 +117,7 @@ fn pair_with(
   var shares = [Share { shown: 24 }; 4]
   shares[Int(favorite)] = Share { circled: best.0, shown: best.1 }
   shares[3 - Int(favorite)] = Share { circled: across.0, shown: across.1 }
-  Finding { pair: eyes_and_smirk, shares, favorite, strength: 4.0, confidence }
+  Finding { pair: eyes_and_smirk, shares, favorite, strength: 4.0, confidence, chosen: none }
 }
 
 test "a lead of exactly what's needed settles a pair, and one circle fewer doesn't" {
@@ -145,7 +183,7 @@ test "the findings of a real sitting agree with a plain count" (
   setups: [Setup; 2],
 ) {
   sheets = sheets_after(number, mood, setups)
-  listed = findings(sheets)
+  listed = findings(sheets, [])
   expect listed.size == all().count(pair => not plain_corners(sheets, pair).is_empty())
   expect listed.map(found => -found.strength).is_sorted()
   for found in listed {

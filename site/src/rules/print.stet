@@ -19,7 +19,7 @@ pub fn develop(sheets: [Sheet], strips: [Strip], contrast: Contrast) -> Print {
   }
 
   claim every feature in result.untested { result.face.level(feature) == 0 }
-  claim are_chosen_from(result.pairs, pairs.findings(sheets))
+  claim are_chosen_from(result.pairs, pairs.findings(sheets, strips))
 
   // No pair is spoiled by another, or by the averages.
   claim every found in result.pairs { shows(result.face, found) }
@@ -37,7 +37,7 @@ pub fn develop(sheets: [Sheet], strips: [Strip], contrast: Contrast) -> Print {
     }
   }
 
-  clear = clear_pairs(sheets)
+  clear = clear_pairs(sheets, strips)
   for found in clear { guess = found.pair.posed(guess, found.favorite) }
 
   untested = Feature.all.filter(feature => average.averages(sheets, feature) is none)
@@ -99,11 +99,11 @@ fn nearest_open(averaged: Level, strips: [Strip], feature: Feature) -> Level {
 }
 
 // Where two clear pairs share a feature, only the stronger is printed.
-fn clear_pairs(sheets: [Sheet]) -> List<Finding> {
-  claim are_chosen_from(result, pairs.findings(sheets))
+fn clear_pairs(sheets: [Sheet], strips: [Strip]) -> List<Finding> {
+  claim are_chosen_from(result, pairs.findings(sheets, strips))
 
   var clear = List<Finding>()
-  findings = pairs.findings(sheets)
+  findings = pairs.findings(sheets, strips)
   for at, found in findings {
     invariant are_chosen_from(clear, findings[..at])
 

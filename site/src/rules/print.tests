@@ -73,7 +73,7 @@ test "of two clear pairs that share a feature, only the stronger is printed" {
 
   apart = Pair { first: :gaze, second: :blush }
   sheets = sheets_showing(weaker, 3) + sheets_showing(eyes_and_lips, 4) + sheets_showing(apart, 2)
-  expect pairs.findings(sheets).count(found => found.confidence == :clear) == 3
+  expect pairs.findings(sheets, []).count(found => found.confidence == :clear) == 3
 
   printed = develop(sheets, [], 2)
   expect printed.pairs.map(found => found.pair) == [eyes_and_lips, apart]
@@ -88,7 +88,7 @@ test "the print doesn't count a pair that may be reversed unless it's printed" {
   expect develop(alone, [], 2).unsettled().map(found => found.pair) == [weaker]
 
   both = alone + sheets_showing(eyes_and_lips, 3)
-  expect pairs.findings(both).count(found => found.may_be_reversed()) == 1
+  expect pairs.findings(both, []).count(found => found.may_be_reversed()) == 1
   expect develop(both, [], 2).unsettled().is_empty()
 }
 

@@ -48,7 +48,7 @@ pub spec fn Question.is_fair(self, sheets: [Sheet]) -> Bool {
         every earlier in 0..later { levels[earlier] != levels[later] }
       }
     }
-    :corners(pair) => pairs.finding(sheets, pair) is not none
+    :corners(pair) => pairs.finding(sheets, [], pair) is not none
   }
 }
 
