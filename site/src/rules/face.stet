@@ -7,6 +7,8 @@ pub const max_level = 10
 // Zero is the feature at rest.
 pub type Level = Int where -max_level <= it <= max_level
 
+pub const all_levels: List<Level> = List.filled_by(2 * max_level + 1, i => i - max_level)
+
 pub table Feature | label: Str    | low: Str   | high: Str | low_look: Str      | high_look: Str {
   brow_height     | "Brow height" | "lower"    | "higher"  | "lowered brows"    | "raised brows"
   brow_slant      | "Brow slant"  | "sterner"  | "softer"  | "stern brows"      | "soft brows"

@@ -1,7 +1,8 @@
 // What her level strips say about a feature, if she wants it by itself. This goes by her circles,
 // and not by her taste.
+import ./average { Reading }
 import ./face { Feature, Level, max_level }
-import ./strip { Place, Strip }
+import ./strip { Place, Strip, strip_size }
 
 // The levels that no strip has ruled out, from the lowest to the highest.
 pub fn of(strips: [Strip], feature: Feature) -> List<Level> {
@@ -10,12 +11,7 @@ pub fn of(strips: [Strip], feature: Feature) -> List<Level> {
     every earlier in 0..later { result[earlier] < result[later] }
   }
 
-  var open = List<Level>()
-  for level in -max_level..=max_level {
-    if not strips.any(judged => rules_out(judged, feature, level)) { open.push(level) }
-  }
-
-  open
+  face.all_levels.filter(level => not strips.any(judged => rules_out(judged, feature, level)))
 }
 
 // On no level strip of the feature is this level nearer to a rejected face's than to the circled
@@ -38,4 +34,26 @@ fn rules_out(judged: Strip, feature: Feature, level: Level) -> Bool {
   if tested != feature { return false }
   strip.places.min_by(place => (judged.request.face(place).level(feature) - level).abs())
     != judged.circled
+}
+
+// Four levels for the feature's next strip. They're spread over its open levels, or just those on
+// the side that she leans to, and include them all once there are few enough.
+pub fn suggest(open: [Level], reading: Reading?) -> [Level; strip_size] {
+  lean = if reading is some(found) and found.confidence != :unclear {
+    found.averages.difference()
+  } else {
+    0.0
+  }
+
+  likely = open.filter(level => F64(level) * lean > 0.0)
+  if likely.size >= strip_size { return spread_over(likely) }
+  if open.size >= strip_size { return spread_over(open) }
+  lowest = open.first() else return spread_over(face.all_levels)
+  spread_over(face.all_levels.filter(level => level >= min(lowest, max_level - 3))[..strip_size])
+}
+
+// The middle of each quarter.
+fn spread_over(levels: [Level]) -> [Level; strip_size] {
+  size = levels.size
+  [levels[size / 8], levels[3 * size / 8], levels[5 * size / 8], levels[7 * size / 8]]
 }

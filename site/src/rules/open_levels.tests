@@ -1,3 +1,4 @@
+import ./average { Averages, Confidence, Tally }
 import ./face { Face }
 import ./helpers { levels_from, smile_strip, taste_in }
 import ./sitting { Mood, Number, Sitting }
@@ -34,4 +35,39 @@ test "the level that she wants by itself stays open, in any pose" (
   }
 
   expect of(played.strips, feature).has(wanted.ideal.level(feature))
+}
+
+fn leaning(difference: Int, confidence: Confidence) -> Reading {
+  averages = Averages {
+    circled: Tally { count: 1, total: difference },
+    rejected: Tally { count: 3, total: 0 },
+  }
+
+  Reading { averages, confidence, strength: 9.9 }
+}
+
+test suggest {
+  face.all_levels, none                    => [-8, -3, 3, 8]
+  face.all_levels, leaning(1, :unclear)    => [-8, -3, 3, 8]
+  face.all_levels, leaning(1, :hunch)      => [2, 4, 7, 9]
+  face.all_levels, leaning(-1, :clear)     => [-9, -7, -4, -2]
+  levels_from(-10, 3), leaning(1, :clear)  => [-9, -5, -2, 2]
+  levels_from(-7, -6), leaning(-1, :clear) => [-7, -6, -5, -4]
+  levels_from(9, 10), leaning(1, :clear)   => [7, 8, 9, 10]
+  [], leaning(1, :clear)                   => [-8, -3, 3, 8]
+}
+
+test "the suggested levels differ, and narrow the open ones whichever she wants" {
+  reading = leaning(each(-1, 0, 1), :clear)
+  for low in face.all_levels {
+    for high in low..=max_level {
+      open = levels_from(low, high)
+      suggested = suggest(open, reading)
+      expect Set.of(suggested).size == 4
+      for wanted in open {
+        left = of([smile_strip(wanted, suggested)], :smile).filter(level => open.has(level))
+        expect if open.size <= 4 { left == [wanted] } else { left.size <= open.size - 3 }
+      }
+    }
+  }
 }
