@@ -46,37 +46,12 @@ li :global(canvas) { transition: filter 0.5s }
 /* Dimming hides a blush, so the pointer lifts it from one frame, and the keyboard from the sheet. */
 .rejected:hover, .film:focus-visible { --dimming: none }
 
-.pencil {
-  position: absolute;
-  z-index: 1;
-  top: -5%;
-  left: -3%;
-  width: 106%;
-  height: auto;
-  overflow: visible;
-  fill: none;
-  stroke: #ff3526;
-  stroke-linecap: round;
-  stroke-width: 4.2;
-  filter: drop-shadow(0 1px 1px rgb(0 0 0 / 0.6));
-  pointer-events: none;
-}
-
 @media (prefers-reduced-motion: no-preference) {
   .fresh { animation: develop 0.5s ease-out }
-
-  .fresh .pencil path {
-    stroke-dasharray: 1 2;
-    animation: circle 0.28s ease-in-out backwards;
-  }
 }
 
 @keyframes develop {
   from { filter: brightness(2.2) contrast(0.4) }
-}
-
-@keyframes circle {
-  from { stroke-dashoffset: 1.05 }
 }
 
 @media (width < 44rem) {

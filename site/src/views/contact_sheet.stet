@@ -8,6 +8,7 @@ import ../remarks
 import ../rules/sheet { Sheet, sheet_size }
 import ../words
 import ./canvas { Canvas }
+import ./pencil_circle { PencilCircle }
 import ./speech { Speech }
 
 const frame_pixels = 220
@@ -91,20 +92,10 @@ view Judged(judged: Sheet, is_fresh: Bool) {
           label="{if frame.is_circled { "Circled" } else { "Rejected" }}: {words.describe(frame.face)}"
         />
         <span class="edge">"{i + 1}"</span>
-        if @circled.find(i + 1) is some(order) { <PencilCircle order={order} turn={i * 67 % 360}/> }
+        if @circled.find(i + 1) is some(order) {
+          <PencilCircle order={order} turn={i * 67 % 360} is_fresh={is_fresh}/>
+        }
       </li>
     }
   </ol>
-}
-
-// She draws the circles one after another, and starts each at a different angle.
-view PencilCircle(order: Int, turn: Int) {
-  <svg class="pencil" viewBox="-50 -50 100 100" aria-hidden="true">
-    <path
-      d="M-14 -42 C14 -52 45 -32 46 -2 C47 28 22 46 -4 45 C-32 44 -48 20 -45 -6 C-42 -32 -16 -48 20 -36"
-      pathLength="1"
-      transform="rotate({turn})"
-      style.animation-delay="{450 + 200 * order}ms"
-    />
-  </svg>
 }
