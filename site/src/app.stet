@@ -4,6 +4,7 @@ import ./lobby
 import ./rules/diary { Diary }
 import ./rules/sheet
 import ./rules/sitting { Sitting }
+import ./rules/strip
 import ./rules/taste
 import ./views/contact_sheet { ContactSheet }
 import ./views/darkroom { Darkroom }
@@ -13,14 +14,16 @@ import ./views/studio { Studio }
 import ./views/verdict { Verdict }
 import ./words
 
-// Every sheet on the page comes from replaying the saved diary, and so does every taste. No view
-// can get a free sheet or a look at her taste from a copy of the sitting, or from a diary of its
-// own.
+// Every sheet and strip on the page comes from replaying the saved diary, and so does every taste.
+// No view can get a free answer or a look at her taste from a copy of the sitting, or from a diary
+// of its own.
 claim never uses sheet.judge except [Diary.replay]
+claim never uses strip.judge except [Diary.replay]
 claim never uses taste.invent except [Diary.replay]
 claim never uses Sitting.take_portrait except [Diary.replay]
 claim never uses Diary.replay except [game.replay_saved, Diary.record_sheet, Diary.record_strip]
 claim never uses Diary.record_sheet except [game.send]
+claim never uses Diary.record_strip except [game.send_strip]
 claim never uses Diary.record_portrait except [game.take_portrait]
 
 // Nothing overwrites the sitting without a check that this tab is up to date. Any other code can

@@ -410,7 +410,7 @@ test "every screen fits a small phone" {
   tab.resize(340, 700)
   send_sheet(tab)
   expect not tab.overflows_horizontally(css("html, .panel"))
-  tab.click(css(".baths [role=tab]:last-of-type"))
+  open_pairs(tab)
   expect not tab.overflows_horizontally(css("html, .panel"))
   take_portrait(tab)
   expect not tab.overflows_horizontally(css("html, .panel"))

@@ -7,6 +7,7 @@ import ./rules/diary { Diary }
 import ./rules/face { Face, Feature, Level, feature_count }
 import ./rules/sheet { Amount, Setup }
 import ./rules/sitting { Mood, Number, Sitting }
+import ./rules/strip { Question, Request }
 
 // How long she takes to draw her circles.
 const judging_time = 1800ms
@@ -77,6 +78,7 @@ pub fn start(number: Number, mood: Mood) -> ignorable Bool {
 // Lets go of everything that was about the sitting as it stood.
 fn settle() {
   send.stop()
+  send_strip.stop()
   offer_undo.stop()
   @chosen_sheet = none
 }
@@ -122,6 +124,16 @@ pub action send() {
 }
 
 pub fn is_being_judged(index: Int) -> Bool { send.running and index == @current.sheets.size - 1 }
+
+// Like `send`, this runs for as long as she's circling.
+pub action send_strip(question: Question) {
+  skip if running
+
+  if not @current.can_send_strip() or question.refusal(@current.sheets) is not none { return }
+  if change_saved(it => it.diary.record_strip(Request { question, pose: it.setup.pose })) {
+    await sleep(judging_time)
+  }
+}
 
 pub fn take_portrait() {
   settle()

@@ -1,5 +1,6 @@
 import test_tabs { BrowserTab, TestColor, css, open_tab, role, wait }
 import ./rules/face { Face, Feature }
+import ./words
 
 // Few frames are enough for a test, and each one paints two dozen faces.
 pub fn open_sitting(number: Int) -> BrowserTab {
@@ -18,7 +19,40 @@ pub fn take_portrait(tab: BrowserTab) {
   tab.click("Press the shutter")
 }
 
-pub fn open_pairs(tab: BrowserTab) { tab.click(css(".baths [role=tab]:last-of-type")) }
+pub fn open_pairs(tab: BrowserTab) { tab.click(css(".baths [role=tab]:nth-of-type(2)")) }
+
+pub fn open_strips(tab: BrowserTab) { tab.click(role(:tab, "Strips")) }
+
+pub fn choose_levels(tab: BrowserTab, feature: Feature, levels: [Int]) {
+  open_strips(tab)
+  tab.type("Kind of strip", "Level strip")
+  tab.type("Feature to test", feature.label)
+  for i, level in levels { tab.type("Level {i + 1}", words.signed(level)) }
+}
+
+pub fn choose_corners(tab: BrowserTab, pair: Str) {
+  open_strips(tab)
+  tab.type("Kind of strip", "Corner strip")
+  tab.type("Pair to test", pair)
+}
+
+pub fn send_strip(tab: BrowserTab) {
+  tab.click("Send her the strip")
+  wait(2s)
+}
+
+pub fn ask_levels(tab: BrowserTab, feature: Feature, levels: [Int]) {
+  choose_levels(tab, feature, levels)
+  send_strip(tab)
+}
+
+pub fn ask_corners(tab: BrowserTab, pair: Str) {
+  choose_corners(tab, pair)
+  send_strip(tab)
+}
+
+// The caption of each face on the open strip that has a circle drawn on it.
+pub fn circled_on_strip(tab: BrowserTab) -> List<Text> { tab.texts(css(".strip li:has(.pencil)")) }
 
 pub fn jiggle_only(tab: BrowserTab, features: [Feature]) {
   tab.click("Jiggle none")

@@ -2,6 +2,7 @@
 import ./rules/average
 import ./rules/face { Face, Feature, posed }
 import ./rules/sheet { Sheet }
+import ./rules/strip { Strip }
 import ./rules/taste { Percent }
 
 // Her words, and the face that she makes.
@@ -15,6 +16,11 @@ pub const greeting = Remark {
 pub const waiting = Remark {
   text: "Another sheet? Go on, then. These don’t count until I’ve seen them.",
   face: posed([(:brow_height, 4), (:eyes, -5), (:gaze, -8), (:lips, -3)]),
+}
+
+pub const awaiting_strip = Remark {
+  text: "A direct question? How vulgar. Send it, and I’ll circle one.",
+  face: posed([(:brow_height, 6), (:eyes, -5), (:smirk, -4), (:lips, -3)]),
 }
 
 pub const judging = Remark {
@@ -33,8 +39,9 @@ const complaints: [Str] = [
   "My pencil is down to a stub. These, and that is all.",
 ]
 
+const shrug = posed([(:brow_height, 8), (:eyes, -6), (:smile, -5), (:gaze, 6)])
+
 pub fn about_sheet(judged: Sheet, index: Int) -> Remark {
-  shrug = posed([(:brow_height, 8), (:eyes, -6), (:smile, -5), (:gaze, 6)])
   if not Feature.all.any(feature => average.varies(judged, feature)) {
     return Remark {
       text: "This is one face, twenty-four times. I circled the first six.",
@@ -53,6 +60,17 @@ pub fn about_sheet(judged: Sheet, index: Int) -> Remark {
   Remark {
     text: complaints[index % complaints.size],
     face: posed([(:brow_slant, -3), (:brow_height, 5), (:eyes, -3), (:smirk, side), (:tilt, side)]),
+  }
+}
+
+pub fn about_strip(judged: Strip) -> Remark {
+  if judged.request.question is :levels(_, _) and judged.circled == 0 {
+    return Remark { text: "The first. Or perhaps it’s all the same to me, darling.", face: shrug }
+  }
+
+  Remark {
+    text: "The {["first", "second", "third", "fourth"][judged.circled]}, if I must choose.",
+    face: posed([(:brow_slant, -3), (:brow_height, 5), (:eyes, -3), (:smirk, 5), (:tilt, 5)]),
   }
 }
 

@@ -3,6 +3,7 @@ import ./rules/average { Reading }
 import ./rules/face { Face, Feature }
 import ./rules/pairs { Finding, Pair }
 import ./rules/sitting { Mood }
+import ./rules/strip { Refusal }
 import ./rules/taste { Wish }
 
 pub fn signed(level: Int) -> Text {
@@ -29,9 +30,7 @@ pub fn lean(feature: Feature, found: Reading?, is_paired: Bool) -> Text {
 }
 
 pub fn pairing(pair: Pair, found: Finding?) -> Text {
-  names = "{pair.first.label} and {pair.second.label}"
-  finding = found
-    else return "{names} are untested as a pair. Jiggle each to both sides of 0 on the same sheet."
+  finding = found else return untested_pair(pair)
   favorite = pair.describe(finding.favorite)
   doubt = if finding.may_be_reversed() { " It may be the other way round." } else { "" }
   choice =
@@ -41,9 +40,27 @@ pub fn pairing(pair: Pair, found: Finding?) -> Text {
     :clear if finding.chosen is not none => "These go together!{choice}"
     :clear => "These go together! She circles {favorite} most often.{doubt}"
     :hunch => "A hunch, which may be chance: she circles {favorite} most often.{choice}"
-    :unclear => "There’s no sign yet that {names} go together.{choice}"
+    :unclear => "There’s no sign yet that {both(pair)} go together.{choice}"
   }
 }
+
+fn untested_pair(pair: Pair) -> Text {
+  "{both(pair)} are untested as a pair. Jiggle each to both sides of 0 on the same sheet."
+}
+
+pub fn refusal(reason: Refusal) -> Text {
+  match reason {
+    :untested_feature(feature) => "{feature.label} is untested. Jiggle it on a sheet first."
+    :untested_pair(pair) => untested_pair(pair)
+    :repeated(level) => "{signed(level)} is repeated. Choose four different levels."
+  }
+}
+
+pub fn strips_left(left: Int) -> Text {
+  if left == 0 { "No strips left" } else { "{left.with_noun("strip", "strips")} left" }
+}
+
+pub fn both(pair: Pair) -> Text { "{pair.first.label} and {pair.second.label}" }
 
 pub fn names(features: [Feature]) -> Text { features.map(feature => copy feature.label).join(", ") }
 
@@ -53,7 +70,7 @@ pub fn levels(shown: Face, features: [Feature]) -> Text {
   features.map(feature => named_level(shown, feature)).join(" and ")
 }
 
-fn named_level(shown: Face, feature: Feature) -> Text {
+pub fn named_level(shown: Face, feature: Feature) -> Text {
   "{feature.label} {signed(shown.level(feature))}"
 }
 

@@ -84,7 +84,7 @@ test "an earlier sheet can be looked at again, and the preview has no circles" {
   tab.click(role(:tab, "Sheet 1"))
   send_sheet(tab)
   expect tab.attribute(role(:tab, "Sheet 3"), "aria-selected") == "true"
-  expect tab.count(css(".roll .unused")) == 5
+  expect tab.count(css(".film .roll .unused")) == 5
 }
 
 test "the film runs out after eight sheets" {

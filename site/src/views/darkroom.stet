@@ -7,15 +7,21 @@ import ../game
 import ../rules/sheet { sheet_size }
 import ./pair_map { PairMap }
 import ./print_tray { PrintTray }
+import ./strip_bench { Showing, StripBench }
 import ./subtraction { Subtraction }
 
 table Bath | label: Str {
   average  | "The average"
   pairs    | "Pairs"
+  strips   | "Strips"
 }
 
 pub view Darkroom() {
   var bath = Bath.average
+
+  // This is kept here so that a draft outlasts a look at Pairs.
+  var strip_showing = Showing.latest
+
   live clear_pairs = evidence.findings.count(found => found.confidence == :clear)
 
   <section class="panel" aria-label="Darkroom">
@@ -46,6 +52,7 @@ pub view Darkroom() {
             if not game.is_over { <Tip/> }
           }
           :pairs => <PairMap/>
+          :strips => <StripBench showing={edit @strip_showing}/>
         }
       </tabs.Panel>
     </div>

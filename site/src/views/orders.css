@@ -25,3 +25,5 @@ p {
 }
 
 .roll i.unused { background: var(--amber) }
+
+.strips .roll i.unused { background: var(--paper) }

@@ -1,12 +1,15 @@
-// The film that's left, and the buttons that use it.
+// The film and the strips that are left, and the buttons for a sheet and for the portrait.
 import icons { Icon }
 import ../game
 import ../rules/sheet { sheet_size }
+import ../rules/sitting
+import ../words
 import ./viewfinder { Viewfinder }
 
 pub view Orders() {
   var is_aiming = false
   live left = game.current.sheets_left()
+  live strips_left = game.current.strips_left()
   live jiggling = game.setup.jiggles.count(amount => amount > 0)
 
   <div class="orders">
@@ -17,6 +20,12 @@ pub view Orders() {
           for index in 0..game.current.mood.film { <i class.unused={index < @left}></i> }
         </span>
         if @left == 0 { "No film left" } else { "{@left.with_noun("sheet", "sheets")} left" }
+      </p>
+      <p class="strips">
+        <span class="roll" aria-hidden="true">
+          for index in 0..sitting.strip_count { <i class.unused={index < @strips_left}></i> }
+        </span>
+        {words.strips_left(@strips_left)}
       </p>
       if game.current.can_send() {
         <p class="jiggling" class.warning={@jiggling == 0}>

@@ -66,7 +66,7 @@ footer .end { margin-left: auto }
     background: var(--panel);
   }
 
-  ul :global(input) { scroll-margin-top: 13rem }
+  ul :global(input) { scroll-margin-top: 14.25rem }
 }
 
 @media (width < 36rem) {

@@ -1,0 +1,136 @@
+// Where the player makes up a test strip, and sees her answer to it.
+import icons { Icon }
+import widgets/tabs
+import ../drawing/anatomy { Expression }
+import ../evidence
+import ../game
+import ../remarks
+import ../rules/strip { Place, Question, Request }
+import ../words
+import ./canvas { Canvas }
+import ./pencil_circle { PencilCircle }
+import ./speech { Speech }
+import ./strip_choices { StripChoices }
+import ../rules/face
+
+// The strip that the player has asked to see. A draft is the next one, with choices of their own.
+pub type Showing = latest | numbered(Int) | draft(Question)
+
+pub view StripBench(edit showing: Showing) {
+  var is_refused = false
+
+  live sent = game.current.strips.size
+  live can_send = game.current.can_send_strip()
+
+  // One past the last strip is the preview of the next.
+  live indexes = List.filled_by(@sent + (if @can_send { 1 } else { 0 }), i => i)
+  live wanted = match @showing {
+    :latest => max(@sent - 1, 0)
+    :numbered(index) => index
+    :draft(_) => @sent
+  }
+
+  live open = min(@wanted, @indexes.last() else 0)
+  live judged = game.current.strips.get(@open)
+  live is_fresh = game.send_strip.running and @open == @sent - 1
+  live request = @judged?.request else Request {
+    question: if @showing is :draft(question) { question } else { strip_choices.suggestion },
+    pose: game.setup.pose,
+  }
+
+  live refusal = @request.question.refusal(evidence.sheets)
+  live remark = if @is_fresh {
+    remarks.judging
+  } else {
+    @judged.map(remarks.about_strip) else remarks.awaiting_strip
+  }
+
+  fn show(chosen: Showing) {
+    @showing = chosen
+    @is_refused = false
+  }
+
+  fn send() {
+    if game.send_strip.running { return }
+    @is_refused = @refusal is not none
+    if not @is_refused { game.send_strip(@request.question) }
+    if game.send_strip.running { @showing = :latest }
+    Window.scroll_into_view("strip-bench")
+  }
+
+  <div id="strip-bench">
+    <StripChoices
+      question={@request.question}
+      is_disabled={not @can_send}
+      on.choose={show(:draft(value))}
+    />
+    <div class="sending">
+      <button
+        class="small primary"
+        disabled={not @can_send}
+        aria-busy={game.send_strip.running}
+        on.click={send()}
+      >
+        <Icon name={icons.send}/>"Send her the strip"
+      </button>
+      <p class="muted">{words.strips_left(game.current.strips_left())}</p>
+      if @sent > 0 {
+        <tabs.Tabs
+          id="strips"
+          class="sent"
+          aria-label="Strips sent"
+          items={@indexes}
+          selected={@open}
+          on.select={show(:numbered(value))}
+        >
+          view label(index) {
+            if index == @sent {
+              "Next" <span class="sr-only">" strip"</span>
+            } else {
+              <span class="sr-only">"Strip "</span> "{index + 1}"
+            }
+          }
+        </tabs.Tabs>
+      }
+    </div>
+    if @is_refused and @refusal is some(reason) {
+      <p class="warning" role="alert">{words.refusal(reason)}</p>
+    }
+    <tabs.Panel id="strips" class="answer">
+      <Faces key={@open} request={@request} circled={@judged?.circled} is_fresh={@is_fresh}/>
+      <Speech remark={@remark}/>
+    </tabs.Panel>
+  </div>
+}
+
+// No face is circled on a strip that she hasn't seen.
+view Faces(request: Request, circled: Place?, is_fresh: Bool) {
+  live features: List<face.Feature> = match request.question {
+    :levels(feature, _) => [feature]
+    :corners(pair) => [pair.first, pair.second]
+  }
+
+  <ol class="strip">
+    for place in strip.places {
+      shown = request.face(place)
+      state = if circled is none {
+        "Unseen"
+      } else if circled == place {
+        "Circled"
+      } else {
+        "Rejected"
+      }
+      <li>
+        <Canvas
+          scene={:portrait(game.model, Expression(shown))}
+          pixels={240}
+          label="{state}: {words.describe(shown)}"
+        />
+        for feature in @features { <span>{words.named_level(shown, feature)}</span> }
+        if circled == place {
+          <PencilCircle order={3} turn={place * 67} is_fresh={is_fresh}/>
+        }
+      </li>
+    }
+  </ol>
+}
