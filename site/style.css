@@ -2,7 +2,8 @@
 
 @palette { color: #f0a63c; gray: warm }
 
-/* The page is a darkroom. Red is her grease pencil, and blue is what she passed over. */
+/* The page is a darkroom. Red is her grease pencil, blue is what she passed over, and
+   green is what a test strip left open. */
 :root {
   --room: #15100e;
   --panel: #211a17;
@@ -11,6 +12,7 @@
   --amber: #f0a63c;
   --circled: #ff6152;
   --rejected: #7fa8c9;
+  --open: #8fd6a0;
   --font-size: 15px;
   --font-heading: "Iowan Old Style", "Palatino Linotype", Palatino, Georgia, "Liberation Serif", serif;
   --radius: 6px;

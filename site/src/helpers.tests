@@ -51,6 +51,11 @@ pub fn ask_corners(tab: BrowserTab, pair: Str) {
   send_strip(tab)
 }
 
+// What a feature's slider says about its open levels, which is nothing until a strip narrows them.
+pub fn open_words(tab: BrowserTab, feature: Feature) -> Text {
+  tab.texts(css("[data-feature={feature.name}] .open-words")).join("\n")
+}
+
 // The caption of each face on the open strip that has a circle drawn on it.
 pub fn circled_on_strip(tab: BrowserTab) -> List<Text> { tab.texts(css(".strip li:has(.pencil)")) }
 

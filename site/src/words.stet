@@ -1,6 +1,6 @@
 // Numbers and findings, put into words.
 import ./rules/average { Reading }
-import ./rules/face { Face, Feature }
+import ./rules/face { Face, Feature, Level }
 import ./rules/pairs { Finding, Pair }
 import ./rules/sitting { Mood }
 import ./rules/strip { Refusal }
@@ -27,6 +27,14 @@ pub fn lean(feature: Feature, found: Reading?, is_paired: Bool) -> Text {
     :hunch => "{direction}? {signed_tenths(difference)}"
     :unclear => "unclear {signed_tenths(difference)}"
   }
+}
+
+// Open levels are always one unbroken run, so its ends say it all.
+pub fn open_levels(feature: Feature, open: [Level]) -> Text {
+  (some(low), some(high)) =
+    (open.first(), open.last()) else return "She doesn’t want {feature.label} by itself."
+  run = if low == high { "at {signed(low)}" } else { "from {signed(low)} to {signed(high)}" }
+  "If she wants {feature.label} by itself, it’s {run}."
 }
 
 pub fn pairing(pair: Pair, found: Finding?) -> Text {

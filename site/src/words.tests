@@ -34,3 +34,9 @@ test "Pairs says what she chose on a strip, whether or not the pair is clear" {
   expect pairing_after_strip(:unclear, :high_low)
     == "There’s no sign yet that Gaze and Lips go together. {choice}"
 }
+
+test open_levels {
+  :smirk, [-7, -6] => "If she wants Smirk by itself, it’s from −7 to −6."
+  :smile, [4]      => "If she wants Smile by itself, it’s at +4."
+  :gaze, []        => "She doesn’t want Gaze by itself."
+}

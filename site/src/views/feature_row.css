@@ -2,7 +2,7 @@ li {
   display: grid;
   grid-template-columns: var(--row-columns);
   align-items: center;
-  gap: 0.75rem;
+  gap: 0 0.75rem;
   margin: 0;
   padding-block: 2px;
   border-top: 1px solid var(--hairline);
@@ -116,6 +116,23 @@ input::-moz-range-thumb {
   border-radius: 3px;
   background: var(--amber);
   opacity: 0.7;
+}
+
+/* The levels that her strips have left open. */
+.open {
+  position: absolute;
+  top: 0;
+  height: 32px;
+  border: 1px solid var(--open);
+  border-radius: 3px;
+  background: color-mix(in srgb, var(--open) 14%, transparent);
+}
+
+.open-words {
+  grid-column: 1 / -1;
+  padding-block: 1px;
+  color: var(--open);
+  font-size: 0.78rem;
 }
 
 .ideal {

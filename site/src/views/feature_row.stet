@@ -3,6 +3,7 @@ import ../evidence
 import ../game
 import ../rules/average
 import ../rules/face { Feature, max_level }
+import ../rules/open_levels
 import ../words
 
 // The scale has a cell for each level. This is how far along it a level's cell begins.
@@ -16,6 +17,8 @@ pub view FeatureRow(feature: Feature) {
   live range = game.setup.range(feature)
   live reading = average.reading(evidence.sheets, feature)
   live is_paired = evidence.best_guess.is_paired(feature)
+  live open = open_levels.of(evidence.strips, feature)
+  live is_narrowed = @open.size < face.all_levels.size
 
   <li data-feature={feature.name}>
     <div class="name">
@@ -25,6 +28,13 @@ pub view FeatureRow(feature: Feature) {
       </span>
     </div>
     <div class="scale">
+      if @is_narrowed and (@open.first(), @open.last()) is (some(low), some(high)) {
+        <div
+          class="open"
+          style.left="{percent_before(low)}%"
+          style.right="{100.0 - percent_before(high + 1)}%"
+        ></div>
+      }
       <Histogram feature={feature}/>
       <div
         class="range"
@@ -35,6 +45,7 @@ pub view FeatureRow(feature: Feature) {
       <input
         type="range"
         aria-label="{feature.label} pose"
+        aria-describedby="open-{feature.name}"
         min={-max_level}
         max={max_level}
         value={@level}
@@ -72,6 +83,9 @@ pub view FeatureRow(feature: Feature) {
         if @jiggle == 0 { "still" } else { "±{@jiggle}" }
       </span>
     </div>
+    if @is_narrowed {
+      <p id="open-{feature.name}" class="open-words">{words.open_levels(feature, @open)}</p>
+    }
   </li>
 }
 
