@@ -1,5 +1,7 @@
-import ./rules/face { posed }
+import ./rules/face { Face, posed }
+import ./rules/helpers { smile_strip }
 import ./rules/sitting { Sitting }
+import ./rules/strip { Question, Request }
 
 // In sitting 42 she likes raised brows only with a smirk to the right.
 test "the tip doesn't take half of a printed pair for a feature that she likes alone" {
@@ -16,31 +18,97 @@ test "the tip doesn't take half of a printed pair for a feature that she likes a
   expect printed.is_paired(:smirk) and average.reading(played.sheets, :smirk)?.confidence == :clear
 
   everything = Setup { jiggles: [10; 9] }
-  expect tip(played.sheets, printed, everything, :patient).starts_with("To fine-tune")
+  expect tip(played.sheets, [], printed, everything, :patient).starts_with("To fine-tune")
 }
 
 // The tip that's due for the print's pairs, once no other tip is.
-fn tip_for_pairs(printed: Print) -> Text {
+fn tip_for_pairs(printed: Print, has_strip: Bool) -> Text {
   unsettled = printed.pairs.filter(found => found.may_be_reversed())
   strongest = unsettled.max_by(found => found.strength)?.pair
     else return "To fine-tune, hold the pairs still in their best corner, and jiggle the rest around the print."
-  "{strongest.first.label} and {strongest.second.label} go together, but it may be the other way round. Pose both at 0, and keep them swinging both ways."
+  names = "{strongest.first.label} and {strongest.second.label}"
+  if has_strip {
+    "Send her a corner strip of {names}. They go together, but it may be the other way round."
+  } else {
+    "{names} go together, but it may be the other way round. Pose both at 0, and keep them swinging both ways."
+  }
+}
+
+fn last_tip(printed: Print) -> Text {
+  var text = "That’s all the film. Pose like the print, nudge each feature toward its red bars, and take the portrait."
+  for found in printed.pairs {
+    if found.may_be_reversed() {
+      text.add(" {found.pair.first.label} and {found.pair.second.label} may be reversed.")
+    }
+  }
+
+  text
 }
 
 test "fine-tuning waits for every printed pair to settle, and the other tips come first" {
   (number, mood) = (each(1..=40), each(Mood.all))
+  strips = [smile_strip(4, [3, 5, 7, 9])].repeat(each(5, 6))
   var played = Sitting(number, mood)
   while played.can_send() {
     played.send(Setup { jiggles: [10; 9] })
-    printed = print.develop(played.sheets, [], 2)
-    given = tip(played.sheets, printed, Setup {}, mood)
+    printed = print.develop(played.sheets, strips, 2)
+    given = tip(played.sheets, strips, printed, Setup {}, mood)
     if not played.can_send() {
-      expect given.starts_with("That’s all the film.")
+      // The next test has the strip that's named when one is left.
+      if strips.size == 6 { expect given == last_tip(printed) }
     } else if printed.pairs.size < mood.pairs {
       expect given.starts_with("A pair is still hiding.")
     } else {
-      expect given == tip_for_pairs(printed)
+      expect given == tip_for_pairs(printed, strips.size < 6)
     }
+  }
+}
+
+// The strip that the ticket says to name, worked out slowly, with the levels that the page
+// suggests.
+fn strip_due(played: Sitting, printed: Print) -> Question? {
+  unsettled = printed.pairs.filter(found => found.may_be_reversed())
+  if unsettled.max_by(found => found.strength) is some(found) { return :corners(found.pair) }
+  for wanted in reverse 2..=21 {
+    var due: Question? = none, strongest = 0.0
+    for feature in Feature.all {
+      (reading, open) =
+        (average.reading(played.sheets, feature), open_levels.of(played.strips, feature))
+      strength = reading?.strength else 0.0
+      if open.size == wanted
+          and strength >= 2.0
+          and strength > strongest
+          and not printed.is_paired(feature) {
+        due = :levels(feature, open_levels.suggest(open, reading))
+        strongest = strength
+      }
+    }
+
+    if due is not none { return due }
+  }
+
+  none
+}
+
+test "once the film is gone, the tip names each strip in turn, and none that would be refused" {
+  (number, mood) = (each(1..=40), each(Mood.all))
+  var played = Sitting(number, mood)
+  while played.can_send() { played.send(Setup { jiggles: [10; 9] }) }
+  loop {
+    printed = print.develop(played.sheets, played.strips, 2)
+    given = tip(played.sheets, played.strips, printed, Setup {}, mood)
+    due = (if played.can_send_strip() { strip_due(played, printed) } else { none }) else {
+      expect given == last_tip(printed)
+      return
+    }
+
+    expect due.refusal(played.sheets) is none
+    expect given.starts_with(match due {
+      :corners(pair) => "Send her a corner strip of {pair.first.label} and {pair.second.label}."
+      :levels(feature, _) => "Send her a level strip of {feature.label},"
+    })
+
+    played.send_strip(Request { question: due, pose: Face {} })
   }
 }
 
@@ -50,6 +118,6 @@ test "the tip passes over a stronger pair that's settled" {
   for _ in 0..5 { played.send(Setup { jiggles: [10; 9] }) }
   printed = print.develop(played.sheets, [], 2)
   expect printed.pairs.map(found => found.pair.first) == [:brow_slant, :brow_height]
-  expect tip(played.sheets, printed, Setup {}, :patient)
-    .starts_with("Brow height and Head tilt go together, but")
+  expect tip(played.sheets, [], printed, Setup {}, :patient)
+    .starts_with("Send her a corner strip of Brow height and Head tilt.")
 }

@@ -47,13 +47,11 @@ pub view Darkroom() {
       </header>
       <tabs.Panel id="baths" class="bath">
         match @bath {
-          :average => {
-            <Subtraction/>
-            if not game.is_over { <Tip/> }
-          }
+          :average => <Subtraction/>
           :pairs => <PairMap/>
           :strips => <StripBench showing={edit @strip_showing}/>
         }
+        if not game.is_over { <Tip/> }
       </tabs.Panel>
     </div>
     <PrintTray/>
@@ -63,6 +61,8 @@ pub view Darkroom() {
 view Tip() {
   <p class="tip">
     <Icon name={icons.lightbulb}/>
-    {advice.tip(evidence.sheets, evidence.best_guess, game.setup, game.current.mood)}
+    {advice.tip(
+      evidence.sheets, evidence.strips, evidence.best_guess, game.setup, game.current.mood,
+    )}
   </p>
 }

@@ -1,7 +1,8 @@
-import test_tabs { css }
+import test_tabs { css, role }
 import ../helpers {
   circled_numbers, color_on_plate, face_in, is_painted_smiling, jiggle_only, mouth_colors,
-  open_sitting, send_sheet, sheet_faces, survey,
+  ask_levels, circled_on_strip, open_pairs, open_sitting, open_strips, send_sheet, send_strip,
+  sheet_faces, survey,
 }
 
 with test_tabs
@@ -123,11 +124,11 @@ test "the tip follows the evidence and the sliders" {
 
   // The pair's two best corners have 9 of 15 and 8 of 16, and later 18 of 26 and 11 of 26.
   for _ in 0..2 { send_sheet(tab) }
-  expect tab.has_text(css(".tip"), "Brow height and Smirk go together, but")
+  expect tab.has_text(css(".tip"), "Send her a corner strip of Brow height and Smirk.")
   for _ in 0..2 { send_sheet(tab) }
   expect tab.has_text(css(".tip"), "To fine-tune")
   for _ in 0..2 { send_sheet(tab) }
-  expect tab.has_text(css(".tip"), "That’s all the film.")
+  expect tab.has_text(css(".tip"), "Send her a level strip of Smile,")
 }
 
 // In sitting 8 she wants the gaze at -6 and the lips at 6. That corner has 11 circles in 26, and
@@ -138,6 +139,27 @@ test "the tip doesn't say to hold still a pair whose corners are too close to ca
   printed = face_in(tab.name_of(css(print)))
   expect printed.level(:gaze) == 6 and printed.level(:lips) == -6
   expect tab.texts(css(".tip")) == [
-    "Gaze and Lips go together, but it may be the other way round. Pose both at 0, and keep them swinging both ways.",
+    "Send her a corner strip of Gaze and Lips. They go together, but it may be the other way round.",
   ]
+}
+
+test "once the film is gone, the tip names each strip, under Pairs too, and Next has it ready" {
+  tab = open_sitting(8)
+  tab.click("Jiggle all")
+  for _ in 0..8 { send_sheet(tab) }
+  open_pairs(tab)
+  expect tab.has_text(css(".tip"), "Send her a corner strip of Gaze and Lips.")
+  open_strips(tab)
+  send_strip(tab)
+  expect circled_on_strip(tab) == ["Gaze −6 Lips +6"]
+
+  // The smile and the blush have 21 open levels too.
+  expect tab.has_text(css(".tip"), "Send her a level strip of Smirk,")
+  tab.click(role(:tab, "Next strip"))
+  expect tab.value("Feature to test") == "smirk"
+  ask_levels(tab, :smirk, [-9, -7, -5, -3])
+  expect tab.has_text(css(".tip"), "Send her a level strip of Smile,")
+
+  for _ in 0..4 { send_strip(tab) }
+  expect tab.has_text(css(".tip"), "That’s all the film.")
 }

@@ -45,7 +45,7 @@ pub view FeatureRow(feature: Feature) {
       <input
         type="range"
         aria-label="{feature.label} pose"
-        aria-describedby="open-{feature.name}"
+        aria-describedby={if @is_narrowed { "open-{feature.name}" } else { none }}
         min={-max_level}
         max={max_level}
         value={@level}

@@ -167,7 +167,8 @@ test "a pair with a lead of 0.263, where 0.251 is needed, has no warning anywher
 test "a pair with a lead of 0.250, where 0.271 is needed, is warned of although it's right" {
   tab = open_sitting(38)
   survey(tab)
-  expect tab.texts(css(".tip"))[0].starts_with("Brow height and Head tilt go together, but")
+  expect tab.texts(css(".tip"))[0]
+    .starts_with("Send her a corner strip of Brow height and Head tilt.")
   expect is_print_warning(tab, "1 pair may be reversed")
   open_pairs(tab)
   expect corner_counts(tab) == ["14 of 28", "4 of 26", "0 of 18", "4 of 16"]
@@ -184,5 +185,5 @@ test "the print counts each pair that may be reversed, and the tip names the str
   tab = open_sitting(30)
   survey(tab)
   expect is_print_warning(tab, "2 pairs may be reversed")
-  expect tab.texts(css(".tip"))[0].starts_with("Blush and Head tilt go together, but")
+  expect tab.texts(css(".tip"))[0].starts_with("Send her a corner strip of Blush and Head tilt.")
 }

@@ -48,7 +48,7 @@ test "a refusal says why and spends nothing, and a double click sends one strip"
 
 test "a feature is untested for a strip while she's still circling its first sheet" {
   tab = open_sitting(8)
-  open_strips(tab)
+  choose_levels(tab, :smile, [2, 4, 6, 8])
   tab.click("Send her a sheet")
   tab.click("Send her the strip")
   expect tab.is_visible("Smile is untested. Jiggle it on a sheet first.")

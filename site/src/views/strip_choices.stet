@@ -1,4 +1,5 @@
 // The fields that say what a test strip asks.
+import ../advice
 import ../evidence
 import ../rules/average
 import ../rules/face { Feature, Level }
@@ -17,15 +18,18 @@ fn suggested_levels(feature: Feature) -> Question {
   :levels(feature, open_levels.suggest(open, average.reading(evidence.sheets, feature)))
 }
 
+live next_pair = advice.pair_to_test(evidence.best_guess)
+live next_feature = advice.feature_to_test(evidence.sheets, evidence.strips, evidence.best_guess)
+
 fn suggested(kind: Kind) -> Question {
   match kind {
-    :levels => suggested_levels(:smile)
-    :corners => :corners(evidence.findings.first()?.pair else pairs.all()[0])
+    :levels => suggested_levels(@next_feature else :smile)
+    :corners => :corners(@next_pair else evidence.findings.first()?.pair else pairs.all()[0])
   }
 }
 
-// What the next strip asks, until the player changes it.
-pub live suggestion = suggested(:levels)
+// What the next strip asks, until the player changes it. It's the one that a tip would name.
+pub live suggestion = suggested(if @next_pair is none { :levels } else { :corners })
 
 pub view StripChoices(question: Question, is_disabled: Bool, on.choose: Question) {
   live kind = if question is :levels(_, _) { Kind.levels } else { Kind.corners }
