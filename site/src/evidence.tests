@@ -1,7 +1,7 @@
 import test_tabs { BrowserTab, css, wait }
 import ./helpers {
-  circled_numbers, color_on_plate, face_in, jiggle_only, open_pairs, open_sitting, send_sheet,
-  sheet_faces,
+  choose_corners, choose_levels, survey, circled_numbers, color_on_plate, face_in, jiggle_only,
+  open_pairs, open_sitting, send_sheet, sheet_faces,
 }
 import ./rules/face { Face, Feature }
 import ./words
@@ -14,6 +14,7 @@ fn conclusions(tab: BrowserTab) -> Map<Text, Text> {
   seen["count"] = tab.texts(css(".work > header p")).join("\n")
   seen["badge"] = tab.texts(css(".baths .badge")).join("\n")
   seen["leans"] = tab.texts(css(".lean")).join("\n")
+  seen["open"] = tab.texts(css(".open-words")).join("\n")
   seen["bars"] = "{tab.count(css(".histogram rect[height='0']"))}"
   seen["print"] = tab.name_of(css(".tray canvas"))
   seen["caption"] = tab.texts(css(".tray figcaption")).join("\n")
@@ -47,7 +48,36 @@ test "a sheet counts for nothing until she has finished circling it, and then co
   wait(2s)
   after = conclusions(tab)
   expect during == before
-  expect before.keys().filter(name => after[name] == before[name]) == []
+  expect before.keys().filter(name => after[name] == before[name]) == ["open"]
+}
+
+test "a strip counts for nothing until she has circled it, and then stays out of the averages" {
+  is_of_corners = each(true, false)
+  tab = open_sitting(8)
+  survey(tab)
+  before = conclusions(tab)
+  counts = corner_counts(tab)
+  if is_of_corners {
+    choose_corners(tab, "Gaze and Lips")
+  } else {
+    choose_levels(tab, :smile, [3, 5, 7, 9])
+  }
+
+  tab.click("Send her the strip")
+  tab.click("The average")
+  expect conclusions(tab) == before
+  wait(2s)
+  after = conclusions(tab)
+  expect before.keys().filter(name => after[name] != before[name])
+    == if is_of_corners { ["print", "caption", "tip", "corners"] } else { ["open", "print"] }
+  expect corner_counts(tab) == counts
+}
+
+fn corner_counts(tab: BrowserTab) -> List<Text> {
+  open_pairs(tab)
+  counts = tab.texts(css(".corners strong"))
+  tab.click("The average")
+  counts
 }
 
 test "the tip doesn't take the first sheet as judged while she's circling it" {
