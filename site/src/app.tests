@@ -1,6 +1,7 @@
 import test_tabs { BrowserTab, css, open_blank_tab, open_tab, role, wait }
 import ./helpers {
-  circled_numbers, open_pairs, open_sitting, send_sheet, sheet_faces, take_portrait,
+  ask_levels, choose_levels, circled_on_strip, open_strips, open_words, circled_numbers, open_pairs,
+  open_sitting, send_sheet, sheet_faces, take_portrait,
 }
 
 with test_tabs
@@ -188,7 +189,73 @@ test "a sitting that an earlier version saved comes back with the same faces and
   tab.click(role(:tab, "Sheet 1"))
   expect circled_numbers(tab) == [1, 4, 5, 7, 13, 19]
   expect sheet_faces(tab)[23].levels == [2, 8, -9, 0, 0, 8, 0, 0, 1]
-  expect tab.is_visible("48 faces judged")
+  expect tab.is_visible("48 faces judged") and tab.is_visible("6 strips left")
+}
+
+// Players have these saved too. In sitting 42 she wants the smile at 7.
+const saved_level_strip =
+  `{"question":{"levels":["smile",[9,3,7,5]]},"pose":{"levels":[0,0,0,0,0,0,0,0,0]}}`
+
+const saved_corner_strip =
+  `{"question":{"corners":{"first":"eyes","second":"smile"}},"pose":{"levels":[0,0,0,2,0,0,0,0,0]}}`
+
+fn with_strips(saved: Str, strips: [Str]) -> Text {
+  saved.replace(`]},"setup"`, "],\"strips\":[{strips.join(",")}]},\"setup\"")
+}
+
+test "strips that were saved come back with the same faces and circles" {
+  tab = open_blank_tab()
+  tab.store(:local, "perfect-smile", with_strips(saved_text(1), [
+    saved_level_strip,
+    saved_corner_strip,
+  ]))
+  tab.visit("/")
+  open_strips(tab)
+  expect tab.name_of(css(".strip li:has(.pencil) canvas")) == "Circled: Eyes −6, Gaze +2, Smile +6"
+  expect open_words(tab, :smile).ends_with("from +7 to +8.")
+}
+
+test "a tab that hasn't heard of a strip can't send another, or hide the last" {
+  tab = open_sitting(42)
+  send_sheet(tab)
+  choose_levels(tab, :eyes, [1, 2, 3, 4])
+  newest = with_strips(saved_text(1), List.filled(each(1, 6), saved_level_strip))
+  tab.store(:local, "perfect-smile", newest, is_heard: false)
+  tab.click("Send her the strip")
+  expect saved_in(tab) == newest and tab.has_text(css("body"), "moved on in another tab")
+  expect open_words(tab, :smile).ends_with("from +7 to +8.") and open_words(tab, :eyes) == ""
+}
+
+test "two tabs that send strips at once share the six" {
+  first = open_sitting(42)
+  send_sheet(first)
+  second = open_tab("/")
+  second.set_frame_rate(2)
+  choose_levels(first, :smile, [3, 5, 7, 9])
+  choose_levels(second, :brow_slant, [-6, -4, -2, 0])
+  first.click("Send her the strip")
+  second.click("Send her the strip")
+  expect open_words(first, :smile) != "" and open_words(second, :brow_slant) == ""
+  wait(2s)
+  for tab in [first, second] {
+    expect tab.texts(css(".orders .strips")) == ["4 strips left"]
+    expect open_words(tab, :smile).ends_with("from +7 to +8.")
+    expect open_words(tab, :brow_slant).ends_with("from −4 to −3.")
+  }
+}
+
+test "starting the same sitting again gives six strips, even while she's circling one" {
+  tab = open_sitting(42)
+  send_sheet(tab)
+  ask_levels(tab, :smile, [3, 5, 7, 9])
+  tab.click("Send her the strip")
+  tab.click(role(:tab, "Strip 2"))
+  tab.click("New sitting")
+  tab.type("Sitting number", "42")
+  tab.click("Begin")
+  expect tab.texts(css(".orders .strips")) == ["6 strips left"]
+  expect circled_on_strip(tab) == [] and open_words(tab, :smile) == ""
+  expect not tab.has_text(css(".answer"), "Hush.")
 }
 
 test "a tab that hasn't heard that the film ran out can't send another sheet, or hide the last" {
@@ -235,6 +302,7 @@ type Change =
   | copy_print
   | corner
   | send
+  | send_strip
   | shutter
   | begin
 
@@ -242,6 +310,7 @@ fn make_change(tab: BrowserTab, change: Change, before_last_press: fn()) {
   match change {
     :undo => tab.click("Relax the face")
     :corner => open_pairs(tab)
+    :send_strip => open_strips(tab)
     :shutter => tab.click("Take the portrait")
     :begin => tab.click("New sitting")
     else => {}
@@ -257,6 +326,7 @@ fn make_change(tab: BrowserTab, change: Change, before_last_press: fn()) {
     :copy_print => tab.click("Pose like the print")
     :corner => tab.click(css(".corners button:first-child"))
     :send => tab.click("Send her a sheet")
+    :send_strip => tab.click("Send her the strip")
     :shutter => tab.click("Press the shutter")
     :begin => tab.click("Begin")
   }
