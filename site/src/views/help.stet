@@ -24,6 +24,10 @@ pub view Help(on.close) {
         " Some features please her only together, and barely move an average. She half likes the same pair reversed, so compare its corners."
       </li>
       <li>
+        <strong>"Ask her."</strong>
+        " You have six test strips, under Strips in the darkroom, and they use no film. Each is four faces in your pose, and she circles one. A corner strip settles which way round a clear pair goes. A level strip narrows down a feature: the green box on its slider is where she wants it, if she wants it by itself."
+      </li>
+      <li>
         <strong>"Take the portrait."</strong>
         " The print is the darkroom’s best guess, and its contrast exaggerates the difference. Start from it, and see whether you can do better."
       </li>
