@@ -14,22 +14,24 @@ pub fn of(strips: [Strip], feature: Feature) -> List<Level> {
   face.all_levels.filter(level => not strips.any(judged => rules_out(judged, feature, level)))
 }
 
-// On no level strip of the feature is this level nearer to a rejected face's than to the circled
-// one's, or just as near to an earlier rejected one's.
 pub spec fn is_open(strips: [Strip], feature: Feature, level: Int) -> Bool {
-  every judged in strips {
-    if judged.request.question is :levels(tested, _) and tested == feature {
-      every place: Place {
-        to_circled = (judged.request.face(judged.circled).level(feature) - level).abs()
-        to_other = (judged.request.face(place).level(feature) - level).abs()
-        not (to_other < to_circled or (to_other == to_circled and place < judged.circled))
-      }
-    }
+  every judged in strips { not is_ruled_out(judged, feature, level) }
+}
+
+// It's a level strip of the feature, and this level is nearer to a rejected face's than to the
+// circled one's, or just as near to an earlier rejected one's.
+spec fn is_ruled_out(judged: Strip, feature: Feature, level: Int) -> Bool {
+  judged.request.question is :levels(tested, _) and tested == feature and any place: Place {
+    to_circled = (judged.request.face(judged.circled).level(feature) - level).abs()
+    to_other = (judged.request.face(place).level(feature) - level).abs()
+    to_other < to_circled or (to_other == to_circled and place < judged.circled)
   }
 }
 
 // Whether she'd have circled another face, had she wanted the feature at this level.
 fn rules_out(judged: Strip, feature: Feature, level: Level) -> Bool {
+  claim result == is_ruled_out(judged, feature, level)
+
   :levels(tested, _) = judged.request.question else return false
   if tested != feature { return false }
   strip.places.min_by(place => (judged.request.face(place).level(feature) - level).abs())

@@ -75,7 +75,7 @@ pub fn Pair.describe(self, corner: Corner) -> Text {
   "{@first.look(corner.first)} with {@second.look(corner.second)}"
 }
 
-fn swings(judged: Sheet, feature: Feature) -> Bool {
+pub fn swings(judged: Sheet, feature: Feature) -> Bool {
   claim result == any low in judged.frames {
     any high in judged.frames { low.face.level(feature) < 0 < high.face.level(feature) }
   }

@@ -40,15 +40,18 @@ pub fn Question.refusal(self, sheets: [Sheet]) -> Refusal? {
   none
 }
 
-// It's about something that the page shows as tested, and has no level twice.
+// It's about a feature or a pair that one of the sheets tested, and has no level twice.
 pub spec fn Question.is_fair(self, sheets: [Sheet]) -> Bool {
   match self {
     :levels(feature, levels) => {
-      average.reading(sheets, feature) is not none and every later in 0..strip_size {
+      is_tested = any judged in sheets { average.varies(judged, feature) }
+      is_tested and every later in 0..strip_size {
         every earlier in 0..later { levels[earlier] != levels[later] }
       }
     }
-    :corners(pair) => pairs.finding(sheets, [], pair) is not none
+    :corners(pair) => any judged in sheets {
+      pairs.swings(judged, pair.first) and pairs.swings(judged, pair.second)
+    }
   }
 }
 
