@@ -20,7 +20,7 @@ pub spec fn is_open(strips: [Strip], feature: Feature, level: Int) -> Bool {
 
 // It's a level strip of the feature, and this level is nearer to a rejected face's than to the
 // circled one's, or just as near to an earlier rejected one's.
-spec fn is_ruled_out(judged: Strip, feature: Feature, level: Int) -> Bool {
+pub spec fn is_ruled_out(judged: Strip, feature: Feature, level: Int) -> Bool {
   judged.request.question is :levels(tested, _) and tested == feature and any place: Place {
     to_circled = (judged.request.face(judged.circled).level(feature) - level).abs()
     to_other = (judged.request.face(place).level(feature) - level).abs()
@@ -36,6 +36,20 @@ fn rules_out(judged: Strip, feature: Feature, level: Level) -> Bool {
   if tested != feature { return false }
   strip.places.min_by(place => (judged.request.face(place).level(feature) - level).abs())
     != judged.circled
+}
+
+// So the page can give the open levels by their two ends.
+pub proof fn are_unbroken(
+  strips: [Strip],
+  feature: Feature,
+  low: Level,
+  level: Level,
+  high: Level,
+) {
+  require low <= level <= high
+  claim if is_open(strips, feature, low) and is_open(strips, feature, high) {
+    is_open(strips, feature, level)
+  }
 }
 
 // Four levels for the feature's next strip. They're spread over its open levels, or just those on

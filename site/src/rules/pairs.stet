@@ -195,6 +195,16 @@ spec fn is_latest_choice(chosen: Corner?, strips: [Strip], pair: Pair) -> Bool {
   }
 }
 
+// No strip makes a pair clear, or moves its counts or its mark.
+pub proof fn strips_leave_the_marks(sheets: [Sheet], strips: [Strip], pair: Pair) {
+  claim if finding(sheets, strips, pair) returns some(asked)
+      and finding(sheets, [], pair) returns some(plain) {
+    asked.shares == plain.shares
+      and asked.strength == plain.strength
+      and asked.confidence == plain.confidence
+  }
+}
+
 // Every face on the judged sheets where both features swung.
 spec fn evidence_on(sheets: [Sheet], pair: Pair) -> [Frame] {
   sheets

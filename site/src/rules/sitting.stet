@@ -1,9 +1,10 @@
 // One whole game: some sheets and test strips, and then a portrait.
 import json { Json }
 import random
-import ./face { Face }
+import ./face { Face, Feature }
+import ./open_levels
 import ./sheet { Setup, Sheet, sheet_size }
-import ./strip { Request, Strip }
+import ./strip { Place, Request, Strip }
 import ./taste { PairCount, SingleCount, Taste }
 
 pub table Mood | label: Str   | singles: SingleCount | pairs: PairCount | film: Int {
@@ -35,7 +36,7 @@ pub type Sitting {
   claim @sheets.size <= @mood.film and @strips.size <= 6
 
   // So a friend who opens the link faces the same taste, and so does the player after a reload.
-  claim @taste == taste_for(@number, @mood)
+  claim @taste == taste_for(@number, @mood) and @taste.is_sound()
 
 pub fn Sitting.new(number: Number, mood: Mood) -> Sitting {
   Sitting { number, mood, sheets: [], strips: [], portrait: none, taste: taste_for(number, mood) }
@@ -130,4 +131,48 @@ pub fn Sitting.revealed_taste(self) -> Taste? {
   claim result == (if @portrait is none { none } else { some(@taste) })
 
   if @portrait is none { none } else { @taste }
+}
+
+// If she wants a feature by itself, no strip ever rules out the level that she wants.
+pub proof fn wanted_level_stays_open(played: Sitting, at: Int, feature: Feature) {
+  require 0 <= at < played.taste.wishes.size and played.taste.wishes[at].liking == :alone(feature)
+  claim open_levels.is_open(played.strips, feature, played.taste.ideal.level(feature))
+
+  prove every judged in played.strips {
+    not open_levels.is_ruled_out(judged, feature, played.taste.ideal.level(feature))
+  } by {
+    spares_wanted_level(played.taste, at, feature, judged)
+  }
+}
+
+proof fn spares_wanted_level(wanted: Taste, at: Int, feature: Feature, judged: Strip) {
+  require wanted.is_sound() and judged.follows(wanted)
+  require 0 <= at < wanted.wishes.size and wanted.wishes[at].liking == :alone(feature)
+  claim not open_levels.is_ruled_out(judged, feature, wanted.ideal.level(feature))
+
+  if judged.request.question is :levels(tested, _) and tested == feature {
+    spec chosen = judged.request.face(judged.circled)
+    spec ideal = wanted.ideal.level(feature)
+    prove every place: Place {
+      to_chosen = (chosen.level(feature) - ideal).abs()
+      to_other = (judged.request.face(place).level(feature) - ideal).abs()
+      to_chosen < to_other or (to_chosen == to_other and judged.circled <= place)
+    } by {
+      taste.one_wish_decides(wanted, at, chosen, judged.request.face(place))
+      taste.nearer_is_better(
+        wanted,
+        feature,
+        wanted.wishes[at].weight,
+        chosen,
+        judged.request.face(place),
+      )
+      taste.nearer_is_better(
+        wanted,
+        feature,
+        wanted.wishes[at].weight,
+        judged.request.face(place),
+        chosen,
+      )
+    }
+  }
 }

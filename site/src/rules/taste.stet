@@ -29,7 +29,7 @@ pub fn Taste.ignored(self) -> List<Feature> {
   Feature.all.filter(feature => not @wishes.any(wish => wish.liking.features().has(feature)))
 }
 
-spec fn names(wish: Wish, feature: Feature) -> Bool {
+pub spec fn names(wish: Wish, feature: Feature) -> Bool {
   match wish.liking {
     :alone(only) => feature == only
     :together(first, second) => feature == first or feature == second
@@ -143,6 +143,24 @@ pub proof fn nearer_is_better(taste: Taste, feature: Feature, weight: Weight, a:
     == ((a.level(feature) - wanted).abs() < (b.level(feature) - wanted).abs())
 }
 
+// Between two faces that differ only in the features of one wish, that wish decides.
+pub proof fn one_wish_decides(taste: Taste, at: Int, a: Face, b: Face) {
+  require taste.is_sound() and 0 <= at < taste.wishes.size
+  require every feature: Feature {
+    names(taste.wishes[at], feature) or a.level(feature) == b.level(feature)
+  }
+
+  claim taste.displeasure(a) - taste.displeasure(b)
+    == taste.displeasure_over(taste.wishes[at], a) - taste.displeasure_over(taste.wishes[at], b)
+
+  sum_differs_at(
+    taste.wishes,
+    at,
+    wish => taste.displeasure_over(wish, a),
+    wish => taste.displeasure_over(wish, b),
+  )
+}
+
 // Half of a pair does nothing for her, the whole of it pleases her fully, and its reverse pleases
 // her half as much.
 pub proof fn pairs_need_both(
@@ -209,7 +227,7 @@ pub fn invent(edit rng: random.Rng, singles: SingleCount, pairs: PairCount) -> T
 }
 
 // No feature is in two wishes, and a pair is of two features that she wants at 6 or -6.
-spec fn Taste.is_sound(self) -> Bool {
+pub spec fn Taste.is_sound(self) -> Bool {
   every i, wish in @wishes {
     is_apart = every j in 0..i {
       every feature: Feature { not (names(wish, feature) and names(@wishes[j], feature)) }
