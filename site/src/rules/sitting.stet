@@ -163,13 +163,6 @@ proof fn spares_wanted_level(wanted: Taste, at: Int, feature: Feature, judged: S
         wanted,
         feature,
         wanted.wishes[at].weight,
-        chosen,
-        judged.request.face(place),
-      )
-      taste.nearer_is_better(
-        wanted,
-        feature,
-        wanted.wishes[at].weight,
         judged.request.face(place),
         chosen,
       )
