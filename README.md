@@ -37,6 +37,14 @@ Strips stay out of the averages, bars, plates, marks, corner counts and the coun
 
 Once the film is gone, the tip names the next strip, while one is left. That's the strongest printed pair that may be reversed. Failing that, it's the feature with a "?" or "!", outside the printed pairs, that has the most open levels, two at least. The stronger wins a tie. With no strip to name, "That's all the film" warns of each printed pair that may be reversed.
 
+Strips help most when she has few wishes. These are the print's marks over the first 300 sittings, for a player who jiggles everything for a whole roll, and then sends each strip that the tip names, at the suggested levels.
+
+| Mood | Mean before the strips | Mean after | Sittings that get 100 |
+|-|-|-|-|
+| Patient | 76 | 96 | from none to 255 |
+| Fussy | 73 | 89 | from none to 101 |
+| Impossible | 61 | 68 | from none to 1 |
+
 ## What's kept
 
 The browser keeps the sitting, its strips and its sliders. A sitting that was saved before there were strips has all six. It also keeps the contrast, which starts at 2, is shared by every tab, and carries into the next sitting. The contrast isn't work, so changing it never makes a link or a new sitting warn.

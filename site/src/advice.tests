@@ -1,5 +1,5 @@
 import ./rules/face { Face, posed }
-import ./rules/helpers { smile_strip }
+import ./rules/helpers { smile_strip, taste_in }
 import ./rules/sitting { Sitting }
 import ./rules/strip { Question, Request }
 
@@ -110,6 +110,32 @@ test "once the film is gone, the tip names each strip in turn, and none that wou
 
     played.send_strip(Request { question: due, pose: Face {} })
   }
+}
+
+// The print's mark for a player who jiggles everything for a whole roll, and may then send each
+// strip that the tip names.
+fn mark_of_print(number: sitting.Number, mood: Mood, uses_strips: Bool) -> Int {
+  var played = Sitting(number, mood)
+  while played.can_send() { played.send(Setup { jiggles: [10; 9] }) }
+  while uses_strips and played.can_send_strip() {
+    question = strip_due(played, print.develop(played.sheets, played.strips, 2)) else break
+    played.send_strip(Request { question, pose: Face {} })
+  }
+
+  taste_in(number, mood).grade(print.develop(played.sheets, played.strips, 2).face)
+}
+
+// The mean of the first 300 sittings' marks, and how many are perfect.
+fn marks(mood: Mood, uses_strips: Bool) -> (Int, Int) {
+  all = List.filled_by(300, i => mark_of_print(i + 1, mood, uses_strips))
+  (all.sum() / 300, all.count(mark => mark == 100))
+}
+
+// The README gives these figures.
+test "following the tip's strips improves the print, and can earn 100" {
+  set_time_limit(120s)
+  expect Mood.all.flat_map(mood => [marks(mood, false), marks(mood, true)])
+    == [(76, 0), (96, 255), (73, 0), (89, 101), (61, 0), (68, 1)]
 }
 
 // The stronger pair has 16 of 28 against 4 of 18, and the weaker 13 of 29 against 10 of 31.

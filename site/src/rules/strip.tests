@@ -1,6 +1,7 @@
 import random
 import ./face { posed }
-import ./helpers { likes_smile, sheet_of, smile_strip, smiles }
+import ./helpers { likes_smile, sheet_of, smile_strip, smiles, taste_in }
+import ./sitting { Mood, Number }
 
 fn faces_of(request: Request) -> List<Face> { places.map(place => request.face(place)) }
 
@@ -34,6 +35,20 @@ test "she circles the face that a stable sort puts first" (seed: u32, request: R
   wanted = taste.invent(edit rng, 4, 2)
   ranking = places.sorted_by(place => wanted.displeasure(request.face(place)))
   expect judge(wanted, request).circled == ranking[0]
+}
+
+test "on a corner strip of a pair that she wants, she circles its corner, in any pose" (
+  number: Number,
+  mood: Mood,
+  pose: Face,
+) {
+  wanted = taste_in(number, mood)
+  for wish in wanted.wishes[mood.singles..] {
+    [first, second] =
+      wish.liking.features().sorted_by(feature => Int(feature)) else panic("pairs come last")
+    judged = judge(wanted, Request { question: :corners(Pair { first, second }), pose })
+    expect wanted.displeasure_over(wish, judged.request.face(judged.circled)) == 0
+  }
 }
 
 test "an untested feature or pair, or a repeated level, is refused" {
