@@ -49,7 +49,7 @@ Strips help most when she has few wishes. These are the print's marks over the f
 
 The browser keeps the sitting, its strips and its sliders. A sitting that was saved before there were strips has all six. It also keeps the contrast, which starts at 2, is shared by every tab, and carries into the next sitting. The contrast isn't work, so changing it never makes a link or a new sitting warn.
 
-There are two limits. A first sitting in which nothing but the contrast has been touched may be forgotten at a reload. And a browser that's killed may lose its last minute of moves.
+There are two limits. A first sitting in which nothing but the contrast has been touched may be forgotten at a reload. And a browser that's killed may lose its last minute of moves. If the contrast can't be saved, the page warns, and it holds in that tab.
 
 ## The rules, and how each is checked
 
@@ -58,16 +58,19 @@ There are two limits. A first sitting in which nothing but the contrast has been
 The claims are in site/src/rules, apart from those in drawing/plate.stet, advice.stet and app.stet. Each rule here ends with where its proof stops.
 
 - **She circles exactly the best quarter of a sheet.** No rejected face pleases her more than a circled one, and of two that tie she takes the earlier. The list of circled numbers is exactly those frames. Drawing the circles is only tested.
-- **Her taste is fixed.** It depends only on the sitting's number and her mood, and it accounts for every sheet. The page keeps a diary of moves, and replays it. Recording a sheet or the portrait leaves her taste and every earlier sheet as they were, and a view can get a sheet only from a replay of the saved diary. Keeping the diary in the browser, and replacing it only for a new sitting, are only tested.
-- **The average uses only faces that she has judged.** The counts and totals behind a feature's reading, and each of its bars, are exactly those of the circled and the rejected faces, on the judged sheets where it varied. Neither average is ever of no faces. Dividing them is only tested. So is the page's handing over every sheet but the one that she's still circling.
+- **She circles the best face of a strip,** and the earliest of those that tie. Its faces are the pose, with just the one feature at its four levels, lowest first, or the two in their four corners. Drawing the strip, and the page's sending the current pose, are only tested.
+- **If she wants a feature by itself, no strip rules out the level that she wants.** The open levels are exactly those that the rule under "Test strips" leaves, and they're one unbroken run. They go by the faces and her circles, and not by her taste. Showing them on the slider, and the levels that the page suggests, are only tested.
+- **Her taste is fixed.** It depends only on the sitting's number and her mood, and it accounts for every sheet and strip. The page keeps a diary of moves, and replays it. Recording a sheet, a strip or the portrait leaves her taste and every earlier sheet and strip as they were, and a view can get a sheet or a strip only from a replay of the saved diary. A sheet depends on no strip. Keeping the diary in the browser, and replacing it only for a new sitting, are only tested.
+- **The average uses only faces that she has judged.** The counts and totals behind a feature's reading, and each of its bars, are exactly those of the circled and the rejected faces, on the judged sheets where it varied. Neither average is ever of no faces. Dividing them is only tested. So is the page's handing over every sheet and strip but those that she's still circling.
 - **A feature that never varied is untested.** It has no reading, and the print lists it as untested, exactly when it didn't vary on any judged sheet. The print leaves it at rest, and copying the print keeps its pose. Writing "untested" on the page is only tested.
-- **A pair is tested exactly when both of its features went to both sides of rest on one sheet.** Each corner counts exactly the faces in it on those sheets, and no corner is circled at a higher rate than the favorite. Every tested pair is listed, with the strongest first. Working out a rate or a strength is only tested.
+- **A pair is tested exactly when both of its features went to both sides of rest on one sheet.** Each corner counts exactly the faces in it on those sheets. A clear pair's favorite is the corner circled on its latest corner strip, if it has one. Otherwise no corner is circled at a higher rate than the favorite. No strip changes a pair's counts, strength or mark. Every tested pair is listed, with the strongest first. Working out a rate or a strength is only tested.
 - **A feature gets a "?" at a strength of 2 and a "!" at 3,** and a pair at 2.3 and 3.3. A pair gets neither until she has seen all four of its corners. Writing the marks is only tested.
-- **The print has only clear pairs, and no two that share a feature.** Each is in its favorite corner, and a clear pair is left out only for one that shares a feature and is at least as strong. Every other level comes from that feature's own averages. Stretching those by the contrast is only tested.
-- **The tip never says to fine-tune while a printed pair may be reversed,** and never says to turn down half of a printed pair. The claims know those two tips by their opening words. Only a clear pair may be reversed, and none is settled unless its favorite corner is ahead of the opposite one. That goes by the corners' counts, which are of judged faces alone, and not by her taste. The size of the lead that's needed, which tip comes instead, and writing the warnings are only tested.
+- **The print has only clear pairs, and no two that share a feature.** Each is in its favorite corner, and a clear pair is left out only for one that shares a feature and is at least as strong. Every other tested feature is at the open level nearest to where its own averages put it, or just there if none is open. Stretching the averages by the contrast is only tested.
+- **The tip never says to fine-tune while a printed pair may be reversed,** and never says to turn down half of a printed pair. The claims know those two tips by their opening words. Only a clear pair with no corner strip may be reversed, and no such pair is settled unless its favorite corner is ahead of the opposite one. That goes by the corners' counts, which are of judged faces alone, and not by her taste. The size of the lead that's needed, which tip comes instead, which strip it names, and writing the warnings are only tested.
 - The plates count every circled and every rejected face of the sheets that they're given. Their ink is only tested.
 - No feature on a sheet strays further from its pose than its jiggle. That it strays at all, and evenly, is only tested.
 - A sitting takes a sheet whenever it has film and no portrait, and at no other time. Only the first portrait counts.
+- A strip is recorded exactly when fewer than six have been, there's no portrait, its feature or pair is tested, and no level is repeated. It uses no film, and one that's refused changes nothing. The reason that's given for a refusal is only tested.
 - A sitting doesn't reveal her taste before the portrait, and no view can take one in a copy, or replay a diary of its own, to find out. It's no secret from a player who opens the same number in another browser.
 - Undo puts back each pose or jiggle that the button moved, and no other slider. Which settings the page gives it is only tested.
 - Nothing overwrites the sitting but one function in game.stet, which has the check for a tab that's out of date. Whatever else is saved, such as the contrast, goes under another key. That the check refuses such a tab is only tested.
@@ -81,11 +84,12 @@ The proofs are about calls that return, and don't show that nothing panics. An i
 ### Only tested
 
 - The strengths, against figures worked out by hand and a plain count. A feature that she ignores gets a mark about one time in twenty. Simulated players check that the print gets near her ideal, and that care beats idly jiggling everything.
-- Saving, the contrast, links, two tabs at once, and each kind of move in a tab that has missed another's. A saved text, a few tastes and a fingerprint of 150 whole sittings are written out in the tests, so that old sittings and links keep their meaning.
-- All that the page shows. Page tests read back the circles, the marks and some pixels of the canvases. One plays a whole roll, and adds up each average, each bar, the print and one pair's corners from the contact sheets. Another checks that none of the evidence moves while she's circling.
+- That a corner strip of a pair that she wants finds its corner, in any pose. The strip that the tip names is compared with a slow model, and is never one that would be refused.
+- Saving, the contrast, links, two tabs at once, and each kind of move in a tab that has missed another's. Saved texts with and without strips, a few tastes and a fingerprint of 150 whole sittings are written out in the tests, so that old sittings and links keep their meaning.
+- All that the page shows. Page tests read back the circles, the marks and some pixels of the canvases. One plays a whole roll, and adds up each average, each bar, the print and one pair's corners from the contact sheets. Another checks that none of the evidence moves while she's circling a sheet or a strip.
 - A script checks that each style for hovering has one for the keyboard's focus beside it. What those styles look like isn't tested.
 
-The marks are statistics, and so can be wrong. Now and then chance earns a "!". For a player who jiggles everything, about one printed pair in five is in its reversed corner, and about one in seventy is no pair at all. With a new random pose on each sheet, as many as one in seven is no pair.
+The marks are statistics, and so can be wrong. Now and then chance earns a "!". For a player who jiggles everything and sends no strips, about one printed pair in five is in its reversed corner, and about one in seventy is no pair at all. With a new random pose on each sheet, as many as one in seven is no pair.
 
 ## Where the brief was silent
 
@@ -95,14 +99,18 @@ The marks are statistics, and so can be wrong. Now and then chance earns a "!". 
 - She always wants some smile. A pair pleases her fully once both features are 6 levels her way, and half as much if both are reversed.
 - A sheet with nothing jiggling can be sent, after a warning. She circles the first six.
 - When she circles the first six of a sheet that varied, she says that it may be all the same to her, or may be luck. The circles can't show which.
+- A slider says nothing about open levels until a strip has ruled some out.
+- The suggested levels are spread over the open ones, or over just those on the side that she leans to, if the feature has a mark and four are open there. Once four or fewer are open, the suggestion has them all.
+- Looking at a strip again shows its choices, and sending from there asks the same question in the current pose. "Next" starts with the strip that a tip would name.
+- A strip can be sent while she's circling a sheet, but that sheet hasn't tested anything yet.
 - A link asks first if it would erase a slider's setting, a sheet or a portrait, and a link to the sitting that's already there changes nothing. One with no mood means patient, and one whose number or mood can't be read is refused.
 - "Jiggle none", "Jiggle all" and the buttons that pose several features share one offer of Undo, for the last press that moved something.
 - A tab that has missed another's moves doesn't make the move that's asked of it. It catches up, and says so.
-- Rejected frames are dimmed. Hovering lights one up, and tabbing to the sheet lights them all.
+- A sheet's rejected frames are dimmed, and a strip's aren't. Hovering lights one up, and tabbing to the sheet lights them all.
 - Marks round down. So 0 means that the portrait is worse than a blank face, the same, or better by less than a hundredth of her displeasure.
 
 ## The code
 
 Under site/src, rules/ has the game with no page in it, drawing/ has the face's geometry and paint, and views/ has the markup and its styles. game.stet holds the state, and evidence.stet what follows from it.
 
-The page uses Stet's look, icons, dialogs, tabs and toasts. It leaves extra/data_table, since nothing here is rows to sort or filter: the pair map is a triangle of radio buttons, and the studio is a list of sliders. It leaves tooltips too, since every figure is written out, where a finger can find it.
+The page uses Stet's look, icons, dialogs, tabs and toasts. It leaves extra/data_table, since nothing here is rows to sort or filter: the pair map is a triangle of radio buttons, and the studio is a list of sliders. A strip's choices are short fixed lists, so they're plain selects and not comboboxes. It leaves tooltips too, since every figure is written out, where a finger can find it.
