@@ -101,7 +101,7 @@ The marks are statistics, and so can be wrong. Now and then chance earns a "!". 
 - When she circles the first six of a sheet that varied, she says that it may be all the same to her, or may be luck. The circles can't show which.
 - A slider says nothing about open levels until a strip has ruled some out.
 - The suggested levels are spread over the open ones, or over just those on the side that she leans to, if the feature has a mark and four are open there. Once four or fewer are open, the suggestion has them all.
-- Looking at a strip again shows its choices, and sending from there asks the same question in the current pose. "Next" starts with the strip that a tip would name.
+- Looking at a strip again shows its choices, and "Ask the same again" sends those in the current pose. "Next" starts with the strip that a tip would name.
 - A strip can be sent while she's circling a sheet, but that sheet hasn't tested anything yet.
 - A link asks first if it would erase a slider's setting, a sheet or a portrait, and a link to the sitting that's already there changes nothing. One with no mood means patient, and one whose number or mood can't be read is refused.
 - "Jiggle none", "Jiggle all" and the buttons that pose several features share one offer of Undo, for the last press that moved something.

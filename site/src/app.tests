@@ -248,7 +248,7 @@ test "starting the same sitting again gives six strips, even while she's circlin
   tab = open_sitting(42)
   send_sheet(tab)
   ask_levels(tab, :smile, [3, 5, 7, 9])
-  tab.click("Send her the strip")
+  tab.click("Ask the same again")
   tab.click(role(:tab, "Strip 2"))
   tab.click("New sitting")
   tab.type("Sitting number", "42")

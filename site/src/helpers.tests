@@ -37,7 +37,7 @@ pub fn choose_corners(tab: BrowserTab, pair: Str) {
 }
 
 pub fn send_strip(tab: BrowserTab) {
-  tab.click("Send her the strip")
+  tab.click(css(".sending > button"))
   wait(2s)
 }
 

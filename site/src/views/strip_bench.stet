@@ -5,13 +5,13 @@ import ../drawing/anatomy { Expression }
 import ../evidence
 import ../game
 import ../remarks
+import ../rules/face { Feature }
 import ../rules/strip { Place, Question, Request }
 import ../words
 import ./canvas { Canvas }
 import ./pencil_circle { PencilCircle }
 import ./speech { Speech }
 import ./strip_choices { StripChoices }
-import ../rules/face
 
 // The strip that the player has asked to see. A draft is the next one, with choices of their own.
 pub type Showing = latest | numbered(Int) | draft(Question)
@@ -33,6 +33,7 @@ pub view StripBench(edit showing: Showing) {
   live open = min(@wanted, @indexes.last() else 0)
   live judged = game.current.strips.get(@open)
   live is_fresh = game.send_strip.running and @open == @sent - 1
+  live is_repeat = @judged is not none and not @is_fresh and @can_send
   live request = @judged?.request else Request {
     question: if @showing is :draft(question) { question } else { strip_choices.suggestion },
     pose: game.setup.pose,
@@ -66,12 +67,14 @@ pub view StripBench(edit showing: Showing) {
     />
     <div class="sending">
       <button
-        class="small primary"
+        class="small"
+        class.primary={not @is_repeat}
         disabled={not @can_send}
         aria-busy={game.send_strip.running}
         on.click={send()}
       >
-        <Icon name={icons.send}/>"Send her the strip"
+        <Icon name={icons.send}/>
+        if @is_repeat { "Ask the same again" } else { "Send her the strip" }
       </button>
       <p class="muted">{words.strips_left(game.current.strips_left())}</p>
       if @sent > 0 {
@@ -105,7 +108,7 @@ pub view StripBench(edit showing: Showing) {
 
 // No face is circled on a strip that she hasn't seen.
 view Faces(request: Request, circled: Place?, is_fresh: Bool) {
-  live features: List<face.Feature> = match request.question {
+  live features: List<Feature> = match request.question {
     :levels(feature, _) => [feature]
     :corners(pair) => [pair.first, pair.second]
   }

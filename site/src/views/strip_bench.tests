@@ -184,7 +184,9 @@ test "the page suggests levels, and a draft outlasts a look at Pairs" {
   choose_levels(tab, :smirk, [])
   expect chosen_levels(tab) == ["-9", "-7", "-4", "-2"]
   send_strip(tab)
+  expect tab.is_visible("Ask the same again")
   tab.click("Suggest levels")
+  expect tab.is_visible("Send her the strip")
   open_pairs(tab)
   open_strips(tab)
   expect captions(tab) == ["Smirk −7", "Smirk −6", "Smirk −5", "Smirk −4"]
