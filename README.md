@@ -12,12 +12,20 @@ It's a web page that draws on 2D canvases, written in Stet. Stet's pages are exp
 
 1. In the studio, pose each of the nine features, and choose how far it jiggles.
 2. Send her a sheet of 24 faces. She circles six.
-3. Read the evidence. Each slider has its feature's average, the darkroom subtracts the faces as pictures, and Pairs finds the features that she likes only together. The print is the best guess so far.
+3. Read the evidence. Each slider has its feature's average, the darkroom subtracts the faces as pictures, and Pairs finds the features that she likes only together. The print is the best guess so far. Turn on "This sheet only" to see what one sheet says by itself.
 4. Hold still what you've learned, so that her quieter wishes get a say, and send more sheets. Keep a pair swinging while it may be reversed.
 5. Ask her directly with a test strip, to settle a pair's corner or to narrow down a level.
 6. Take one portrait. She marks it out of 100, and shows you what she wanted.
 
 Her mood sets how many wishes she has and how much film you get. The browser keeps your sitting, and a link such as `?sitting=42&mood=fussy` gives a friend the same one.
+
+## Reading one sheet by itself
+
+Early, wide sheets can swamp the narrow ones that follow. While "This sheet only" is on, by the darkroom's average, the plates and their counts, and each slider's figure, mark and bars, go by just the sheet that's on show. They're worked out as for the whole roll, with the same thresholds, and the darkroom and the studio each name the sheet. A feature of a printed pair still says "in a pair!", with the sheet's own figure.
+
+The switch changes only what's shown. The print, Pairs, the strips, the open levels, the tips and the count of faces judged go by every sheet, and her circles and the mark are the same either way.
+
+It works after the portrait too. It's off at first, after a reload and in a new sitting. It isn't work, so it never makes a link warn, and other tabs don't follow it.
 
 ## When a pair may be reversed
 
@@ -35,7 +43,7 @@ A *corner strip* shows two features at −6 and +6, in the order of the corners 
 
 Strips stay out of the averages, bars, plates, marks, corner counts and the count of faces judged, and later sheets are as they would have been.
 
-Once the film is gone, the tip names the next strip, while one is left. That's the strongest printed pair that may be reversed. Failing that, it's the feature with a "?" or "!", outside the printed pairs, that has the most open levels, two at least. The stronger wins a tie. With no strip to name, "That's all the film" warns of each printed pair that may be reversed.
+Once the film is gone, the tip names the next strip, while one is left. That's the strongest printed pair that may be reversed. Failing that, it's the feature with a "?" or "!", outside the printed pairs, that has the most open levels, two at least. The stronger wins a tie. With no strip to name, "That's all the film" warns of each printed pair that may be reversed. Once she has circled a level strip, it also says to keep a nudge within the open levels. The last look before the portrait says how many strips are unused, if any are.
 
 Strips help most when she has few wishes. These are the print's marks over the first 300 sittings, for a player who jiggles everything for a whole roll, and then sends each strip that the tip names, at the suggested levels.
 
@@ -95,6 +103,8 @@ The marks are statistics, and so can be wrong. Now and then chance earns a "!". 
 
 - A feature "varied" if two faces on one sheet differed in it. Moving its pose between sheets doesn't test it, since she never had the choice.
 - A feature's average leaves out the sheets on which it was held still. The darkroom's three plates use every judged face, and a line that never varied on a sheet cancels there.
+- With "This sheet only" on, a feature that didn't vary on that sheet says "untested", or "in a pair! untested" if it's in a printed pair. The preview, and a sheet that she's still circling, have no judged faces, so the plates are blank and every feature is untested.
+- A new sitting turns the switch off whichever tab starts it, even with the same number. But a tab can't tell that another has restarted a sitting in which nothing had been sent or taken.
 - The twitching preview is never judged or counted. A sheet's faces are drawn when it's sent.
 - She always wants some smile. A pair pleases her fully once both features are 6 levels her way, and half as much if both are reversed.
 - A sheet with nothing jiggling can be sent, after a warning. She circles the first six.
