@@ -33,8 +33,15 @@ pub fn tip(sheets: [Sheet], strips: [Strip], printed: Print, setup: Setup, mood:
       return "Send her a level strip of {feature.label}, to narrow down where she wants it. A strip uses no film."
     }
 
+    has_levels = strips.any(judged => judged.request.question is :levels(_, _))
+    limit = if has_levels {
+      " Keep a nudge within the open levels, in the green boxes."
+    } else {
+      ""
+    }
+
     doubts = printed.unsettled().map(found => " {words.both(found.pair)} may be reversed.").join("")
-    return "That’s all the film. Pose like the print, nudge each feature toward its red bars, and take the portrait.{doubts}"
+    return "That’s all the film. Pose like the print, nudge each feature toward its red bars, and take the portrait.{limit}{doubts}"
   }
 
   neglected = printed.untested.filter(feature => setup.jiggle(feature) == 0)

@@ -34,8 +34,12 @@ fn tip_for_pairs(printed: Print, has_strip: Bool) -> Text {
   }
 }
 
-fn last_tip(printed: Print) -> Text {
+fn last_tip(printed: Print, strips: [Strip]) -> Text {
   var text = "That’s all the film. Pose like the print, nudge each feature toward its red bars, and take the portrait."
+  if not strips.all(judged => judged.request.question is :corners(_)) {
+    text.add(" Keep a nudge within the open levels, in the green boxes.")
+  }
+
   for found in printed.pairs {
     if found.may_be_reversed() {
       text.add(" {found.pair.first.label} and {found.pair.second.label} may be reversed.")
@@ -55,7 +59,7 @@ test "fine-tuning waits for every printed pair to settle, and the other tips com
     given = tip(played.sheets, strips, printed, Setup {}, mood)
     if not played.can_send() {
       // The next test has the strip that's named when one is left.
-      if strips.size == 6 { expect given == last_tip(printed) }
+      if strips.size == 6 { expect given == last_tip(printed, strips) }
     } else if printed.pairs.size < mood.pairs {
       expect given.starts_with("A pair is still hiding.")
     } else {
@@ -98,7 +102,7 @@ test "once the film is gone, the tip names each strip in turn, and none that wou
     printed = print.develop(played.sheets, played.strips, 2)
     given = tip(played.sheets, played.strips, printed, Setup {}, mood)
     due = (if played.can_send_strip() { strip_due(played, printed) } else { none }) else {
-      expect given == last_tip(printed)
+      expect given == last_tip(printed, played.strips)
       return
     }
 

@@ -71,6 +71,12 @@ pub fn survey(tab: BrowserTab) {
   tab.click("Jiggle none")
 }
 
+// Jiggles everything for the whole roll of a patient sitting.
+pub fn use_all_film(tab: BrowserTab) {
+  tab.click("Jiggle all")
+  for _ in 0..8 { send_sheet(tab) }
+}
+
 // Reads a face back from a label such as "Circled: Eyes −2, Smile +4".
 pub fn face_in(label: Str) -> Face {
   (levels, _) = label.cut('.')

@@ -2,7 +2,7 @@ import test_tabs { css, role }
 import ../helpers {
   circled_numbers, color_on_plate, face_in, is_painted_smiling, jiggle_only, mouth_colors,
   ask_levels, circled_on_strip, open_pairs, open_sitting, open_strips, send_sheet, send_strip,
-  sheet_faces, survey,
+  sheet_faces, survey, choose_corners, choose_levels, use_all_film,
 }
 
 with test_tabs
@@ -162,4 +162,33 @@ test "once the film is gone, the tip names each strip, under Pairs too, and Next
 
   for _ in 0..4 { send_strip(tab) }
   expect tab.has_text(css(".tip"), "That’s all the film.")
+}
+
+const last_tip = "That’s all the film. Pose like the print, nudge each feature toward its red bars, and take the portrait."
+
+const nudge_limit = "Keep a nudge within the open levels, in the green boxes."
+
+test "after level strips, the last tip keeps a nudge within the open levels, and still warns" {
+  tab = open_sitting(8)
+  use_all_film(tab)
+  choose_levels(tab, :smile, [3, 5, 7, 9])
+  for _ in 0..6 { send_strip(tab) }
+  expect tab.texts(css(".tip")) == ["{last_tip} {nudge_limit} Gaze and Lips may be reversed."]
+}
+
+test "corner strips alone add nothing to the last tip" {
+  tab = open_sitting(8)
+  use_all_film(tab)
+  choose_corners(tab, "Gaze and Lips")
+  for _ in 0..6 { send_strip(tab) }
+  expect tab.texts(css(".tip")) == [last_tip]
+}
+
+test "one level strip among corner strips is enough for the last tip to mention open levels" {
+  tab = open_sitting(8)
+  use_all_film(tab)
+  ask_levels(tab, :smile, [3, 5, 7, 9])
+  choose_corners(tab, "Gaze and Lips")
+  for _ in 0..5 { send_strip(tab) }
+  expect tab.texts(css(".tip")) == ["{last_tip} {nudge_limit}"]
 }
