@@ -1,7 +1,7 @@
 import test_tabs { BrowserTab, becomes_true, css, open_tab, role }
 import ../helpers {
   color_in_portrait, is_painted_smiling, level_under, meter_reading, open_sitting, send_sheet,
-  survey, take_portrait,
+  survey, take_portrait, choose_levels, send_strip, use_all_film,
 }
 
 with test_tabs
@@ -89,10 +89,29 @@ test "backing out of the portrait gives nothing away" {
   tab.click("Take the portrait")
   expect tab.has_text(
     role(:dialog),
-    "You still have 7 sheets of film. Untested: Gaze, Blush, Lips, Smirk.",
+    "You still have 7 sheets of film. 6 strips are unused. Untested: Gaze, Blush, Lips, Smirk.",
   )
   tab.press("escape")
   expect tab.count(css("#verdict, .ideal, dialog")) == 0 and tab.is_enabled("Send her a sheet")
+}
+
+fn last_look(tab: BrowserTab) -> Text {
+  tab.click("Take the portrait")
+  said = tab.texts(css(".viewfinder p")).join("\n")
+  tab.click("Not yet")
+  said
+}
+
+test "the last look counts the unused strips, until there are none" {
+  opening = "You get one portrait, and it ends the sitting."
+  tab = open_sitting(8)
+  use_all_film(tab)
+  expect last_look(tab) == "{opening} 6 strips are unused."
+  choose_levels(tab, :smile, [3, 5, 7, 9])
+  for _ in 0..5 { send_strip(tab) }
+  expect last_look(tab) == "{opening} 1 strip is unused."
+  send_strip(tab)
+  expect last_look(tab) == opening
 }
 
 test "afterward the evidence stays, with stars for what she wanted, and nothing can be changed" {

@@ -9,6 +9,7 @@ import ./canvas { Canvas }
 
 pub view Viewfinder(on.close) {
   live left = game.current.sheets_left()
+  live strips_left = game.current.strips_left()
   live untested = evidence.best_guess.untested
 
   <dialog.Dialog class="viewfinder" aria-label="The final portrait" on.close={on.close()}>
@@ -25,6 +26,7 @@ pub view Viewfinder(on.close) {
       if @left > 0 {
         " You still have {@left.with_noun("sheet", "sheets")} of film."
       }
+      if @strips_left > 0 { " {@strips_left.with_noun("strip is", "strips are")} unused." }
       if not @untested.is_empty() { " Untested: {words.names(@untested)}." }
     </p>
     <footer>
