@@ -60,6 +60,17 @@ p { margin: 0 }
 /* Both bottom corners have buttons that offer Undo, and a double click mustn't land on the offer. */
 .toasts { --toasts-inset: 0.3rem auto auto 1rem }
 
+/* Names the one sheet that the plates and the sliders are going by. */
+.going-by {
+  padding-inline: 0.5rem;
+  border-radius: 3px;
+  background: var(--paper);
+  color: var(--room);
+  font-size: 0.8rem;
+  font-weight: 500;
+  text-align: center;
+}
+
 .meter {
   height: 4px;
   background: rgb(127 168 201 / 0.35);

@@ -1,7 +1,7 @@
 import test_tabs { BrowserTab, css, wait }
 import ./helpers {
-  choose_corners, choose_levels, survey, circled_numbers, color_on_plate, face_in, jiggle_only,
-  open_pairs, open_sitting, send_sheet, sheet_faces,
+  choose_corners, choose_levels, survey, circled_numbers, color_on_plate, face_in, has_bars,
+  jiggle_only, open_pairs, open_sitting, send_sheet, sheet_faces,
 }
 import ./rules/face { Face, Feature }
 import ./words
@@ -104,17 +104,6 @@ fn send_whole_roll(tab: BrowserTab) -> List<Seen> {
   }
 
   roll
-}
-
-// Whether the feature has a bar of this kind for each level, that counts these and stands on the
-// floor.
-fn has_bars(tab: BrowserTab, feature: Feature, kind: Str, levels: [Int], tallest: Int) -> Bool {
-  bars = List.filled_by(21, i => {
-    height = levels.count(level => level == i - 10)
-    "[data-feature={feature.name}] rect.{kind}[x='{i}.1'][y='{tallest - height}'][height='{height}']"
-  })
-
-  tab.count(css(bars.join(", "))) == 21
 }
 
 test "after a whole roll, every figure is what the contact sheets add up to" {

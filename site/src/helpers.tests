@@ -99,6 +99,17 @@ pub fn circled_numbers(tab: BrowserTab) -> List<Int> {
   tab.texts(css(".frames li:has(.pencil) .edge")).filter_map(text => text.to_int())
 }
 
+// Whether the feature has a bar of this kind for each level, that counts these and stands on the
+// floor.
+pub fn has_bars(tab: BrowserTab, feature: Feature, kind: Str, levels: [Int], tallest: Int) -> Bool {
+  bars = List.filled_by(21, i => {
+    height = levels.count(level => level == i - 10)
+    "[data-feature={feature.name}] rect.{kind}[x='{i}.1'][y='{tallest - height}'][height='{height}']"
+  })
+
+  tab.count(css(bars.join(", "))) == 21
+}
+
 // The colors down the middle of a portrait's mouth.
 pub fn mouth_colors(tab: BrowserTab, canvas: Str) -> List<Int> {
   box = tab.bounding_box(css(canvas))

@@ -18,7 +18,8 @@ pub fn signed_tenths(value: F64) -> Text {
 
 // Which way she leans on a feature, and the difference between the two averages.
 pub fn lean(feature: Feature, found: Reading?, is_paired: Bool) -> Text {
-  reading = found else return "untested"
+  // A pair is printed from the whole roll, so one sheet by itself may not have tested it.
+  reading = found else return if is_paired { "in a pair! untested" } else { "untested" }
   difference = reading.averages.difference()
   direction = if difference < 0.0 { feature.low } else { feature.high }
   if is_paired { return "in a pair! {signed_tenths(difference)}" }

@@ -12,6 +12,7 @@ fn reading_of(tenths: Int, confidence: Confidence) -> Reading {
 
 test lean {
   :eyes, none, false                     => "untested"
+  :eyes, none, true                      => "in a pair! untested"
   :eyes, reading_of(-4, :unclear), false => "unclear −0.4"
   :eyes, reading_of(-4, :hunch), false   => "sleepier? −0.4"
   :eyes, reading_of(4, :hunch), false    => "wider? +0.4"

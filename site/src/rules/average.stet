@@ -3,6 +3,18 @@
 import ./face { Feature, max_level }
 import ./sheet { Frame, Sheet, circled_count, sheet_size }
 
+// All the judged sheets, or `only` the one at this place on the roll. That's no sheet at all if she
+// hasn't judged it.
+pub fn sheets_to_read(sheets: [Sheet], only: Int?) -> List<Sheet> {
+  claim if only is none { result == sheets }
+  claim if only is some(index) {
+    if 0 <= index < sheets.size { result == [sheets[index]] } else { result.is_empty() }
+  }
+
+  index = only else return sheets.list()
+  if sheets.get(index) is some(judged) { [judged] } else { [] }
+}
+
 // Whether she had a choice about this feature on the sheet.
 pub fn varies(judged: Sheet, feature: Feature) -> Bool {
   claim result == any a in judged.frames {

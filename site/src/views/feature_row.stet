@@ -1,6 +1,7 @@
 // One feature's line in the studio.
 import ../evidence
 import ../game
+import ../one_sheet
 import ../rules/average
 import ../rules/face { Feature, max_level }
 import ../rules/open_levels
@@ -15,7 +16,7 @@ pub view FeatureRow(feature: Feature) {
   live level = game.setup.pose.level(feature)
   live jiggle = game.setup.jiggle(feature)
   live range = game.setup.range(feature)
-  live reading = average.reading(evidence.sheets, feature)
+  live reading = average.reading(one_sheet.sheets_read, feature)
   live is_paired = evidence.best_guess.is_paired(feature)
   live open = open_levels.of(evidence.strips, feature)
   live is_narrowed = @open.size < face.all_levels.size
@@ -91,7 +92,7 @@ pub view FeatureRow(feature: Feature) {
 
 // A bar for each level, as tall as the faces that she has seen there. The red part was circled.
 view Histogram(feature: Feature) {
-  live shares = average.histogram(evidence.sheets, feature)
+  live shares = average.histogram(one_sheet.sheets_read, feature)
   live tallest = max(@shares.map(share => share.shown).max() else 0, 1)
 
   <svg

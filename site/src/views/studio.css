@@ -8,9 +8,11 @@
 .chair {
   display: grid;
   grid-template-columns: minmax(0, 42fr) 58fr;
-  gap: 1rem;
+  gap: 0.5rem 1rem;
   padding-bottom: 0.6rem;
 }
+
+.going-by { grid-column: 1 / -1 }
 
 .mirror {
   position: relative;
@@ -67,6 +69,8 @@ footer .end { margin-left: auto }
   }
 
   ul :global(input) { scroll-margin-top: 14.25rem }
+
+  .studio:has(.going-by) ul :global(input) { scroll-margin-top: 17.25rem }
 }
 
 @media (width < 36rem) {

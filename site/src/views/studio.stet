@@ -4,6 +4,7 @@ import ../drawing/anatomy { Expression }
 import ../drawing/twitch
 import ../game
 import ../motion
+import ../one_sheet
 import ../rules/face { Face, Feature, max_level }
 import ../rules/sheet { sheet_size }
 import ../words
@@ -16,6 +17,7 @@ pub view Studio() {
     <div class="chair">
       <Mirror/>
       <Orders/>
+      if one_sheet.is_on { <p class="going-by">{one_sheet.notice}</p> }
     </div>
     <div class="headings" aria-hidden="true">
       <span>"Feature"</span>

@@ -1,3 +1,16 @@
+.scope {
+  display: flex;
+  flex-wrap: wrap;
+  align-items: center;
+  gap: 0.25rem 0.75rem;
+  margin-bottom: 0.5rem;
+}
+
+label {
+  font-size: 0.85rem;
+  font-weight: 400;
+}
+
 .sum {
   display: grid;
   grid-template-columns: repeat(2, minmax(0, 1fr) 1.5rem) minmax(0, 1fr);

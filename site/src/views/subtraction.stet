@@ -1,12 +1,25 @@
 // Circled minus rejected, as pictures.
 import ../drawing/plate
 import ../drawing/toning
-import ../evidence
+import ../one_sheet
 import ./canvas { Canvas }
 
 pub view Subtraction() {
-  live plates = plate.expose(evidence.sheets)
+  live plates = plate.expose(one_sheet.sheets_read)
 
+  <div class="scope">
+    <label>
+      <input
+        type="checkbox"
+        role="switch"
+        autocomplete="off"
+        checked={one_sheet.is_on}
+        on.change={one_sheet.turn(checked)}
+      />
+      "This sheet only"
+    </label>
+    if one_sheet.is_on { <p class="going-by">{one_sheet.notice}</p> }
+  </div>
   <div class="sum">
     <Exposure
       pixels={toning.average(@plates.circled, toning.red)}
@@ -33,7 +46,11 @@ view Exposure(pixels: List<u8>, label: Str, children: view()) {
   <figure>
     <div class="plate">
       <Canvas scene={:pixels(pixels)} pixels={plate.size} label={label}/>
-      if evidence.sheets.is_empty() { <span class="blank">"Nothing judged yet"</span> }
+      if one_sheet.sheets_read.is_empty() {
+        <span class="blank">
+          if one_sheet.is_on { "Not judged yet" } else { "Nothing judged yet" }
+        </span>
+      }
     </div>
     <figcaption>children()</figcaption>
   </figure>

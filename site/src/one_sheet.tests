@@ -1,0 +1,151 @@
+import test_tabs { BrowserTab, css, role, wait }
+import ./helpers {
+  circled_numbers, color_on_plate, has_bars, open_pairs, open_sitting, send_sheet, sheet_faces,
+  survey,
+}
+import ./rules/face { Feature }
+
+with test_tabs
+
+const switch = "This sheet only"
+
+// Four wide sheets, and then a narrow one on which she circles the six smallest smiles.
+fn open_five_sheets() -> BrowserTab {
+  tab = open_sitting(8)
+  tab.click("Jiggle all")
+  for _ in 0..4 { send_sheet(tab) }
+  for (feature, level, jiggle) in [
+    (Feature.smile, 7, 3),
+    (Feature.smirk, -7, 1),
+    (Feature.gaze, -8, 1),
+    (Feature.lips, 8, 1),
+  ] {
+    tab.type("{feature.label} pose", "{level}")
+    tab.type("{feature.label} jiggle", "{jiggle}")
+  }
+
+  send_sheet(tab)
+  expect circled_numbers(tab) == [5, 12, 13, 15, 16, 18]
+  tab
+}
+
+fn turn_to(tab: BrowserTab, number: Int) { tab.click(role(:tab, "Sheet {number}")) }
+
+fn lean(tab: BrowserTab, feature: Feature) -> Text {
+  tab.texts(css("[data-feature={feature.name}] .lean")).join("\n")
+}
+
+fn has_plates(tab: BrowserTab, circled: Int, rejected: Int) -> Bool {
+  tab.texts(css(".sum figcaption"))[..2]
+    == ["{circled} circled, averaged", "{rejected} rejected, averaged"]
+}
+
+// The studio and the darkroom each say this, once.
+fn both_say(tab: BrowserTab, said: Text) -> Bool {
+  ["Studio", "Darkroom"].all(room => tab.texts(css("[aria-label={room}] .going-by")) == [said])
+}
+
+fn is_off(tab: BrowserTab) -> Bool {
+  not tab.is_checked(switch) and not tab.has_text(css("body"), "Going by")
+}
+
+fn expect_all_five_sheets(tab: BrowserTab) {
+  expect is_off(tab) and has_plates(tab, 30, 90)
+  expect lean(tab, :smile) == "happier? +2.8" and lean(tab, :smirk) == "left! −4.5"
+}
+
+test "with the switch on, the plates and the sliders go by the sheet on show, and say so" {
+  tab = open_five_sheets()
+  expect_all_five_sheets(tab)
+  tab.click(role(:switch, switch))
+  expect both_say(tab, "Going by sheet 5 only") and has_plates(tab, 6, 18)
+  expect [Feature.smile, :smirk, :gaze].map(feature => lean(tab, feature))
+    == ["sadder! −3.7", "unclear −0.3", "in a pair! +0.7"]
+  expect tab.count(css("[data-feature=smile] .lean.clear, [data-feature=smirk] .lean.unclear")) == 2
+
+  smiles = sheet_faces(tab).map(shown => Int(shown.level(:smile)))
+  expect smiles.min() == 4 and smiles.max() == 10
+  expect smiles.sorted()[..6] == [4, 4, 4, 5, 5, 5] and smiles.sorted()[6] == 6
+  tallest = smiles.map(level => smiles.count(other => other == level)).max() else 0
+  expect has_bars(tab, :smile, "shown", smiles, tallest)
+  expect has_bars(tab, :smile, "circled", [4, 4, 4, 5, 5, 5], tallest)
+
+  // The sliders are still narrowed while the switch is out of sight.
+  open_pairs(tab)
+  expect tab.texts(css(".studio .going-by")) == ["Going by sheet 5 only"]
+}
+
+test "they follow along as the sheets are turned, until the switch is off" {
+  tab = open_five_sheets()
+  tab.click(switch)
+  turn_to(tab, 4)
+  expect both_say(tab, "Going by sheet 4 only")
+  expect lean(tab, :eyes) == "sleepier! −9.4" and lean(tab, :smile) == "unclear +4.2"
+  turn_to(tab, 2)
+  expect both_say(tab, "Going by sheet 2 only")
+  expect lean(tab, :brow_height) == "lower? −6.9" and lean(tab, :smile) == "happier? +6.3"
+
+  tab.click(switch)
+  expect_all_five_sheets(tab)
+  expect tab.attribute(role(:tab, "Sheet 2"), "aria-selected") == "true"
+}
+
+test "the plates have the ink of just the sheet on show" {
+  tab = open_sitting(42)
+  tab.click("Jiggle none")
+  for level in ["-10", "10"] {
+    tab.type("Brow height pose", level)
+    send_sheet(tab)
+  }
+
+  // The middle of a brow is at -21 on the first sheet, and at -35 on the second.
+  tab.click(switch)
+  for number in [1, 2] {
+    turn_to(tab, number)
+    for label in ["The circled faces, averaged", "The rejected faces, averaged"] {
+      expect (color_on_plate(tab, label, 22.0, -21.0).g > 30) == (number == 1)
+      expect (color_on_plate(tab, label, 22.0, -35.0).g > 30) == (number == 2)
+    }
+
+    expect (color_on_plate(tab, "The difference", 22.0, -35.0).g > 30) == (number == 2)
+  }
+}
+
+test "a feature that was held still on this sheet is untested, even in a printed pair" {
+  tab = open_sitting(8)
+  survey(tab)
+  tab.type("Smile jiggle", "10")
+  send_sheet(tab)
+  tab.click(switch)
+  expect lean(tab, :smirk) == "untested" and has_bars(tab, :smirk, "shown", [], 1)
+  expect lean(tab, :gaze) == "in a pair! untested"
+  expect tab.texts(css(".tray figcaption")) == ["The print · 1 pair may be reversed"]
+}
+
+fn expect_no_faces(tab: BrowserTab) {
+  expect has_plates(tab, 0, 0) and tab.count(css(".blank", text: "Not judged yet")) == 3
+  expect tab.texts(css(".lean")) == List.filled(9, Text("untested"))
+  expect tab.count(css(".histogram rect:not([height='0'])")) == 0
+}
+
+test "neither the preview nor a sheet that she's still circling is read" {
+  tab = open_sitting(42)
+  tab.click(switch)
+  expect both_say(tab, "Going by the next sheet only, which she hasn’t seen")
+  expect_no_faces(tab)
+  send_sheet(tab)
+  first = tab.texts(css(".lean"))
+  tab.click(role(:tab, "Next"))
+  expect both_say(tab, "Going by the next sheet only, which she hasn’t seen")
+  expect_no_faces(tab)
+
+  tab.click("Send her a sheet")
+  expect both_say(tab, "Going by sheet 2 only, which she’s still circling")
+  expect_no_faces(tab)
+  turn_to(tab, 1)
+  expect both_say(tab, "Going by sheet 1 only") and tab.texts(css(".lean")) == first
+  turn_to(tab, 2)
+  wait(2s)
+  expect both_say(tab, "Going by sheet 2 only") and has_plates(tab, 6, 18)
+  expect tab.count(css(".blank")) == 0 and tab.texts(css(".lean")) != first
+}
