@@ -25,7 +25,7 @@ live saved = storage.slot(storage_key, @first_visit, on.outside_change: settle()
 // The sheet that the player has chosen to look at, if it isn't just the latest.
 var chosen_sheet: Int? = none
 
-live moves = @saved.value.diary
+pub live moves = @saved.value.diary
 pub live setup = @saved.value.setup
 pub live current = replay_saved()
 pub live is_over = @current.portrait is not none

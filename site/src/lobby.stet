@@ -3,6 +3,7 @@ import browser
 import router
 import widgets/toasts
 import ./game
+import ./one_sheet
 import ./rules/sitting { Mood, Number }
 
 pub data Booking { number: Number, mood: Mood }
@@ -18,7 +19,9 @@ pub fn close() { @proposal = none }
 
 // If the tab was out of date, the dialog stays open, to say what would now be abandoned.
 pub fn accept(booking: Booking) {
-  if game.start(booking.number, booking.mood) { close() }
+  if not game.start(booking.number, booking.mood) { return }
+  one_sheet.turn(false)
+  close()
 }
 
 // A link such as `?sitting=42&mood=fussy` starts that sitting, but asks first if that would erase

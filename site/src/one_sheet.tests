@@ -1,7 +1,7 @@
-import test_tabs { BrowserTab, css, role, wait }
+import test_tabs { BrowserTab, css, open_tab, role, wait }
 import ./helpers {
   circled_numbers, color_on_plate, has_bars, open_pairs, open_sitting, send_sheet, sheet_faces,
-  survey,
+  survey, ask_levels, take_portrait,
 }
 import ./rules/face { Feature }
 
@@ -148,4 +148,92 @@ test "neither the preview nor a sheet that she's still circling is read" {
   wait(2s)
   expect both_say(tab, "Going by sheet 2 only") and has_plates(tab, 6, 18)
   expect tab.count(css(".blank")) == 0 and tab.texts(css(".lean")) != first
+}
+
+fn open_another_tab() -> BrowserTab {
+  tab = open_tab("/")
+  tab.set_frame_rate(2)
+  tab
+}
+
+fn begin_sitting(tab: BrowserTab, number: Int) {
+  tab.click("New sitting")
+  tab.type("Sitting number", "{number}")
+  tab.click("Begin")
+}
+
+test "another tab doesn't follow the switch, and a reload turns it off" {
+  first = open_five_sheets()
+  first.click(switch)
+  second = open_another_tab()
+  expect_all_five_sheets(second)
+  expect both_say(first, "Going by sheet 5 only")
+  first.reload()
+  expect_all_five_sheets(first)
+}
+
+test "the switch works after the portrait, and is off in the next sitting" {
+  tab = open_five_sheets()
+  tab.click("Take the portrait")
+  expect tab.has_text(role(:dialog), "You still have 3 sheets of film. 6 strips are unused.")
+  tab.click("Press the shutter")
+  tab.click(switch)
+  expect lean(tab, :smile) == "sadder! −3.7" and both_say(tab, "Going by sheet 5 only")
+  begin_sitting(tab, 9)
+  expect is_off(tab)
+}
+
+test "the switch isn't work, so nothing is saved and nothing warns of it" {
+  tab = open_sitting(42)
+  stored = tab.stored_keys(:local).map(key => (key, tab.stored(:local, key)))
+  tab.click(switch)
+  expect tab.stored_keys(:local).map(key => (key, tab.stored(:local, key))) == stored
+  tab.click("New sitting")
+  expect tab.count(css("dialog .warning")) == 0
+  tab.click("Cancel")
+  expect tab.is_checked(switch)
+
+  // This leaves what's saved just as it was, and is still a new sitting.
+  begin_sitting(tab, 42)
+  expect is_off(tab)
+
+  tab.click(switch)
+  tab.visit("/?sitting=5")
+  expect tab.count(role(:dialog)) == 0 and tab.has_text(css(".terms"), "Sitting 5,") and is_off(tab)
+}
+
+test "the switch stays on through each move of either tab, until a new sitting starts" {
+  first = open_sitting(42)
+  second = open_another_tab()
+  mover = if each(true, false) { first } else { second }
+  first.click(switch)
+  mover.type("Smile pose", "7")
+  for _ in 0..2 { send_sheet(mover) }
+  ask_levels(mover, :smile, [3, 5, 7, 9])
+  take_portrait(mover)
+  first.click("The average")
+  expect first.is_checked(switch) and both_say(first, "Going by sheet 2 only")
+
+  begin_sitting(mover, each(42, 7))
+  expect is_off(first)
+  for _ in 0..2 { send_sheet(mover) }
+  expect is_off(first) and has_plates(first, 12, 36)
+}
+
+test "a tab that catches up turns the switch off only if it had missed a new sitting" {
+  tab = open_sitting(42)
+  send_sheet(tab)
+  tab.click(switch)
+  saved = tab.stored(:local, "perfect-smile") else panic("nothing is saved")
+  is_new = each(true, false)
+  newest = if is_new {
+    saved.replace(`"number":42`, `"number":7`)
+  } else {
+    saved.replace(`"setup":{"pose":{"levels":[0,`, `"setup":{"pose":{"levels":[-9,`)
+  }
+
+  tab.store(:local, "perfect-smile", newest, is_heard: false)
+  begin_sitting(tab, 5)
+  tab.click("Cancel")
+  expect tab.stored(:local, "perfect-smile") == newest and is_off(tab) == is_new
 }

@@ -19,6 +19,15 @@ pub Diary is Json
 
 pub fn Diary.new(number: Number, mood: Mood) -> Diary { Diary { number, mood } }
 
+// It has every move of the earlier diary, and maybe more. Otherwise a new sitting has begun.
+pub fn Diary.continues(self, earlier: Diary) -> Bool {
+  @number == earlier.number
+    and @mood == earlier.mood
+    and @sent.starts_with(earlier.sent)
+    and @strips.starts_with(earlier.strips)
+    and (earlier.portrait is none or @portrait == earlier.portrait)
+}
+
 pub fn Diary.replay(self) -> Sitting {
   claim result.number == @number and result.mood == @mood and result.portrait == @portrait
   claim result.sheets.size == min(@sent.size, @mood.film)
@@ -44,6 +53,7 @@ pub fn Diary.replay(self) -> Sitting {
 // A replay sends every sheet before it takes the portrait, so a late sheet mustn't be written down.
 pub fn Diary.record_sheet(edit self, setup: Setup) {
   spec before = (old self).replay()
+  claim @continues(old self)
   claim @replay().continues(before) and @replay().portrait == before.portrait
   claim @replay().strips.size == before.strips.size
   claim if before.portrait is none and before.sheets.size < before.mood.film {
@@ -59,6 +69,7 @@ pub fn Diary.record_sheet(edit self, setup: Setup) {
 // A strip that's refused isn't written down, and so spends nothing.
 pub fn Diary.record_strip(edit self, request: Request) {
   spec before = (old self).replay()
+  claim @continues(old self)
   claim @replay().continues(before) and @replay().portrait == before.portrait
   claim @replay().sheets.size == before.sheets.size
   claim if before.portrait is none
@@ -78,6 +89,7 @@ pub fn Diary.record_strip(edit self, request: Request) {
 
 pub fn Diary.record_portrait(edit self, pose: Face) {
   spec before = (old self).replay()
+  claim @continues(old self)
   claim @replay().continues(before) and @replay().sheets.size == before.sheets.size
   claim @replay().strips.size == before.strips.size
   claim @replay().portrait == (before.portrait else pose)

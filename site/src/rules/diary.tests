@@ -51,3 +51,26 @@ test "a strip that's refused, or comes after the portrait, spends nothing" {
   diary.record_strip(smile_strip)
   expect diary.replay().strips_left() == 6
 }
+
+test "a diary doesn't continue one with another number or mood, or with a move that it lacks" {
+  request = Request { question: :levels(:smile, [3, 5, 7, 9]), pose: Face {} }
+  earlier = Diary {
+    number: 8,
+    mood: :patient,
+    sent: [Setup {}],
+    strips: [request],
+    portrait: Face {},
+  }
+
+  expect earlier.continues(earlier) and earlier.continues(Diary(8, :patient))
+  for other in [
+    Diary { ..earlier, number: 9 },
+    Diary { ..earlier, mood: :fussy },
+    Diary { ..earlier, sent: [] },
+    Diary { ..earlier, sent: [Setup { jiggles: [10; 9] }, Setup {}] },
+    Diary { ..earlier, strips: [] },
+    Diary { ..earlier, portrait: none },
+  ] {
+    expect not other.continues(earlier)
+  }
+}
