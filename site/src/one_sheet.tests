@@ -1,7 +1,7 @@
 import test_tabs { BrowserTab, css, open_tab, role, wait }
 import ./helpers {
   circled_numbers, color_on_plate, has_bars, open_pairs, open_sitting, send_sheet, sheet_faces,
-  survey, ask_levels, take_portrait,
+  survey, ask_levels, take_portrait, face_in, open_strips, circled_on_strip, send_strip,
 }
 import ./rules/face { Feature }
 
@@ -236,4 +236,71 @@ test "a tab that catches up turns the switch off only if it had missed a new sit
   begin_sitting(tab, 5)
   tab.click("Cancel")
   expect tab.stored(:local, "perfect-smile") == newest and is_off(tab) == is_new
+}
+
+test "on any sheet, the count, the tip and the print go by all five" {
+  set_time_limit(120s)
+  tab = open_five_sheets()
+  if each(true, false) { tab.click(switch) }
+  for number in 1..=5 {
+    turn_to(tab, number)
+    expect tab.is_visible("120 faces judged")
+    expect tab.has_text(css(".tip"), "Send her a corner strip of Gaze and Lips.")
+    printed = face_in(tab.name_of(css(".tray canvas")))
+    tab.click("Pose like the print")
+    for (feature, level) in [
+      (Feature.gaze, 6),
+      (Feature.smile, 6),
+      (Feature.lips, -6),
+      (Feature.smirk, -9),
+    ] {
+      expect printed.level(feature) == level and tab.value("{feature.label} pose") == "{level}"
+    }
+
+    tab.click("Undo")
+  }
+}
+
+// Plays a whole sitting, and notes all that the switch must leave alone. Each look is taken on the
+// first sheet, which tests only the brows.
+fn play_through(is_on: Bool) -> List<Text> {
+  tab = open_tab("/?sitting=8", browser: "switched {is_on}")
+  tab.set_frame_rate(2)
+  if is_on { tab.click(switch) }
+  tab.click("Jiggle none")
+  tab.type("Brow height jiggle", "10")
+  var seen = List<Text>()
+  for _ in 0..8 {
+    send_sheet(tab)
+    seen.push(circled_numbers(tab).map(number => "{number}").join(" "))
+    turn_to(tab, 1)
+    seen.extend(tab.texts(css(".work > header, .tip")))
+    seen.push(tab.name_of(css(".tray canvas")))
+    tab.click("Jiggle all")
+  }
+
+  open_pairs(tab)
+  seen.extend(tab.texts(css(".detail")))
+  open_strips(tab)
+  for _ in 0..3 {
+    send_strip(tab)
+    seen.extend(circled_on_strip(tab) + tab.texts(css(".strip li, .tip, .open-words")))
+    tab.click(role(:tab, "Next strip"))
+  }
+
+  expect tab.count(css(".open-words")) > 0
+  tab.click("Pose like the print")
+  tab.click("Take the portrait")
+  seen.extend(tab.texts(css(".viewfinder p")))
+  expect tab.count(css(".going-by")) == (if is_on { 1 } else { 0 })
+  tab.click("Press the shutter")
+  seen.extend(tab.texts(css("#verdict h2, #verdict li")))
+  seen.push(tab.stored(:local, "perfect-smile") else panic("nothing is saved"))
+  tab.close()
+  seen
+}
+
+test "her circles, the print, Pairs, the strips, the tips and the mark are the same on or off" {
+  set_time_limit(120s)
+  expect play_through(true) == play_through(false)
 }
