@@ -304,3 +304,15 @@ test "her circles, the print, Pairs, the strips, the tips and the mark are the s
   set_time_limit(120s)
   expect play_through(true) == play_through(false)
 }
+
+test "on a small phone the notice fits, and stays in sight above the slider that's in use" {
+  tab = open_sitting(42)
+  tab.resize(340, 700)
+  tab.click(switch)
+  expect not tab.overflows_horizontally(css("html, .panel"))
+  for feature in Feature.all.reversed() {
+    tab.focus("{feature.label} pose")
+    box = tab.bounding_box(css(".studio .going-by"))
+    expect box.y >= 0.0 and box.y + box.height <= tab.bounding_box("{feature.label} pose").y
+  }
+}
