@@ -472,6 +472,7 @@ test "the help opens and closes" {
   tab.click("How to play")
   expect tab.has_text(role(:dialog), "She circles exactly her best six.")
   expect tab.has_text(role(:dialog), "You have six test strips")
+  expect tab.has_text(role(:dialog), "turn on “This sheet only” in the darkroom")
   tab.click("Back to the studio")
   expect tab.count(role(:dialog)) == 0
 }

@@ -17,7 +17,7 @@ pub view Help(on.close) {
       </li>
       <li>
         <strong>"Subtract."</strong>
-        " The number under a feature is its average in the circled faces, minus its average in the rest. A “!” means that chance is unlikely to explain it, and a “?” is only a hunch. The bars show the faces that she saw at each level, with the circled ones in red."
+        " The number under a feature is its average in the circled faces, minus its average in the rest. A “!” means that chance is unlikely to explain it, and a “?” is only a hunch. The bars show the faces that she saw at each level, with the circled ones in red. Wide sheets can swamp narrow ones, so turn on “This sheet only” in the darkroom to have the plates and the sliders go by just the sheet on show."
       </li>
       <li>
         <strong>"Look for pairs."</strong>
