@@ -19,6 +19,7 @@ pub fn develop(sheets: [Sheet], strips: [Strip], contrast: Contrast) -> Print {
   }
 
   claim every feature in result.untested { result.face.level(feature) == 0 }
+  claim every feature in result.untested { not result.is_paired(feature) }
   claim are_chosen_from(result.pairs, pairs.findings(sheets, strips))
 
   // No pair is spoiled by another, or by the averages.
