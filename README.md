@@ -57,7 +57,7 @@ Strips help most when she has few wishes. These are the print's marks over the f
 
 The browser keeps the sitting, its strips and its sliders. A sitting that was saved before there were strips has all six. It also keeps the contrast, which starts at 2, is shared by every tab, and carries into the next sitting. The contrast isn't work, so changing it never makes a link or a new sitting warn.
 
-There are two limits. A first sitting in which nothing but the contrast has been touched may be forgotten at a reload. And a browser that's killed may lose its last minute of moves. If the contrast can't be saved, the page warns, and it holds in that tab.
+There are two limits. A first sitting in which nothing but the contrast or "This sheet only" has been touched may be forgotten at a reload. And a browser that's killed may lose its last minute of moves. If the contrast can't be saved, the page warns, and it holds in that tab.
 
 ## The rules, and how each is checked
 
@@ -70,7 +70,8 @@ The claims are in site/src/rules, apart from those in drawing/plate.stet, advice
 - **If she wants a feature by itself, no strip rules out the level that she wants.** The open levels are exactly those that the rule under "Test strips" leaves, and they're one unbroken run. They go by the faces and her circles, and not by her taste. Showing them on the slider, and the levels that the page suggests, are only tested.
 - **Her taste is fixed.** It depends only on the sitting's number and her mood, and it accounts for every sheet and strip. The page keeps a diary of moves, and replays it. Recording a sheet, a strip or the portrait leaves her taste and every earlier sheet and strip as they were, and a view can get a sheet or a strip only from a replay of the saved diary. A sheet depends on no strip. Keeping the diary in the browser, and replacing it only for a new sitting, are only tested.
 - **The average uses only faces that she has judged.** The counts and totals behind a feature's reading, and each of its bars, are exactly those of the circled and the rejected faces, on the judged sheets where it varied. Neither average is ever of no faces. Dividing them is only tested. So is the page's handing over every sheet and strip but those that she's still circling.
-- **A feature that never varied is untested.** It has no reading, and the print lists it as untested, exactly when it didn't vary on any judged sheet. The print leaves it at rest, and copying the print keeps its pose. Writing "untested" on the page is only tested.
+- **"This sheet only" picks exactly the sheet that's asked for,** or none if she hasn't judged it, and with the switch off it picks them all. The proofs of the readings, the bars and the plates hold for whichever sheets are picked. No sheet, strip or portrait is ever taken for the start of a new sitting. The page's asking for the sheet on show, turning the switch off, and keeping it away from her circles, the print, the tips and the mark are only tested.
+- **A feature that never varied is untested.** It has no reading exactly when it didn't vary on any of the sheets being read, and the print lists it as untested exactly when it didn't vary on any judged sheet. The print leaves such a feature at rest and out of its pairs, and copying the print keeps its pose. Writing "untested" on the page is only tested.
 - **A pair is tested exactly when both of its features went to both sides of rest on one sheet.** Each corner counts exactly the faces in it on those sheets. A clear pair's favorite is the corner circled on its latest corner strip, if it has one. Otherwise no corner is circled at a higher rate than the favorite. No strip changes a pair's counts, strength or mark. Every tested pair is listed, with the strongest first. Working out a rate or a strength is only tested.
 - **A feature gets a "?" at a strength of 2 and a "!" at 3,** and a pair at 2.3 and 3.3. A pair gets neither until she has seen all four of its corners. Writing the marks is only tested.
 - **The print has only clear pairs, and no two that share a feature.** Each is in its favorite corner, and a clear pair is left out only for one that shares a feature and is at least as strong. Every other tested feature is at the open level nearest to where its own averages put it, or just there if none is open. Stretching the averages by the contrast is only tested.
@@ -94,6 +95,7 @@ The proofs are about calls that return, and don't show that nothing panics. An i
 - The strengths, against figures worked out by hand and a plain count. A feature that she ignores gets a mark about one time in twenty. Simulated players check that the print gets near her ideal, and that care beats idly jiggling everything.
 - That a corner strip of a pair that she wants finds its corner, in any pose. The strip that the tip names is compared with a slow model, and is never one that would be refused.
 - Saving, the contrast, links, two tabs at once, and each kind of move in a tab that has missed another's. Saved texts with and without strips, a few tastes and a fingerprint of 150 whole sittings are written out in the tests, so that old sittings and links keep their meaning.
+- One whole sitting is played with "This sheet only" on and again with it off, and has the same circles, prints, Pairs, strips, tips, mark and saved text. Other tests take the switch through reloads, links, new sittings and a second tab.
 - All that the page shows. Page tests read back the circles, the marks and some pixels of the canvases. One plays a whole roll, and adds up each average, each bar, the print and one pair's corners from the contact sheets. Another checks that none of the evidence moves while she's circling a sheet or a strip.
 - A script checks that each style for hovering has one for the keyboard's focus beside it. What those styles look like isn't tested.
 
@@ -102,7 +104,7 @@ The marks are statistics, and so can be wrong. Now and then chance earns a "!". 
 ## Where the brief was silent
 
 - A feature "varied" if two faces on one sheet differed in it. Moving its pose between sheets doesn't test it, since she never had the choice.
-- A feature's average leaves out the sheets on which it was held still. The darkroom's three plates use every judged face, and a line that never varied on a sheet cancels there.
+- A feature's average leaves out the sheets on which it was held still. With "This sheet only" off, the darkroom's three plates use every judged face, and a line that never varied on a sheet cancels there.
 - With "This sheet only" on, a feature that didn't vary on that sheet says "untested", or "in a pair! untested" if it's in a printed pair. The preview, and a sheet that she's still circling, have no judged faces, so the plates are blank and every feature is untested.
 - A new sitting turns the switch off whichever tab starts it, even with the same number. But a tab can't tell that another has restarted a sitting in which nothing had been sent or taken.
 - The twitching preview is never judged or counted. A sheet's faces are drawn when it's sent.
@@ -121,6 +123,6 @@ The marks are statistics, and so can be wrong. Now and then chance earns a "!". 
 
 ## The code
 
-Under site/src, rules/ has the game with no page in it, drawing/ has the face's geometry and paint, and views/ has the markup and its styles. game.stet holds the state, and evidence.stet what follows from it.
+Under site/src, rules/ has the game with no page in it, drawing/ has the face's geometry and paint, and views/ has the markup and its styles. game.stet holds the state, evidence.stet what follows from it, and one_sheet.stet the switch that narrows what the plates and the sliders show.
 
 The page uses Stet's look, icons, dialogs, tabs and toasts. It leaves extra/data_table, since nothing here is rows to sort or filter: the pair map is a triangle of radio buttons, and the studio is a list of sliders. A strip's choices are short fixed lists, so they're plain selects and not comboboxes. It leaves tooltips too, since every figure is written out, where a finger can find it.
