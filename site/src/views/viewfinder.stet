@@ -26,7 +26,9 @@ pub view Viewfinder(on.close) {
       if @left > 0 {
         " You still have {@left.with_noun("sheet", "sheets")} of film."
       }
-      if @strips_left > 0 { " {@strips_left.with_noun("strip is", "strips are")} unused." }
+      if @strips_left > 0 {
+        " {@strips_left.with_noun("strip is", "strips are")} unused."
+      }
       if not @untested.is_empty() { " Untested: {words.names(@untested)}." }
     </p>
     <footer>
