@@ -63,28 +63,51 @@ There are two limits. A first sitting in which nothing but the contrast or "This
 
 ### Proved
 
-The claims are in site/src/rules, apart from those in drawing/plate.stet, advice.stet and app.stet. Each rule here ends with where its proof stops.
+The claims are in site/src/rules, apart from those in drawing/plate.stet, advice.stet and app.stet. Two gaps apply to every rule below.
 
-- **She circles exactly the best quarter of a sheet.** No rejected face pleases her more than a circled one, and of two that tie she takes the earlier. The list of circled numbers is exactly those frames. Drawing the circles is only tested.
-- **She circles the best face of a strip,** and the earliest of those that tie. Its faces are the pose, with just the one feature at its four levels, lowest first, or the two in their four corners. Drawing the strip, and the page's sending the current pose, are only tested.
-- **If she wants a feature by itself, no strip rules out the level that she wants.** The open levels are exactly those that the rule under "Test strips" leaves, and they're one unbroken run. They go by the faces and her circles, and not by her taste. Showing them on the slider, and the levels that the page suggests, are only tested.
-- **Her taste is fixed.** It depends only on the sitting's number and her mood, and it accounts for every sheet and strip. The page keeps a diary of moves, and replays it. Recording a sheet, a strip or the portrait leaves her taste and every earlier sheet and strip as they were, and a view can get a sheet or a strip only from a replay of the saved diary. A sheet depends on no strip. Keeping the diary in the browser, and replacing it only for a new sitting, are only tested.
-- **The average uses only faces that she has judged.** The counts and totals behind a feature's reading, and each of its bars, are exactly those of the circled and the rejected faces, on the judged sheets where it varied. Neither average is ever of no faces. Dividing them is only tested. So is the page's handing over every sheet and strip but those that she's still circling.
-- **"This sheet only" picks exactly the sheet that's asked for,** or none if she hasn't judged it, and with the switch off it picks them all. The proofs of the readings, the bars and the plates hold for whichever sheets are picked. No sheet, strip or portrait is ever taken for the start of a new sitting. The page's asking for the sheet on show, turning the switch off, and keeping it away from her circles, the print, the tips and the mark are only tested.
-- **A feature that never varied is untested.** It has no reading exactly when it didn't vary on any of the sheets being read, and the print lists it as untested exactly when it didn't vary on any judged sheet. The print leaves such a feature at rest and out of its pairs, and copying the print keeps its pose. Writing "untested" on the page is only tested.
-- **A pair is tested exactly when both of its features went to both sides of rest on one sheet.** Each corner counts exactly the faces in it on those sheets. A clear pair's favorite is the corner circled on its latest corner strip, if it has one. Otherwise no corner is circled at a higher rate than the favorite. No strip changes a pair's counts, strength or mark. Every tested pair is listed, with the strongest first. Working out a rate or a strength is only tested.
-- **A feature gets a "?" at a strength of 2 and a "!" at 3,** and a pair at 2.3 and 3.3. A pair gets neither until she has seen all four of its corners. Writing the marks is only tested.
-- **The print has only clear pairs, and no two that share a feature.** Each is in its favorite corner, and a clear pair is left out only for one that shares a feature and is at least as strong. Every other tested feature is at the open level nearest to where its own averages put it, or just there if none is open. Stretching the averages by the contrast is only tested.
-- **The tip never says to fine-tune while a printed pair may be reversed,** and never says to turn down half of a printed pair. The claims know those two tips by their opening words. Only a clear pair with no corner strip may be reversed, and no such pair is settled unless its favorite corner is ahead of the opposite one. That goes by the corners' counts, which are of judged faces alone, and not by her taste. The size of the lead that's needed, which tip comes instead, which strip it names, and writing the warnings are only tested.
-- The plates count every circled and every rejected face of the sheets that they're given. Their ink is only tested.
+- **The page itself is only tested.** That's all that it draws and says, and its giving the rules the right things: your sliders as they're set, the sheet on show, and every sheet and strip but those that she's still circling.
+- **The statistics are only tested.** Counts and totals are proved, but not the averages, rates and strengths that are worked out from them, nor what the contrast does. A *strength* is how far a result stands out from chance.
+
+#### Her taste
+
+- **It's fixed.** It depends only on the sitting's number and her mood, and it decides every circle. No sheet, strip or portrait changes it, or changes her earlier circles.
+- She always wants some smile, and no feature is in two of her wishes. That each mood has as many wishes as the page says is only tested.
+- If she wants a feature by itself, a nearer level pleases her more. A pair pleases her fully when both features are 6 levels her way, half as much when both are 6 the other way, and not at all while either is at rest. Other features make no difference to her. Just what a miss costs, and adding up her wishes, are only tested.
+- The page can't see her taste before the portrait, or have her judge a sheet or a strip for free. It's no secret from a player who plays the same number again.
+
+#### Sheets and strips
+
+- **She circles exactly the best quarter of a sheet.** Of two faces that tie, she takes the earlier.
 - No feature on a sheet strays further from its pose than its jiggle. That it strays at all, and evenly, is only tested.
-- A sitting takes a sheet whenever it has film and no portrait, and at no other time. Only the first portrait counts.
-- A strip is recorded exactly when fewer than six have been, there's no portrait, its feature or pair is tested, and no level is repeated. It uses no film, and one that's refused changes nothing. The reason that's given for a refusal is only tested.
-- A sitting doesn't reveal her taste before the portrait, and no view can take one in a copy, or replay a diary of its own, to find out. It's no secret from a player who opens the same number in another browser.
-- Undo puts back each pose or jiggle that the button moved, and no other slider. Which settings the page gives it is only tested.
-- Nothing overwrites the sitting but one function in game.stet, which has the check for a tab that's out of date. Whatever else is saved, such as the contrast, goes under another key. That the check refuses such a tab is only tested.
-- A taste has as many wishes as it was asked for, with no feature in two, and the first is for some smile. Of a feature that she likes alone, the nearer level pleases her more. Half of a pair does nothing for her, the whole of it pleases her fully, and its reverse half as much. Just what a miss costs, and adding up the wishes, are only tested.
-- A mark is the share of her displeasure at a blank face that the portrait removes, rounded down, and is 100 exactly when every wish is met. Her ideal face gets 100, a face that she prefers never gets the lower mark, and a feature that she doesn't care about makes no difference to her.
+- A sheet is accepted exactly when there's film left and no portrait.
+- **She circles the best face of a strip,** and the earliest of those that tie. Its faces are the pose, with just one feature at four levels, lowest first, or two features in their four corners.
+- A strip is accepted exactly when one of the six is left, there's no portrait, a sheet has tested its feature or pair, and no level is repeated. It uses no film and changes no sheet, and one that's refused spends nothing.
+- **If she wants a feature by itself, no strip rules out the level that she wants.** But a strip can rule out her level for half of a pair. The open levels are exactly those that the rule under "Test strips" leaves, and they're one unbroken run. Which levels are suggested is only tested.
+
+#### The evidence
+
+- **The average uses only faces that she has judged.** A feature's figure and its bars come from exactly the circled and the rejected faces of the sheets on which it varied. Neither of those two piles is ever empty.
+- **A feature that never varied is untested,** and no other is. The print leaves it at rest and out of every pair, and "Pose like the print" leaves its slider alone.
+- The plates count every circled and every rejected face of the sheets being read.
+- **"This sheet only" reads just one sheet,** or none if she hasn't judged it. With the switch off, every sheet is read. The figures, the bars, the plates and a slider's "untested" then follow the rules above for those sheets. No sheet, strip or portrait is mistaken for a new sitting, which would turn the switch off. That a new sitting does turn it off, and that the switch leaves her circles, the print, the tips and the mark alone, are only tested.
+- A pair is tested exactly when both of its features went to both sides of rest on one sheet. Each corner counts exactly the faces in it on such sheets. Every tested pair is listed, with the strongest first.
+- A feature gets a "?" at a strength of 2 and a "!" at 3. A pair is a hunch at 2.3 and *clear* at 3.3, but is neither until she has seen all four of its corners. No strip changes a pair's counts or strength.
+- A pair's favorite corner is one that she circles at the highest rate. But if the pair is clear and has had a corner strip, it's the corner that she circled on the latest.
+- Only a clear pair with no corner strip gets the warning "may be reversed". It always gets it unless its favorite corner is ahead of the opposite one. How far ahead that has to be is only tested, and a pair with no warning can still be reversed.
+
+#### The print and the tip
+
+These say how the evidence is used. They don't say that the print is what she wants, or that following the tip improves it.
+
+- The print has only clear pairs, each in its favorite corner, and no two that share a feature. A clear pair is left out only for one that shares a feature and is at least as strong.
+- Every other tested feature goes where its averages put it, and then to the nearest open level, if there is one.
+- The tip "To fine-tune…" never comes while a printed pair has the warning, and the tip to turn down one feature's jiggle never names half of a printed pair. Which tip does come, and which strip it names, are only tested.
+
+#### The portrait, Undo and saving
+
+- Only the first portrait counts. Its mark is the share of her displeasure at a blank face that it removes, rounded down. It's 100 exactly when every wish is met, as they are by her ideal face. A face that she prefers never gets the lower mark.
+- Undo puts back each pose or jiggle that the button moved, and no other slider.
+- Only one function overwrites the saved sitting, so saving the contrast can't. That it refuses a tab that's out of date, that the browser keeps the sitting, and that only a new sitting erases it, are only tested.
 
 ### Checked as it runs
 
