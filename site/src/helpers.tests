@@ -1,4 +1,4 @@
-import test_tabs { BrowserTab, TestColor, css, open_tab, role, wait }
+import test_tabs { BrowserTab, TestColor, css, open_blank_tab, open_tab, role, wait }
 import ./rules/face { Face, Feature }
 import ./words
 
@@ -6,6 +6,15 @@ import ./words
 pub fn open_sitting(number: Int) -> BrowserTab {
   tab = open_tab("/?sitting={number}")
   tab.set_frame_rate(2)
+  tab
+}
+
+pub fn open_on_phone(number: Int) -> BrowserTab {
+  tab = open_blank_tab()
+  tab.add_touch_screen()
+  tab.resize(390, 664)
+  tab.set_frame_rate(2)
+  tab.visit("/?sitting={number}")
   tab
 }
 
