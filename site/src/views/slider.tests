@@ -1,5 +1,6 @@
 import test_tabs { BrowserTab, css }
 import ../helpers { open_on_phone, take_portrait, use_all_film }
+import ../rules/face { Feature }
 
 with test_tabs
 
@@ -28,14 +29,84 @@ test "scrolling from Smile's bars, Lips' jiggle or Contrast doesn't spoil the po
   tab = open_on_phone(8)
   use_all_film(tab)
   tab.click("Pose like the print")
-  sliders = [("Smile pose", 0.2, "7"), ("Lips jiggle", 0.0, "10"), ("Contrast", 1.0, "2")]
-  for (slider, along, level) in sliders {
+  swiped = [("Smile pose", 0.2, "7"), ("Lips jiggle", 0.0, "10"), ("Contrast", 1.0, "2")]
+  for (slider, along, level) in swiped {
     expect swipe(tab, slider, along, 0.0, 120.0)
     expect tab.value(slider) == level
   }
 
   tab.reload()
-  for (slider, _, level) in sliders { expect tab.value(slider) == level }
+  for (slider, _, level) in swiped { expect tab.value(slider) == level }
   take_portrait(tab)
   expect tab.texts(css("#verdict h2")) == ["85 out of 100"]
+}
+
+const sliders: List<Text> =
+  Feature.all.flat_map(feature => ["{feature.label} pose", "{feature.label} jiggle"]) + ["Contrast"]
+
+// Where every slider is, and all that's saved.
+fn settings(tab: BrowserTab) -> List<Text> {
+  expect tab.count(css("input[type=range]")) == sliders.size
+  sliders.map(slider => tab.value(slider))
+    + tab.stored_keys(:local).filter_map(key => tab.stored(:local, key))
+}
+
+// Storage is full, so the page would warn of a save that was made and then taken back.
+test "no swipe that scrolls moves or saves a slider, wherever it starts and however it slants" {
+  set_time_limit(120s)
+  (right, down) = each((0.0, 120.0), (0.0, -40.0), (70.0, 80.0), (-60.0, 60.0))
+  tab = open_on_phone(8)
+  before = settings(tab)
+  tab.set_storage_full(true)
+  for i, slider in sliders {
+    expect swipe(tab, slider, F64(i % 5) / 4.0, right, down)
+    expect settings(tab) == before and tab.count(css(".toast")) == 0
+  }
+}
+
+// A page that's still coasting from a flick goes a little further after a finger lands to stop it.
+test "a touch sets nothing if the page moves under it, or if the browser cuts it short" {
+  slider = each("Smile pose", "Lips jiggle", "Contrast")
+  tab = open_on_phone(8)
+  before = settings(tab)
+  _ = touch(tab, slider, 0.9)
+  tab.scroll_by(css("html"), 0.0, -8.0)
+  tab.finger_up()
+  expect settings(tab) == before
+
+  _ = touch(tab, slider, 0.9)
+  tab.cancel_touch()
+  expect settings(tab) == before
+}
+
+test "a tap, a sideways drag, the keys and the mouse each set a slider, even after a scroll" {
+  (slider, low, high) = each(("Smile pose", -10, 10), ("Smile jiggle", 0, 10), ("Contrast", 1, 4))
+  tab = open_on_phone(8)
+  expect swipe(tab, slider, 0.5, 0.0, 60.0)
+  _ = touch(tab, slider, 0.0)
+  tab.finger_up()
+  tab.reload()
+  expect tab.value(slider) == "{low}"
+
+  // The level follows the finger, and doesn't wait for it to lift.
+  (x, y) = touch(tab, slider, 0.0)
+  width = tab.bounding_box(slider).width
+  tab.finger_move(slider, x + width, y + 10.0)
+  dragged = settings(tab)
+  tab.finger_up()
+  tab.reload()
+  expect tab.value(slider) == "{high}" and settings(tab) == dragged
+
+  expect swipe(tab, slider, 0.5, 0.0, 60.0)
+  tab.press_in(slider, "left")
+  expect tab.value(slider) == "{high - 1}"
+
+  expect swipe(tab, slider, 0.5, 0.0, 60.0)
+  tab.point_at(slider, width - 1.0, y)
+  tab.pointer_down()
+  expect tab.value(slider) == "{high}"
+  tab.point_at(slider, 1.0, y + 50.0)
+  tab.pointer_up()
+  tab.reload()
+  expect tab.value(slider) == "{low}"
 }
