@@ -53,6 +53,10 @@ Strips help most when she has few wishes. These are the print's marks over the f
 | Fussy | 73 | 89 | from none to 101 |
 | Impossible | 61 | 68 | from none to 1 |
 
+## Fingers, presses and the browser
+
+A swipe that scrolls leaves every slider, and what's saved, as it was. So does a finger that only stops a coasting page. A tap sets a slider when the finger lifts, and a sideways drag as it goes.
+
 ## What's kept
 
 The browser keeps the sitting, its strips and its sliders. A sitting that was saved before there were strips has all six. It also keeps the contrast, which starts at 2, is shared by every tab, and carries into the next sitting. The contrast isn't work, so changing it never makes a link or a new sitting warn.
@@ -120,6 +124,7 @@ The proofs are about calls that return, and don't show that nothing panics. An i
 - Saving, the contrast, links, two tabs at once, and each kind of move in a tab that has missed another's. Saved texts with and without strips, a few tastes and a fingerprint of 150 whole sittings are written out in the tests, so that old sittings and links keep their meaning.
 - One whole sitting is played with "This sheet only" on and again with it off, and has the same circles, prints, Pairs, strips, tips, mark and saved text. Other tests take the switch through reloads, links, new sittings and a second tab.
 - All that the page shows. Page tests read back the circles, the marks and some pixels of the canvases. One plays a whole roll, and adds up each average, each bar, the print and one pair's corners from the contact sheets. Another checks that none of the evidence moves while she's circling a sheet or a strip.
+- Swipes from every slider, straight and on a slant, with touch emulated. No real phone has been tried.
 - A script checks that each style for hovering has one for the keyboard's focus beside it. What those styles look like isn't tested.
 
 The marks are statistics, and so can be wrong. Now and then chance earns a "!". For a player who jiggles everything and sends no strips, about one printed pair in five is in its reversed corner, and about one in seventy is no pair at all. With a new random pose on each sheet, as many as one in seven is no pair.

@@ -46,7 +46,7 @@ li {
   background: linear-gradient(#5b4c44, #5b4c44) 0 25px / 100% 2px no-repeat;
 }
 
-input {
+.slider {
   position: relative;
   width: 100%;
   min-width: 0;
@@ -63,19 +63,19 @@ input {
   cursor: pointer;
 }
 
-input:disabled {
+.slider:disabled {
   opacity: 1;
   cursor: default;
 }
 
-input::-webkit-slider-runnable-track {
+.slider::-webkit-slider-runnable-track {
   height: 32px;
   background: none;
 }
 
-input::-moz-range-track, input::-moz-range-progress { background: none }
+.slider::-moz-range-track, .slider::-moz-range-progress { background: none }
 
-input::-webkit-slider-thumb {
+.slider::-webkit-slider-thumb {
   width: var(--thumb-width);
   height: 14px;
   margin-top: 19px;
@@ -87,7 +87,7 @@ input::-webkit-slider-thumb {
   box-shadow: 0 0 0 1.5px var(--panel);
 }
 
-input::-moz-range-thumb {
+.slider::-moz-range-thumb {
   width: var(--thumb-width);
   height: 14px;
   border: 0;
@@ -103,7 +103,7 @@ input::-moz-range-thumb {
 }
 
 /* The thumb stops at the middle of each of the scale's 21 cells, under that level's bar. */
-.scale input {
+.scale .slider {
   justify-self: center;
   width: calc(100% * 20 / 21 + var(--thumb-width));
   max-width: none;

@@ -6,6 +6,7 @@ import ../rules/average
 import ../rules/face { Feature, max_level }
 import ../rules/open_levels
 import ../words
+import ./slider { Slider }
 
 // The scale has a cell for each level. This is how far along it a level's cell begins.
 const cell_percent = 100.0 / F64(2 * max_level + 1)
@@ -43,15 +44,15 @@ pub view FeatureRow(feature: Feature) {
         style.left="{percent_before(@range.0)}%"
         style.right="{100.0 - percent_before(@range.1 + 1)}%"
       ></div>
-      <input
-        type="range"
+      <Slider
+        class="slider"
         aria-label="{feature.label} pose"
         aria-describedby={if @is_narrowed { "open-{feature.name}" } else { none }}
         min={-max_level}
         max={max_level}
-        value={@level}
+        setting={@level}
         disabled={game.is_over}
-        on.input={game.set_level(feature, value)}
+        on.set={game.set_level(feature, value)}
       />
       if game.current.revealed_taste() is some(wanted) and not wanted.ignored().has(feature) {
         ideal = wanted.ideal.level(feature)
@@ -71,14 +72,14 @@ pub view FeatureRow(feature: Feature) {
       </div>
     </div>
     <div class="jiggle" class.still={@jiggle == 0}>
-      <input
-        type="range"
+      <Slider
+        class="slider"
         aria-label="{feature.label} jiggle"
         min="0"
         max={max_level}
-        value={@jiggle}
+        setting={@jiggle}
         disabled={game.is_over}
-        on.input={game.set_jiggle(feature, value)}
+        on.set={game.set_jiggle(feature, value)}
       />
       <span aria-hidden="true">
         if @jiggle == 0 { "still" } else { "±{@jiggle}" }

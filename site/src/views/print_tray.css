@@ -23,7 +23,7 @@ label {
   font-weight: 400;
 }
 
-input {
+.slider {
   flex: 1;
   min-width: 0;
 }

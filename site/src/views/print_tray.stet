@@ -3,6 +3,7 @@ import ../evidence
 import ../game
 import ../words
 import ./canvas { Canvas }
+import ./slider { Slider }
 
 pub view PrintTray() {
   live printed = evidence.best_guess
@@ -25,12 +26,12 @@ pub view PrintTray() {
     </figure>
     <label>
       "Contrast"
-      <input
-        type="range"
+      <Slider
+        class="slider"
         min="1"
         max="4"
-        value={evidence.contrast}
-        on.input={evidence.set_contrast(value)}
+        setting={evidence.contrast}
+        on.set={evidence.set_contrast(value)}
       />
       <span aria-hidden="true">"{evidence.contrast}"</span>
     </label>
