@@ -1,9 +1,12 @@
-import test_tabs { css, role }
+import test_tabs { BrowserTab, css, open_tab, role }
 import ../helpers {
   circled_numbers, color_on_plate, face_in, is_painted_smiling, jiggle_only, mouth_colors,
   ask_levels, circled_on_strip, open_pairs, open_sitting, open_strips, send_sheet, send_strip,
-  sheet_faces, survey, choose_corners, choose_levels, use_all_film,
+  sheet_faces, survey, choose_corners, choose_levels, use_all_film, ask_corners, open_words,
+  take_portrait,
 }
+import ../rules/face { Feature }
+import ../rules/sitting { Mood }
 
 with test_tabs
 
@@ -191,4 +194,78 @@ test "one level strip among corner strips is enough for the last tip to mention 
   choose_corners(tab, "Gaze and Lips")
   for _ in 0..5 { send_strip(tab) }
   expect tab.texts(css(".tip")) == ["{last_tip} {nudge_limit}"]
+}
+
+fn printed(tab: BrowserTab, features: [Feature]) -> List<Int> {
+  shown = face_in(tab.name_of(css(print)))
+  features.map(feature => Int(shown.level(feature)))
+}
+
+// The features that the tip's sentence on green boxes names.
+fn boxes_named(tab: BrowserTab) -> List<Feature> {
+  sentences = tab.texts(css(".tip"))[0].split('.').list().filter(it => it.contains("green box"))
+  Feature.all.filter(feature => sentences.any(it => it.contains(feature.label)))
+}
+
+fn send_next_strip(tab: BrowserTab) {
+  if tab.count(css(".sent")) > 0 { tab.click(role(:tab, "Next strip")) }
+  send_strip(tab)
+}
+
+fn verdict_on_print(tab: BrowserTab) -> Text {
+  tab.click("Pose like the print")
+  take_portrait(tab)
+  tab.texts(css("#verdict h2"))[0]
+}
+
+// Plays a whole roll, and sends the six strips that the tip names.
+fn follow_the_tips(number: Int, mood: Mood) -> BrowserTab {
+  tab = open_tab("/?sitting={number}&mood={mood.name}")
+  tab.set_frame_rate(2)
+  tab.click("Jiggle all")
+  for _ in 0..mood.film { send_sheet(tab) }
+  open_strips(tab)
+  for _ in 0..6 { send_next_strip(tab) }
+  tab
+}
+
+// She wants Lips only in a pair that hasn't been found, so both of its strips tie.
+test "strips that tie don't ruin the print, and the last tip leaves out their boxes" {
+  set_time_limit(120s)
+  tab = follow_the_tips(173, :fussy)
+  expect printed(tab, [:eyes, :gaze, :smile, :lips, :smirk]) == [5, -4, 8, 8, -5]
+  expect open_words(tab, :lips).ends_with("from −10 to −7.")
+  expect boxes_named(tab) == [:eyes, :gaze, :smile]
+  expect verdict_on_print(tab) == "88 out of 100"
+}
+
+test "nor do they when she's patient" {
+  set_time_limit(120s)
+  tab = follow_the_tips(328, :patient)
+  expect printed(tab, [:blush]) == [4] and verdict_on_print(tab) == "71 out of 100"
+}
+
+test "a strip with the first face circled counts once she has circled another face" {
+  set_time_limit(120s)
+  tab = open_sitting(8)
+  use_all_film(tab)
+  expect printed(tab, [:smile]) == [7]
+  ask_levels(tab, :smile, [4, 6, 8, 10])
+  expect circled_on_strip(tab) == ["Smile +4"] and printed(tab, [:smile]) == [7]
+  expect open_words(tab, :smile).ends_with("from −10 to +5.")
+  ask_levels(tab, :smile, [-10, -5, 0, 5])
+  expect circled_on_strip(tab) == ["Smile +5"] and printed(tab, [:smile]) == [5]
+  expect open_words(tab, :smile).ends_with("from +3 to +5.")
+}
+
+test "the last tip doesn't send half of a printed pair to its green box" {
+  set_time_limit(120s)
+  tab = open_sitting(8)
+  use_all_film(tab)
+  ask_corners(tab, "Gaze and Lips")
+  for feature in [Feature.gaze, :lips] { ask_levels(tab, feature, []) }
+  for _ in 0..3 { send_next_strip(tab) }
+  expect printed(tab, [:gaze, :blush, :smile, :lips, :smirk]) == [-6, -3, 5, 6, -7]
+  expect boxes_named(tab) == [:smile, :smirk]
+  expect verdict_on_print(tab) == "98 out of 100"
 }
