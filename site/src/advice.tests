@@ -1,4 +1,4 @@
-import ./rules/face { Face, posed }
+import ./rules/face { Face, Level, posed }
 import ./rules/helpers { smile_strip, taste_in }
 import ./rules/sitting { Sitting }
 import ./rules/strip { Question, Request }
@@ -36,8 +36,22 @@ fn tip_for_pairs(printed: Print, has_strip: Bool) -> Text {
 
 fn last_tip(printed: Print, strips: [Strip]) -> Text {
   var text = "That’s all the film. Pose like the print, nudge each feature toward its red bars, and take the portrait."
-  if not strips.all(judged => judged.request.question is :corners(_)) {
-    text.add(" Keep a nudge within the open levels, in the green boxes.")
+  boxed = Feature.all.filter(feature => {
+    circles = strips.filter_map(judged => match judged.request.question {
+      :levels(tested, _) if tested == feature => some(Int(judged.circled))
+      else => none
+    })
+
+    circles.sum() > 0 and open_levels.of(strips, feature) != [] and not printed.is_paired(feature)
+  })
+
+  for i, feature in boxed {
+    if i == 0 {
+      text.add(" Keep a nudge within the open levels, in the green boxes, for ")
+    }
+
+    text.add(feature.label)
+    text.add(if i == boxed.size - 1 { "." } else if i == boxed.size - 2 { " and " } else { ", " })
   }
 
   for found in printed.pairs {
@@ -114,6 +128,24 @@ test "once the film is gone, the tip names each strip in turn, and none that wou
 
     played.send_strip(Request { question: due, pose: Face {} })
   }
+}
+
+// Each strip is of a feature that she has a wish about, alone or in a pair, or of the head tilt.
+test "after any six level strips, the last tip names just the boxes that can be trusted" (
+  number: sitting.Number,
+  mood: Mood,
+  asked: [(u8, [Level; 4], Face); 6],
+) {
+  features = taste_in(number, mood).wishes.flat_map(wish => wish.liking.features()) + [Feature.tilt]
+  var played = Sitting(number, mood)
+  while played.can_send() { played.send(Setup { jiggles: [10; 9] }) }
+  for (rank, levels, pose) in asked {
+    played.send_strip(Request { question: :levels(features[rank % features.size], levels), pose })
+  }
+
+  printed = print.develop(played.sheets, played.strips, 2)
+  expect tip(played.sheets, played.strips, printed, Setup {}, mood)
+    == last_tip(printed, played.strips)
 }
 
 // The print's mark for a player who jiggles everything for a whole roll, and may then send each

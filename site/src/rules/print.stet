@@ -31,6 +31,17 @@ pub fn develop(sheets: [Sheet], strips: [Strip], contrast: Contrast) -> Print {
     }
   }
 
+  // She circles the first face when they all tie, so such strips are no reason to move the print.
+  claim every feature: Feature {
+    may_all_tie = every judged in strips {
+      if judged.request.question is :levels(tested, _) and tested == feature { judged.circled == 0 }
+    }
+
+    if may_all_tie and not result.is_paired(feature) and average.averages(sheets, feature) is some(found) {
+      result.face.level(feature) == stretch(found, contrast)
+    }
+  }
+
   var guess = Face {}
   for feature in Feature.all {
     if average.averages(sheets, feature) is some(found) {
