@@ -37,21 +37,23 @@ Even a pair that its counts have settled is sometimes reversed. For a player who
 
 Every sitting has six, under Strips in the darkroom. They use no film, and can be sent until the portrait. A strip is four faces in the current pose, with no jiggle, and she circles the best one, or the earliest of those that tie. An untested feature or pair, or a repeated level, is refused, and that spends nothing.
 
-A *level strip* shows one feature at four levels, lowest first. It rules out each level that's nearer to a rejected face's than to the circled one's, or just as near to an earlier rejected one's. The levels that no strip has ruled out are *open*, and the feature's slider shows them. They're where she wants it *if* she wants it by itself, so if none is open, she doesn't. The print moves a level that's been ruled out to the nearest open one, at any contrast. With none open it goes by the averages, and a printed pair's corner still comes first.
+A *level strip* shows one feature at four levels, lowest first. It rules out each level that's nearer to a rejected face's than to the circled one's, or just as near to an earlier rejected one's. The levels that no strip has ruled out are *open*, and the feature's slider shows them. They're where she wants it *if* she wants it by itself, so if none is open, she doesn't.
+
+Her circles can't show a tie. So a feature's level strips *count* only once she has circled a face other than the first on one of them, and from then on they all do. The print then moves a level that's been ruled out to the nearest open one, at any contrast. Until then, or with none open, it goes by the averages, and a printed pair's corner still comes first. The limit is that a true first choice looks like a tie, so it narrows the green box and leaves the print alone. To have it count, send a strip whose first level is well below the one that she chose.
 
 A *corner strip* shows two features at −6 and +6, in the order of the corners under Pairs. It never makes a pair clear, since two separate wishes have a best corner too. But whenever that pair is clear, it's settled, and the corner circled on its latest strip is its favorite.
 
 Strips stay out of the averages, bars, plates, marks, corner counts and the count of faces judged, and later sheets are as they would have been.
 
-Once the film is gone, the tip names the next strip, while one is left. That's the strongest printed pair that may be reversed. Failing that, it's the feature with a "?" or "!", outside the printed pairs, that has the most open levels, two at least. The stronger wins a tie. With no strip to name, "That's all the film" warns of each printed pair that may be reversed. Once she has circled a level strip, it also says to keep a nudge within the open levels. The last look before the portrait says how many strips are unused, if any are.
+Once the film is gone, the tip names the next strip, while one is left. That's the strongest printed pair that may be reversed. Failing that, it's the feature with a "?" or "!", outside the printed pairs, that has the most open levels, two at least. The stronger wins a tie. With no strip to name, "That's all the film" warns of each printed pair that may be reversed. It also says to keep a nudge within the green boxes, and names just the features whose strips count, that have an open level, and that are outside the printed pairs. With none, it leaves that out. The last look before the portrait says how many strips are unused, if any are.
 
 Strips help most when she has few wishes. These are the print's marks over the first 300 sittings, for a player who jiggles everything for a whole roll, and then sends each strip that the tip names, at the suggested levels.
 
 | Mood | Mean before the strips | Mean after | Sittings that get 100 |
 |-|-|-|-|
 | Patient | 76 | 96 | from none to 255 |
-| Fussy | 73 | 89 | from none to 101 |
-| Impossible | 61 | 68 | from none to 1 |
+| Fussy | 73 | 89 | from none to 99 |
+| Impossible | 61 | 69 | from none to 1 |
 
 ## Fingers, presses and the browser
 
@@ -104,8 +106,8 @@ The claims are in site/src/rules, apart from those in drawing/plate.stet, advice
 These say how the evidence is used. They don't say that the print is what she wants, or that following the tip improves it.
 
 - The print has only clear pairs, each in its favorite corner, and no two that share a feature. A clear pair is left out only for one that shares a feature and is at least as strong.
-- Every other tested feature goes where its averages put it, and then to the nearest open level, if there is one.
-- The tip "To fine-tune…" never comes while a printed pair has the warning, and the tip to turn down one feature's jiggle never names half of a printed pair. Which tip does come, and which strip it names, are only tested.
+- Every other tested feature goes where its averages put it. **If she has only ever circled the first face on its level strips, it stays there.** Otherwise it goes on to the nearest open level, if there is one.
+- The tip "To fine-tune…" never comes while a printed pair has the warning, and the tip to turn down one feature's jiggle never names half of a printed pair. Which tip does come, and which strip or green boxes it names, are only tested.
 
 #### The portrait, Undo and saving
 
@@ -120,7 +122,7 @@ The proofs are about calls that return, and don't show that nothing panics. An i
 ### Only tested
 
 - The strengths, against figures worked out by hand and a plain count. A feature that she ignores gets a mark about one time in twenty. Simulated players check that the print gets near her ideal, and that care beats idly jiggling everything.
-- That a corner strip of a pair that she wants finds its corner, in any pose. The strip that the tip names is compared with a slow model, and is never one that would be refused.
+- That a corner strip of a pair that she wants finds its corner, in any pose. The strip and the green boxes that the tip names are compared with a slow model, and the strip is never one that would be refused.
 - Saving, the contrast, links, two tabs at once, and each kind of move in a tab that has missed another's. Saved texts with and without strips, a few tastes and a fingerprint of 150 whole sittings are written out in the tests, so that old sittings and links keep their meaning.
 - One whole sitting is played with "This sheet only" on and again with it off, and has the same circles, prints, Pairs, strips, tips, mark and saved text. Other tests take the switch through reloads, links, new sittings and a second tab.
 - All that the page shows. Page tests read back the circles, the marks and some pixels of the canvases. One plays a whole roll, and adds up each average, each bar, the print and one pair's corners from the contact sheets. Another checks that none of the evidence moves while she's circling a sheet or a strip.

@@ -33,11 +33,11 @@ pub fn tip(sheets: [Sheet], strips: [Strip], printed: Print, setup: Setup, mood:
       return "Send her a level strip of {feature.label}, to narrow down where she wants it. A strip uses no film."
     }
 
-    has_levels = strips.any(judged => judged.request.question is :levels(_, _))
-    limit = if has_levels {
-      " Keep a nudge within the open levels, in the green boxes."
-    } else {
+    boxed = trusted_boxes(strips, printed)
+    limit = if boxed.is_empty() {
       ""
+    } else {
+      " Keep a nudge within the open levels, in the green boxes, for {words.listed(boxed)}."
     }
 
     doubts = printed.unsettled().map(found => " {words.both(found.pair)} may be reversed.").join("")
@@ -69,6 +69,15 @@ pub fn tip(sheets: [Sheet], strips: [Strip], printed: Print, setup: Setup, mood:
   }
 
   "To fine-tune, hold the pairs still in their best corner, and jiggle the rest around the print."
+}
+
+// The features whose green boxes the print goes by.
+fn trusted_boxes(strips: [Strip], printed: Print) -> List<Feature> {
+  Feature.all.filter(feature => {
+    open_levels.strips_count(strips, feature)
+      and not open_levels.of(strips, feature).is_empty()
+      and not printed.is_paired(feature)
+  })
 }
 
 fn suggest_corners(pair: Pair) -> Text {

@@ -171,7 +171,7 @@ fn marks(mood: Mood, uses_strips: Bool) -> (Int, Int) {
 test "following the tip's strips improves the print, and can earn 100" {
   set_time_limit(120s)
   expect Mood.all.flat_map(mood => [marks(mood, false), marks(mood, true)])
-    == [(76, 0), (96, 255), (73, 0), (89, 101), (61, 0), (68, 1)]
+    == [(76, 0), (96, 255), (73, 0), (89, 99), (61, 0), (69, 1)]
 }
 
 // The stronger pair has 16 of 28 against 4 of 18, and the weaker 13 of 29 against 10 of 31.

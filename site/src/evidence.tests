@@ -60,7 +60,7 @@ test "a strip counts for nothing until she has circled it, and then stays out of
   if is_of_corners {
     choose_corners(tab, "Gaze and Lips")
   } else {
-    choose_levels(tab, :smile, [3, 5, 7, 9])
+    choose_levels(tab, :smile, [1, 3, 5, 7])
   }
 
   tab.click("Send her the strip")

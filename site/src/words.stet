@@ -73,6 +73,13 @@ pub fn both(pair: Pair) -> Text { "{pair.first.label} and {pair.second.label}" }
 
 pub fn names(features: [Feature]) -> Text { features.map(feature => copy feature.label).join(", ") }
 
+// The names with "and" before the last, as in "Eyes, Gaze and Smile".
+pub fn listed(features: [Feature]) -> Text {
+  if features.size < 2 { return names(features) }
+  last = features.size - 1
+  "{names(features[..last])} and {features[last].label}"
+}
+
 // One level needs no name, but a pair's two have to be told apart.
 pub fn levels(shown: Face, features: [Feature]) -> Text {
   if features is [only] { return signed(shown.level(only)) }

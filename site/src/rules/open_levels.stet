@@ -38,6 +38,23 @@ fn rules_out(judged: Strip, feature: Feature, level: Level) -> Bool {
     != judged.circled
 }
 
+// She circles the first face of a strip that ties. So a feature's level strips count only once she
+// has circled another face on one of them, and then they all do.
+pub fn strips_count(strips: [Strip], feature: Feature) -> Bool {
+  claim result == not may_all_tie(strips, feature)
+
+  strips.any(judged => {
+    judged.request.question is :levels(tested, _) and tested == feature and judged.circled != 0
+  })
+}
+
+// She has only ever circled the first face on the feature's level strips.
+pub spec fn may_all_tie(strips: [Strip], feature: Feature) -> Bool {
+  every judged in strips {
+    if judged.request.question is :levels(tested, _) and tested == feature { judged.circled == 0 }
+  }
+}
+
 // So the page can give the open levels by their two ends.
 pub proof fn are_unbroken(
   strips: [Strip],

@@ -25,27 +25,21 @@ pub fn develop(sheets: [Sheet], strips: [Strip], contrast: Contrast) -> Print {
   // No pair is spoiled by another, or by the averages.
   claim every found in result.pairs { shows(result.face, found) }
 
+  // Strips that may all have tied never move a feature from where its averages put it.
   claim every feature: Feature {
     if not result.is_paired(feature) and average.averages(sheets, feature) is some(found) {
-      is_nearest_open(result.face.level(feature), stretch(found, contrast), strips, feature)
-    }
-  }
-
-  // She circles the first face when they all tie, so such strips are no reason to move the print.
-  claim every feature: Feature {
-    may_all_tie = every judged in strips {
-      if judged.request.question is :levels(tested, _) and tested == feature { judged.circled == 0 }
-    }
-
-    if may_all_tie and not result.is_paired(feature) and average.averages(sheets, feature) is some(found) {
-      result.face.level(feature) == stretch(found, contrast)
+      if open_levels.may_all_tie(strips, feature) {
+        result.face.level(feature) == stretch(found, contrast)
+      } else {
+        is_nearest_open(result.face.level(feature), stretch(found, contrast), strips, feature)
+      }
     }
   }
 
   var guess = Face {}
   for feature in Feature.all {
     if average.averages(sheets, feature) is some(found) {
-      guess.set(feature, nearest_open(stretch(found, contrast), strips, feature))
+      guess.set(feature, corrected(stretch(found, contrast), strips, feature))
     }
   }
 
@@ -104,9 +98,15 @@ fn stretch(found: Averages, contrast: Contrast) -> Level {
   level.round().to_int_clamped(-max_level, max_level)
 }
 
-fn nearest_open(averaged: Level, strips: [Strip], feature: Feature) -> Level {
-  claim is_nearest_open(result, averaged, strips, feature)
+// The averages' level, moved to the nearest open one if the feature's strips count.
+fn corrected(averaged: Level, strips: [Strip], feature: Feature) -> Level {
+  claim if open_levels.may_all_tie(strips, feature) {
+    result == averaged
+  } else {
+    is_nearest_open(result, averaged, strips, feature)
+  }
 
+  if not open_levels.strips_count(strips, feature) { return averaged }
   open_levels.of(strips, feature).min_by(open => (open - averaged).abs()) else averaged
 }
 

@@ -23,6 +23,14 @@ test "a level that's been ruled out moves to the nearest open one, and an open o
   expect printed_smiles([smile_strip(6, [1, 6, 9, 10])]) == [4, 6, 7, 7]
 }
 
+test "a strip with the first face circled counts only beside one with another face circled" {
+  (first, second) = (smile_strip(4, [3, 5, 7, 9]), smile_strip(4, [-10, 4, 9, 10]))
+  expect printed_smiles([first, first]) == [2, 6, 10, 10]
+  expect printed_smiles([second]) == [2, 6, 6, 6]
+  expect printed_smiles([first, second]) == [2, 4, 4, 4]
+  expect printed_smiles([second, first]) == [2, 4, 4, 4]
+}
+
 test "with no level open, the print goes by the averages" {
   expect printed_smiles([smile_strip(6, [-6, -2, 2, 6]), smile_strip(-6, [-6, -2, 2, 6])])
     == [2, 6, 10, 10]

@@ -169,28 +169,30 @@ test "once the film is gone, the tip names each strip, under Pairs too, and Next
 
 const last_tip = "That’s all the film. Pose like the print, nudge each feature toward its red bars, and take the portrait."
 
-const nudge_limit = "Keep a nudge within the open levels, in the green boxes."
+const nudge_limit = "Keep a nudge within the open levels, in the green boxes, for Smile."
 
 test "after level strips, the last tip keeps a nudge within the open levels, and still warns" {
   tab = open_sitting(8)
   use_all_film(tab)
-  choose_levels(tab, :smile, [3, 5, 7, 9])
+  choose_levels(tab, :smile, [1, 3, 5, 7])
   for _ in 0..6 { send_strip(tab) }
   expect tab.texts(css(".tip")) == ["{last_tip} {nudge_limit} Gaze and Lips may be reversed."]
 }
 
-test "corner strips alone add nothing to the last tip" {
+test "corner strips add nothing to the last tip, and nor does a level strip that may have tied" {
   tab = open_sitting(8)
   use_all_film(tab)
+  tied = each(0, 1)
+  for _ in 0..tied { ask_levels(tab, :smile, [3, 5, 7, 9]) }
   choose_corners(tab, "Gaze and Lips")
-  for _ in 0..6 { send_strip(tab) }
+  for _ in tied..6 { send_strip(tab) }
   expect tab.texts(css(".tip")) == [last_tip]
 }
 
 test "one level strip among corner strips is enough for the last tip to mention open levels" {
   tab = open_sitting(8)
   use_all_film(tab)
-  ask_levels(tab, :smile, [3, 5, 7, 9])
+  ask_levels(tab, :smile, [1, 3, 5, 7])
   choose_corners(tab, "Gaze and Lips")
   for _ in 0..5 { send_strip(tab) }
   expect tab.texts(css(".tip")) == ["{last_tip} {nudge_limit}"]

@@ -46,15 +46,15 @@ test "three strips turn a print that's reversed and overshoots into a perfect po
   expect tab.texts(css(".corners strong")) == ["11 of 26", "2 of 26", "1 of 22", "7 of 16"]
   expect tab.texts(css(".favorite strong")) == ["11 of 26"]
 
-  ask_levels(tab, :smile, [9, 3, 7, 5])
-  expect circled_on_strip(tab) == ["Smile +3"] and remark(tab).contains("all the same to me")
+  ask_levels(tab, :smile, [1, 3, 7, 5])
+  expect circled_on_strip(tab) == ["Smile +3"] and remark(tab).contains("The second")
   tab.type("Contrast", "1")
   expect printed(tab, [:smile]) == [3]
   tab.type("Contrast", "2")
   ask_levels(tab, :smirk, [-9, -7, -5, -3])
   for _ in 0..2 {
     expect circled_on_strip(tab) == ["Smirk −7"] and has_left(tab, "3 strips left")
-    expect open_words(tab, :smile).ends_with("from −10 to +4.")
+    expect open_words(tab, :smile).ends_with("from +3 to +4.")
     expect open_words(tab, :smirk).ends_with("from −7 to −6.")
     expect printed(tab, [:gaze, :smile, :lips, :smirk]) == [-6, 4, 6, -7]
     expect print_caption(tab) == "The print"
