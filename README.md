@@ -59,6 +59,8 @@ Strips help most when she has few wishes. These are the print's marks over the f
 
 A swipe that scrolls leaves every slider, and what's saved, as it was. So does a finger that only stops a coasting page. A tap sets a slider when the finger lifts, and a sideways drag as it goes.
 
+For 0.6 s after their dialog opens, "Begin" and "Press the shutter" do nothing, and a press that starts in that time doesn't count when it's let go. "Begin" waits again if the tab turns out to be out of date, since its warning is then a new one. For 0.6 s after any dialog closes, no click or tap moves a slider, whether on the slider, on a button that poses or jiggles, or on Undo. The keys still work then, and cancelling always works at once.
+
 ## What's kept
 
 The browser keeps the sitting, its strips and its sliders. A sitting that was saved before there were strips has all six. It also keeps the contrast, which starts at 2, is shared by every tab, and carries into the next sitting. The contrast isn't work, so changing it never makes a link or a new sitting warn.
@@ -127,6 +129,7 @@ The proofs are about calls that return, and don't show that nothing panics. An i
 - One whole sitting is played with "This sheet only" on and again with it off, and has the same circles, prints, Pairs, strips, tips, mark and saved text. Other tests take the switch through reloads, links, new sittings and a second tab.
 - All that the page shows. Page tests read back the circles, the marks and some pixels of the canvases. One plays a whole roll, and adds up each average, each bar, the print and one pair's corners from the contact sheets. Another checks that none of the evidence moves while she's circling a sheet or a strip.
 - Swipes from every slider, straight and on a slant, with touch emulated. No real phone has been tried.
+- Each way of pressing "Begin" and "Press the shutter", just before 0.6 s and at it, and a click or a tap on each slider and posing button after each dialog.
 - A script checks that each style for hovering has one for the keyboard's focus beside it. What those styles look like isn't tested.
 
 The marks are statistics, and so can be wrong. Now and then chance earns a "!". For a player who jiggles everything and sends no strips, about one printed pair in five is in its reversed corner, and about one in seventy is no pair at all. With a new random pose on each sheet, as many as one in seven is no pair.

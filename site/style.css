@@ -60,6 +60,9 @@ p { margin: 0 }
 /* Both bottom corners have buttons that offer Undo, and a double click mustn't land on the offer. */
 .toasts { --toasts-inset: 0.3rem auto auto 1rem }
 
+/* A click or a tap that was meant for a dialog mustn't move a slider, by a button or by Undo either. */
+.after-dialog :is([type=range], .moves-sliders, .toast button) { pointer-events: none }
+
 /* Names the one sheet that the plates and the sliders are going by. */
 .going-by {
   padding-inline: 0.5rem;

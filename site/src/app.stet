@@ -6,6 +6,7 @@ import ./rules/sheet
 import ./rules/sitting { Sitting }
 import ./rules/strip
 import ./rules/taste
+import ./second_press
 import ./views/contact_sheet { ContactSheet }
 import ./views/darkroom { Darkroom }
 import ./views/help { Help }
@@ -34,7 +35,7 @@ claim before Storage.set(_, key, _) { key != game.storage_key }
 view Page() {
   var shows_help = false
 
-  <div class="page">
+  <div class="page" class.after-dialog={second_press.after_dialog.running}>
     <header>
       <h1>"The Photographer’s " <em>"Perfect Smile"</em></h1>
       <p class="terms">

@@ -1,7 +1,7 @@
 import test_tabs { BrowserTab, css, open_blank_tab, open_tab, role, wait }
 import ./helpers {
-  ask_levels, choose_levels, circled_on_strip, open_strips, open_words, circled_numbers, open_pairs,
-  open_sitting, send_sheet, sheet_faces, take_portrait,
+  confirm, ask_levels, choose_levels, circled_on_strip, open_strips, open_words, circled_numbers,
+  open_pairs, open_sitting, send_sheet, sheet_faces, take_portrait,
 }
 
 with test_tabs
@@ -31,7 +31,7 @@ test "a new sitting starts clean, even while she's circling" {
   expect tab.is_visible("This abandons sitting 42, which isn’t finished.")
   tab.click(role(:radio, "Impossible"))
   tab.type("Sitting number", "7")
-  tab.click("Begin")
+  confirm(tab, "Begin")
   expect heading(tab) == "Sitting 7, impossible: 4 features and 2 pairs to find, in 6 sheets"
   expect tab.count(css(".toast")) == 0 and tab.is_visible("0 faces judged")
 
@@ -45,7 +45,7 @@ test "a bad number or a change of mind leaves the sitting alone" {
   tab.click("New sitting")
   for text in ["", "0", "10000", "seven"] {
     tab.type("Sitting number", text)
-    tab.click("Begin")
+    confirm(tab, "Begin")
     expect tab.count(role(:dialog)) == 1
   }
 
@@ -135,7 +135,7 @@ test "no link erases anything that the player has made, until they agree" {
   tab.visit("/?sitting=5&mood=fussy")
   if has_posed or has_jiggled or has_sent or has_finished {
     expect saved_in(tab) == made and tab.has_text(css("dialog .warning"), "sitting 42")
-    tab.click("Begin")
+    confirm(tab, "Begin")
   }
 
   expect tab.count(role(:dialog)) == 0 and heading(tab).starts_with("Sitting 5, fussy:")
@@ -153,7 +153,7 @@ test "a sitting that another tab starts isn't touched by what this one was doing
   expect first.is_visible("Undo") and first.is_visible("24 faces judged")
 
   second.click("New sitting")
-  second.click("Begin")
+  confirm(second, "Begin")
   second.click("Send her a sheet")
   expect not first.is_visible("Undo") and first.is_visible("24 faces judged")
   expect heading(first) == heading(second) and sheet_faces(first) == sheet_faces(second)
@@ -252,7 +252,7 @@ test "starting the same sitting again gives six strips, even while she's circlin
   tab.click(role(:tab, "Strip 2"))
   tab.click("New sitting")
   tab.type("Sitting number", "42")
-  tab.click("Begin")
+  confirm(tab, "Begin")
   expect tab.texts(css(".orders .strips")) == ["6 strips left"]
   expect circled_on_strip(tab) == [] and open_words(tab, :smile) == ""
   expect not tab.has_text(css(".answer"), "Hush.")
@@ -327,8 +327,8 @@ fn make_change(tab: BrowserTab, change: Change, before_last_press: fn()) {
     :corner => tab.click(css(".corners button:first-child"))
     :send => tab.click("Send her a sheet")
     :send_strip => tab.click("Send her the strip")
-    :shutter => tab.click("Press the shutter")
-    :begin => tab.click("Begin")
+    :shutter => confirm(tab, "Press the shutter")
+    :begin => confirm(tab, "Begin")
   }
 }
 
@@ -393,7 +393,7 @@ test "the contrast is kept over a reload and into the next sitting, and isn't wo
   tab.click("New sitting")
   expect tab.count(css("dialog .warning")) == 0
   tab.type("Sitting number", "7")
-  tab.click("Begin")
+  confirm(tab, "Begin")
   expect heading(tab).starts_with("Sitting 7,") and shows_contrast(tab, 1)
 }
 

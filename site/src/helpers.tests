@@ -23,9 +23,16 @@ pub fn send_sheet(tab: BrowserTab) {
   wait(2s)
 }
 
+// Reads a dialog's warning and presses its button, and then waits for the sliders to take clicks.
+pub fn confirm(tab: BrowserTab, button: Str) {
+  wait(600ms)
+  tab.click(button)
+  wait(600ms)
+}
+
 pub fn take_portrait(tab: BrowserTab) {
   tab.click("Take the portrait")
-  tab.click("Press the shutter")
+  confirm(tab, "Press the shutter")
 }
 
 pub fn open_pairs(tab: BrowserTab) { tab.click(css(".baths [role=tab]:nth-of-type(2)")) }

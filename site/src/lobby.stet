@@ -5,6 +5,7 @@ import widgets/toasts
 import ./game
 import ./one_sheet
 import ./rules/sitting { Mood, Number }
+import ./second_press
 
 pub data Booking { number: Number, mood: Mood }
 
@@ -19,7 +20,7 @@ pub fn close() { @proposal = none }
 
 // If the tab was out of date, the dialog stays open, to say what would now be abandoned.
 pub fn accept(booking: Booking) {
-  if not game.start(booking.number, booking.mood) { return }
+  if not game.start(booking.number, booking.mood) { return second_press.after_warning() }
   one_sheet.turn(false)
   close()
 }

@@ -1,7 +1,8 @@
 import test_tabs { BrowserTab, css, open_tab, role, wait }
 import ./helpers {
-  circled_numbers, color_on_plate, has_bars, open_pairs, open_sitting, send_sheet, sheet_faces,
-  survey, ask_levels, take_portrait, face_in, open_strips, circled_on_strip, send_strip,
+  confirm, circled_numbers, color_on_plate, has_bars, open_pairs, open_sitting, send_sheet,
+  sheet_faces, survey, ask_levels, take_portrait, face_in, open_strips, circled_on_strip,
+  send_strip,
 }
 import ./rules/face { Feature }
 
@@ -159,7 +160,7 @@ fn open_another_tab() -> BrowserTab {
 fn begin_sitting(tab: BrowserTab, number: Int) {
   tab.click("New sitting")
   tab.type("Sitting number", "{number}")
-  tab.click("Begin")
+  confirm(tab, "Begin")
 }
 
 test "another tab doesn't follow the switch, and a reload turns it off" {
@@ -176,7 +177,7 @@ test "the switch works after the portrait, and is off in the next sitting" {
   tab = open_five_sheets()
   tab.click("Take the portrait")
   expect tab.has_text(role(:dialog), "You still have 3 sheets of film. 6 strips are unused.")
-  tab.click("Press the shutter")
+  confirm(tab, "Press the shutter")
   tab.click(switch)
   expect lean(tab, :smile) == "sadder! −3.7" and both_say(tab, "Going by sheet 5 only")
   begin_sitting(tab, 9)
@@ -293,7 +294,7 @@ fn play_through(is_on: Bool) -> List<Text> {
   tab.click("Take the portrait")
   seen.extend(tab.texts(css(".viewfinder p")))
   expect tab.count(css(".going-by")) == (if is_on { 1 } else { 0 })
-  tab.click("Press the shutter")
+  confirm(tab, "Press the shutter")
   seen.extend(tab.texts(css("#verdict h2, #verdict li")))
   seen.push(tab.stored(:local, "perfect-smile") else panic("nothing is saved"))
   tab.close()

@@ -3,6 +3,7 @@ import ../game
 import ../lobby { Booking }
 import ../rules/sitting { Mood, Number }
 import ../words
+import ./final_button { FinalButton }
 
 pub view NewSitting(proposal: Booking) {
   var mood = proposal.mood
@@ -42,7 +43,7 @@ pub view NewSitting(proposal: Booking) {
       }
       <footer>
         <button type="button" on.click={lobby.close()}>"Cancel"</button>
-        <button class="primary">"Begin"</button>
+        <FinalButton>"Begin"</FinalButton>
       </footer>
     </form>
   </dialog.Dialog>

@@ -68,7 +68,7 @@ view CornerButton(found: Finding, corner: Corner) {
   live description = found.pair.describe(corner)
 
   <button
-    class="plain"
+    class="moves-sliders plain"
     disabled={game.is_over}
     class.favorite={found.confidence != :unclear and corner == found.favorite}
     aria-label="Pose {@description}: {@share.circled} of {@share.shown} circled"

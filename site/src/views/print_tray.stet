@@ -36,7 +36,7 @@ pub view PrintTray() {
       <span aria-hidden="true">"{evidence.contrast}"</span>
     </label>
     <button
-      class="small"
+      class="moves-sliders small"
       disabled={game.is_over or @copied == game.setup.pose}
       on.click={game.replace_pose(@copied, "Posed like the print.")}
     >

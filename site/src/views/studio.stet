@@ -29,21 +29,21 @@ pub view Studio() {
     </ul>
     <footer>
       <button
-        class="ghost small"
+        class="moves-sliders ghost small"
         disabled={game.is_over or game.setup.pose == Face {}}
         on.click={game.replace_pose(Face {}, "The face is relaxed.")}
       >
         "Relax the face"
       </button>
       <button
-        class="ghost small end"
+        class="moves-sliders ghost small end"
         disabled={game.is_over}
         on.click={game.set_all_jiggles(0, "Every feature is still.")}
       >
         "Jiggle none"
       </button>
       <button
-        class="ghost small"
+        class="moves-sliders ghost small"
         disabled={game.is_over}
         on.click={game.set_all_jiggles(max_level, "Every feature jiggles.")}
       >

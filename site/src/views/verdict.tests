@@ -1,7 +1,7 @@
 import test_tabs { BrowserTab, becomes_true, css, open_tab, role }
 import ../helpers {
-  color_in_portrait, is_painted_smiling, level_under, meter_reading, open_sitting, send_sheet,
-  survey, take_portrait, choose_levels, send_strip, use_all_film,
+  confirm, color_in_portrait, is_painted_smiling, level_under, meter_reading, open_sitting,
+  send_sheet, survey, take_portrait, choose_levels, send_strip, use_all_film,
 }
 
 with test_tabs
@@ -79,7 +79,7 @@ test "the viewfinder shows the pose that will count" {
   tab.click("Take the portrait")
   expect tab.name_of(css(".viewfinder canvas")) == "The pose: Smile −8"
   expect is_painted_smiling(tab, ".viewfinder canvas", -8)
-  tab.click("Press the shutter")
+  confirm(tab, "Press the shutter")
   expect is_painted_smiling(tab, ".yours canvas", -8) and is_painted_smiling(tab, ".hers canvas", 7)
 }
 

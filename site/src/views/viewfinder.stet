@@ -6,6 +6,7 @@ import ../evidence
 import ../game
 import ../words
 import ./canvas { Canvas }
+import ./final_button { FinalButton }
 
 pub view Viewfinder(on.close) {
   live left = game.current.sheets_left()
@@ -33,16 +34,15 @@ pub view Viewfinder(on.close) {
     </p>
     <footer>
       <button type="button" on.click={on.close()}>"Not yet"</button>
-      <button
+      <FinalButton
         type="button"
-        class="primary"
-        on.click={
+        on.press={
           game.take_portrait()
           on.close()
         }
       >
         <Icon name={icons.aperture}/>"Press the shutter"
-      </button>
+      </FinalButton>
     </footer>
   </dialog.Dialog>
 }
