@@ -75,6 +75,18 @@ def check_picked(tab):
     assert picked >= max(inks) + 80, f"the picked square has {picked} pixels, and another {max(inks)}"
 
 
+def check_shapes(tab, scheme):
+    """Whatever is only a patch of color in the ordinary look, anywhere on the page, still shows."""
+    tab.call("Emulation.setEmulatedMedia", features=[])
+    tab.run("""window.shapes = all('main *:empty').filter(it =>
+        it.offsetWidth > 1 && getComputedStyle(it).backgroundColor != 'rgba(0, 0, 0, 0)'); null""")
+    force_colors(tab, scheme)
+    ink = look(tab)
+    for box, markup in tab.run("shapes.map(it => [it.getBoundingClientRect().toJSON(), it.outerHTML])"):
+        across, down = round(box["width"]), round(box["height"])
+        assert ink(box["x"], box["y"], across, down) >= across, f"this doesn't show: {markup}"
+
+
 with open_sitting(8) as tab:
     tab.click("Jiggle all")
     for _ in range(4):
@@ -89,7 +101,21 @@ with open_sitting(8) as tab:
     tab.send("Send her the strip")
     tab.click("Pairs")
     for scheme in ["light", "dark"]:
-        force_colors(tab, scheme)
+        check_shapes(tab, scheme)
         check_sliders(tab)
         check_smile(tab)
         check_picked(tab)
+
+    # These have the handles at the ends and with no range, other squares, and the verdict.
+    for pose, jiggle, square in [(-10, 0, 0), (10, 1, 35)]:
+        for label in tab.run("all('.name strong').map(it => it.textContent)"):
+            tab.set(f"{label} pose", pose)
+            tab.set(f"{label} jiggle", jiggle)
+        tab.run(f"all('.map input')[{square}].click()")
+        check_sliders(tab)
+        check_picked(tab)
+
+    tab.take_portrait()
+    for scheme in ["light", "dark"]:
+        check_shapes(tab, scheme)
+        check_sliders(tab)
