@@ -6,6 +6,7 @@ It's a web page that draws on 2D canvases, written in Stet. Stet's pages are exp
 
     stet run --watch    # serves it at http://127.0.0.1:8080
     stet test           # most page tests need Chromium
+    stet test --scripts # the scripts in test/ need Python 3 as well
     stet prove
 
 ## How to play
@@ -60,6 +61,8 @@ Strips help most when she has few wishes. These are the print's marks over the f
 A swipe that scrolls leaves every slider, and what's saved, as it was. So does a finger that only stops a coasting page. A tap sets a slider when the finger lifts, and a sideways drag as it goes.
 
 For 0.6 s after their dialog opens, "Begin" and "Press the shutter" do nothing, and a press that starts in that time doesn't count when it's let go. "Begin" waits again if the tab turns out to be out of date, since its warning is then a new one. For 0.6 s after any dialog closes, no click or tap moves a slider, whether on the slider, on a button that poses or jiggles, or on Undo. The keys still work then, and cancelling always works at once.
+
+In high contrast, the sliders, their ranges and boxes, the picked square and the favorite corner of Pairs, the roll of film and the meters are drawn in the system's colors.
 
 ## What's kept
 
@@ -130,6 +133,7 @@ The proofs are about calls that return, and don't show that nothing panics. An i
 - All that the page shows. Page tests read back the circles, the marks and some pixels of the canvases. One plays a whole roll, and adds up each average, each bar, the print and one pair's corners from the contact sheets. Another checks that none of the evidence moves while she's circling a sheet or a strip.
 - Swipes from every slider, straight and on a slant, with touch emulated. No real phone has been tried.
 - Each way of pressing "Begin" and "Press the shutter", just before 0.6 s and at it, and a click or a tap on each slider and posing button after each dialog.
+- High contrast, light and dark. A script has Chromium emulate it, and reads the sliders and Pairs back from the screen.
 - A script checks that each style for hovering has one for the keyboard's focus beside it. What those styles look like isn't tested.
 
 The marks are statistics, and so can be wrong. Now and then chance earns a "!". For a player who jiggles everything and sends no strips, about one printed pair in five is in its reversed corner, and about one in seventy is no pair at all. With a new random pose on each sheet, as many as one in seven is no pair.

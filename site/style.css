@@ -84,3 +84,9 @@ p { margin: 0 }
   height: 100%;
   background: var(--circled);
 }
+
+@media (forced-colors: active) {
+  .meter { outline: 1px solid CanvasText }
+
+  .meter i { background: CanvasText }
+}

@@ -168,3 +168,27 @@ li {
 }
 
 .jiggle.still { --thumb-color: #8d7d73 }
+
+/* High contrast takes away every background, and that's all that a slider is drawn with. */
+@media (forced-colors: active) {
+  .scale::before, .jiggle::before {
+    content: "";
+    position: absolute;
+    inset: 25px 0 auto;
+    border-top: 2px solid CanvasText;
+  }
+
+  .slider {
+    --thumb-color: CanvasText;
+    --panel: Canvas;
+  }
+
+  .slider::-webkit-slider-thumb { forced-color-adjust: none }
+
+  .slider::-moz-range-thumb { forced-color-adjust: none }
+
+  .range {
+    background: Highlight;
+    opacity: 1;
+  }
+}

@@ -27,3 +27,9 @@ p {
 .roll i.unused { background: var(--amber) }
 
 .strips .roll i.unused { background: var(--paper) }
+
+@media (forced-colors: active) {
+  .roll i { border: 1px solid CanvasText }
+
+  .roll i.unused, .strips .roll i.unused { background: CanvasText }
+}

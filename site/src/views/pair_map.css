@@ -111,3 +111,20 @@ small {
 @media (width < 44rem) {
   .pairs { --square: min(7.2vw, 32px) }
 }
+
+@media (forced-colors: active) {
+  /* This has to beat the glow, which is in the square's own style. */
+  input:checked {
+    forced-color-adjust: none;
+    border-color: Highlight;
+    outline-color: CanvasText;
+    background: Highlight !important;
+    box-shadow: none;
+    color: HighlightText;
+  }
+
+  button.favorite {
+    padding: 2px;
+    border: 3px solid Highlight;
+  }
+}
