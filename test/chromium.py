@@ -55,6 +55,11 @@ class Tab:
             assert time.monotonic() < deadline, f"gave up waiting until {what}"
             time.sleep(0.1)
 
+    def reload(self):
+        self.run("window.isOld = true")
+        self.call("Page.reload")
+        self.wait_until("the page reloads", lambda: self.run("!window.isOld && all('canvas').length"))
+
     def click(self, label):
         self.run(f"all('button').find(it => it.textContent.trim().startsWith({json.dumps(label)})).click()")
 
