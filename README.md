@@ -64,6 +64,8 @@ For 0.6 s after their dialog opens, "Begin" and "Press the shutter" do nothing, 
 
 In high contrast, the sliders, their ranges and boxes, the picked square and the favorite corner of Pairs, the roll of film and the meters are drawn in the system's colors.
 
+If the browser's graphics restart, each picture is painted again as soon as the browser has restored its canvas. "Save the portrait" paints its own copy, and says so if it couldn't.
+
 ## What's kept
 
 The browser keeps the sitting, its strips and its sliders. A sitting that was saved before there were strips has all six. It also keeps the contrast, which starts at 2, is shared by every tab, and carries into the next sitting. The contrast isn't work, so changing it never makes a link or a new sitting warn.
@@ -134,6 +136,7 @@ The proofs are about calls that return, and don't show that nothing panics. An i
 - Swipes from every slider, straight and on a slant, with touch emulated. No real phone has been tried.
 - Each way of pressing "Begin" and "Press the shutter", just before 0.6 s and at it, and a click or a tap on each slider and posing button after each dialog.
 - High contrast, light and dark. A script has Chromium emulate it, and reads the sliders and Pairs back from the screen.
+- A restart of the graphics. A script ends Chromium's graphics process on each screen, and compares every picture, and the saved file, with what it was.
 - A script checks that each style for hovering has one for the keyboard's focus beside it. What those styles look like isn't tested.
 
 The marks are statistics, and so can be wrong. Now and then chance earns a "!". For a player who jiggles everything and sends no strips, about one printed pair in five is in its reversed corner, and about one in seventy is no pair at all. With a new random pose on each sheet, as many as one in seven is no pair.

@@ -1,6 +1,7 @@
 // The end of a sitting: the portrait beside the one that she wanted, and her taste spelled out.
 import browser
 import icons { Icon }
+import widgets/toasts
 import ../drawing/anatomy { Expression }
 import ../game
 import ../lobby
@@ -10,6 +11,8 @@ import ../rules/taste { Taste, Wish }
 import ../words
 import ./canvas { Canvas }
 import ./speech { Speech }
+
+const portrait_pixels = 800
 
 pub view Verdict(portrait: Face, wanted: Taste) {
   live grade = wanted.grade(portrait)
@@ -36,7 +39,7 @@ pub view Verdict(portrait: Face, wanted: Taste) {
         <button on.click={await lobby.copy_link()}>
           <Icon name={icons.link}/>"Challenge a friend"
         </button>
-        <button on.click={await save_portrait()}>
+        <button on.click={await save_portrait(portrait)}>
           <Icon name={icons.download}/>"Save the portrait"
         </button>
       </footer>
@@ -49,7 +52,7 @@ view Framed(shown: Face, caption: Str, ...figure) {
     <div class="photo">
       <Canvas
         scene={:portrait(game.model, Expression(shown))}
-        pixels={800}
+        pixels={portrait_pixels}
         label="{caption}: {words.describe(shown)}"
       />
       <p aria-hidden="true">{caption}</p>
@@ -74,12 +77,12 @@ view WishLine(wish: Wish, wanted: Taste, portrait: Face) {
   </li>
 }
 
-fn save_portrait() {
+fn save_portrait(portrait: Face) {
   name = "portrait-{game.current.number}.png"
-  shown = document.element(".yours canvas")
-  duplicate = OffscreenCanvas(shown.width, shown.height)
-  pen = duplicate.get_context("2d") else return
-  pen.draw_image(shown, 0, 0)
-  png = await duplicate.convert_to_blob()
-  Files.download(File([png], name, type: "image/png"))
+  made = await canvas.png_of(:portrait(game.model, Expression(portrait)), portrait_pixels)
+  if made is some(png) {
+    Files.download(File([png], name, type: "image/png"))
+  } else {
+    toasts.show("The portrait couldn’t be saved. Try again in a moment.", kind: :warning)
+  }
 }
