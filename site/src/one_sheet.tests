@@ -1,8 +1,8 @@
 import test_tabs { BrowserTab, css, open_tab, role, wait }
 import ./helpers {
-  confirm, circled_numbers, color_on_plate, has_bars, open_pairs, open_sitting, send_sheet,
-  sheet_faces, survey, ask_levels, take_portrait, face_in, open_strips, circled_on_strip,
-  send_strip,
+  confirm, jiggle_only, circled_numbers, color_on_plate, has_bars, open_pairs, open_sitting,
+  send_sheet, sheet_faces, survey, ask_levels, take_portrait, face_in, open_strips,
+  circled_on_strip, send_strip,
 }
 import ./rules/face { Feature }
 
@@ -112,20 +112,45 @@ test "the plates have the ink of just the sheet on show" {
   }
 }
 
-test "a feature that was held still on this sheet is untested, even in a printed pair" {
+test "a feature that was held still on this sheet has no figure, even in a printed pair" {
   tab = open_sitting(8)
   survey(tab)
   tab.type("Smile jiggle", "10")
   send_sheet(tab)
   tab.click(switch)
-  expect lean(tab, :smirk) == "untested" and has_bars(tab, :smirk, "shown", [], 1)
-  expect lean(tab, :gaze) == "in a pair! untested"
+  expect lean(tab, :smirk) == "not tried here" and has_bars(tab, :smirk, "shown", [], 1)
+  expect lean(tab, :gaze) == "in a pair!"
   expect tab.texts(css(".tray figcaption")) == ["The print · 1 pair may be reversed"]
 }
 
-fn expect_no_faces(tab: BrowserTab) {
+test "a feature that she has judged on another sheet isn't called untested" {
+  tab = open_sitting(8)
+  tab.click("Jiggle all")
+  for _ in 0..4 { send_sheet(tab) }
+  for label in ["Smile", "Gaze"] { tab.type("{label} jiggle", "0") }
+  send_sheet(tab)
+  tab.click(switch)
+  expect [Feature.smile, :gaze, :lips].map(feature => lean(tab, feature))
+    == ["not tried here", "in a pair!", "in a pair! +0.6"]
+  tab.click(role(:tab, "Next"))
+  expect tab.texts(css(".lean")) == Feature.all.map(
+    it => Text(if it is :gaze | :lips { "in a pair!" } else { "not tried here" })
+  )
+}
+
+test "on Next, only a feature that never varied is untested" {
+  tab = open_sitting(8)
+  jiggle_only(tab, [:smile])
+  send_sheet(tab)
+  tab.click(switch)
+  tab.click(role(:tab, "Next"))
+  expect lean(tab, :smile) == "not tried here" and tab.count(css(".lean", text: "untested")) == 8
+}
+
+fn expect_no_faces(tab: BrowserTab, tested: [Feature]) {
   expect has_plates(tab, 0, 0) and tab.count(css(".blank", text: "Not judged yet")) == 3
-  expect tab.texts(css(".lean")) == List.filled(9, Text("untested"))
+  expect tab.texts(css(".lean"))
+    == Feature.all.map(it => Text(if tested.has(it) { "not tried here" } else { "untested" }))
   expect tab.count(css(".histogram rect:not([height='0'])")) == 0
 }
 
@@ -133,16 +158,17 @@ test "neither the preview nor a sheet that she's still circling is read" {
   tab = open_sitting(42)
   tab.click(switch)
   expect both_say(tab, "Going by the next sheet only, which she hasn’t seen")
-  expect_no_faces(tab)
+  expect_no_faces(tab, [])
   send_sheet(tab)
+  tested = [Feature.brow_height, :brow_slant, :eyes, :smile, :tilt]
   first = tab.texts(css(".lean"))
   tab.click(role(:tab, "Next"))
   expect both_say(tab, "Going by the next sheet only, which she hasn’t seen")
-  expect_no_faces(tab)
+  expect_no_faces(tab, tested)
 
   tab.click("Send her a sheet")
   expect both_say(tab, "Going by sheet 2 only, which she’s still circling")
-  expect_no_faces(tab)
+  expect_no_faces(tab, tested)
   turn_to(tab, 1)
   expect both_say(tab, "Going by sheet 1 only") and tab.texts(css(".lean")) == first
   turn_to(tab, 2)
