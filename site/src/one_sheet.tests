@@ -177,6 +177,41 @@ test "neither the preview nor a sheet that she's still circling is read" {
   expect tab.count(css(".blank")) == 0 and tab.texts(css(".lean")) != first
 }
 
+// `judged` has the features that varied on each judged sheet, and `read` those being gone by.
+fn expect_leans(tab: BrowserTab, judged: [List<Feature>], read: [List<Feature>]) {
+  for i, said in tab.texts(css(".lean")) {
+    feature = Feature.all[i]
+    is_tested = judged.any(varied => varied.has(feature))
+    has_figure = read.any(varied => varied.has(feature))
+    expect said.contains("untested") == not is_tested
+    expect (said is "not tried here" | "in a pair!") == (is_tested and not has_figure)
+  }
+}
+
+// Between them, the features vary on every choice of the three sheets.
+test "a slider says untested exactly when its feature varied on no judged sheet, on or off" {
+  set_time_limit(120s)
+  is_switched = each(true, false)
+  tab = open_sitting(8)
+  if is_switched { tab.click(switch) }
+  var judged = List<List<Feature>>()
+  for bit in [1, 2, 4] {
+    varied = Feature.all.filter(feature => (Int(feature) & bit) != 0)
+    jiggle_only(tab, varied)
+    tab.click("Send her a sheet")
+    expect_leans(tab, judged, if is_switched { judged[..0] } else { judged })
+    wait(2s)
+    judged.push(varied)
+    for index in 0..judged.size {
+      turn_to(tab, index + 1)
+      expect_leans(tab, judged, if is_switched { judged[index..index + 1] } else { judged })
+    }
+
+    tab.click(role(:tab, "Next"))
+    expect_leans(tab, judged, if is_switched { judged[..0] } else { judged })
+  }
+}
+
 fn open_another_tab() -> BrowserTab {
   tab = open_tab("/")
   tab.set_frame_rate(2)
