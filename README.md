@@ -24,6 +24,8 @@ Her mood sets how many wishes she has and how much film you get. The browser kee
 
 Early, wide sheets can swamp the narrow ones that follow. While "This sheet only" is on, by the darkroom's average, the plates and their counts, and each slider's figure, mark and bars, go by just the sheet that's on show. They're worked out as for the whole roll, with the same thresholds, and the darkroom and the studio each name the sheet. A feature of a printed pair still says "in a pair!", with the sheet's own figure.
 
+A slider says "untested" only if its feature varied on no judged sheet, with the switch on or off. Any other feature with no figure for the sheet on show says "not tried here", or just "in a pair!" if it's in a printed pair.
+
 The switch changes only what's shown. The print, Pairs, the strips, the open levels, the tips and the count of faces judged go by every sheet, and her circles and the mark are the same either way.
 
 It works after the portrait too. It's off at first, after a reload and in a new sitting. It isn't work, so it never makes a link warn, and other tabs don't follow it.
@@ -102,7 +104,7 @@ The claims are in site/src/rules, apart from those in drawing/plate.stet, advice
 - **The average uses only faces that she has judged.** A feature's figure and its bars come from exactly the circled and the rejected faces of the sheets on which it varied. Neither of those two piles is ever empty.
 - **A feature that never varied is untested,** and no other is. The print leaves it at rest and out of every pair, and "Pose like the print" leaves its slider alone.
 - The plates count every circled and every rejected face of the sheets being read.
-- **"This sheet only" reads just one sheet,** or none if she hasn't judged it. With the switch off, every sheet is read. The figures, the bars, the plates and a slider's "untested" then follow the rules above for those sheets. No sheet, strip or portrait is mistaken for a new sitting, which would turn the switch off. That a new sitting does turn it off, and that the switch leaves her circles, the print, the tips and the mark alone, are only tested.
+- **"This sheet only" reads just one sheet,** or none if she hasn't judged it. With the switch off, every sheet is read. The figures, the bars and the plates then follow the rules above for those sheets. No sheet, strip or portrait is mistaken for a new sitting, which would turn the switch off. That a new sitting does turn it off, and that the switch leaves her circles, the print, the tips and the mark alone, are only tested.
 - A pair is tested exactly when both of its features went to both sides of rest on one sheet. Each corner counts exactly the faces in it on such sheets. Every tested pair is listed, with the strongest first.
 - A feature gets a "?" at a strength of 2 and a "!" at 3. A pair is a hunch at 2.3 and *clear* at 3.3, but is neither until she has seen all four of its corners. No strip changes a pair's counts or strength.
 - A pair's favorite corner is one that she circles at the highest rate. But if the pair is clear and has had a corner strip, it's the corner that she circled on the latest.
@@ -131,7 +133,7 @@ The proofs are about calls that return, and don't show that nothing panics. An i
 - The strengths, against figures worked out by hand and a plain count. A feature that she ignores gets a mark about one time in twenty. Simulated players check that the print gets near her ideal, and that care beats idly jiggling everything.
 - That a corner strip of a pair that she wants finds its corner, in any pose. The strip and the green boxes that the tip names are compared with a slow model, and the strip is never one that would be refused.
 - Saving, the contrast, links, two tabs at once, and each kind of move in a tab that has missed another's. Saved texts with and without strips, a few tastes and a fingerprint of 150 whole sittings are written out in the tests, so that old sittings and links keep their meaning.
-- One whole sitting is played with "This sheet only" on and again with it off, and has the same circles, prints, Pairs, strips, tips, mark and saved text. Other tests take the switch through reloads, links, new sittings and a second tab.
+- One whole sitting is played with "This sheet only" on and again with it off, and has the same circles, prints, Pairs, strips, tips, mark and saved text. What each slider says is checked for every way of varying on three sheets. Other tests take the switch through reloads, links, new sittings and a second tab.
 - All that the page shows. Page tests read back the circles, the marks and some pixels of the canvases. One plays a whole roll, and adds up each average, each bar, the print and one pair's corners from the contact sheets. Another checks that none of the evidence moves while she's circling a sheet or a strip.
 - Swipes from every slider, straight and on a slant, with touch emulated. No real phone has been tried.
 - Each way of pressing "Begin" and "Press the shutter", just before 0.6 s and at it, and a click or a tap on each slider and posing button after each dialog.
@@ -145,7 +147,7 @@ The marks are statistics, and so can be wrong. Now and then chance earns a "!". 
 
 - A feature "varied" if two faces on one sheet differed in it. Moving its pose between sheets doesn't test it, since she never had the choice.
 - A feature's average leaves out the sheets on which it was held still. With "This sheet only" off, the darkroom's three plates use every judged face, and a line that never varied on a sheet cancels there.
-- With "This sheet only" on, a feature that didn't vary on that sheet says "untested", or "in a pair! untested" if it's in a printed pair. The preview, and a sheet that she's still circling, have no judged faces, so the plates are blank and every feature is untested.
+- With "This sheet only" on, the preview, and a sheet that she's still circling, have no judged faces, so the plates are blank and no feature has a figure.
 - A new sitting turns the switch off whichever tab starts it, even with the same number. But a tab can't tell that another has restarted a sitting in which nothing had been sent or taken.
 - The twitching preview is never judged or counted. A sheet's faces are drawn when it's sent.
 - She always wants some smile. A pair pleases her fully once both features are 6 levels her way, and half as much if both are reversed.

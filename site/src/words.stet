@@ -16,10 +16,11 @@ pub fn signed_tenths(value: F64) -> Text {
   if digits == "0.0" { digits } else if value < 0.0 { "−{digits}" } else { "+{digits}" }
 }
 
-// Which way she leans on a feature, and the difference between the two averages.
-pub fn lean(feature: Feature, found: Reading?, is_paired: Bool) -> Text {
-  // A pair is printed from the whole roll, so one sheet by itself may not have tested it.
-  reading = found else return if is_paired { "in a pair! untested" } else { "untested" }
+// Which way she leans on a feature, and the difference between the two averages. `found` may go by
+// just one sheet, but `is_tested` and `is_paired` go by the whole roll.
+pub fn lean(feature: Feature, found: Reading?, is_tested: Bool, is_paired: Bool) -> Text {
+  if not is_tested { return "untested" }
+  reading = found else return if is_paired { "in a pair!" } else { "not tried here" }
   difference = reading.averages.difference()
   direction = if difference < 0.0 { feature.low } else { feature.high }
   if is_paired { return "in a pair! {signed_tenths(difference)}" }

@@ -11,14 +11,15 @@ fn reading_of(tenths: Int, confidence: Confidence) -> Reading {
 }
 
 test lean {
-  :eyes, none, false                     => "untested"
-  :eyes, none, true                      => "in a pair! untested"
-  :eyes, reading_of(-4, :unclear), false => "unclear −0.4"
-  :eyes, reading_of(-4, :hunch), false   => "sleepier? −0.4"
-  :eyes, reading_of(4, :hunch), false    => "wider? +0.4"
-  :eyes, reading_of(-4, :clear), false   => "sleepier! −0.4"
-  :eyes, reading_of(52, :clear), false   => "wider! +5.2"
-  :eyes, reading_of(-12, :clear), true   => "in a pair! −1.2"
+  :eyes, none, false, false                    => "untested"
+  :eyes, none, true, false                     => "not tried here"
+  :eyes, none, true, true                      => "in a pair!"
+  :eyes, reading_of(-4, :unclear), true, false => "unclear −0.4"
+  :eyes, reading_of(-4, :hunch), true, false   => "sleepier? −0.4"
+  :eyes, reading_of(4, :hunch), true, false    => "wider? +0.4"
+  :eyes, reading_of(-4, :clear), true, false   => "sleepier! −0.4"
+  :eyes, reading_of(52, :clear), true, false   => "wider! +5.2"
+  :eyes, reading_of(-12, :clear), true, true   => "in a pair! −1.2"
 }
 
 fn pairing_after_strip(confidence: Confidence, favorite: pairs.Corner) -> Text {

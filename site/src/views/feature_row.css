@@ -17,7 +17,7 @@ li {
   font-variant-numeric: tabular-nums;
 }
 
-.lean.untested { font-style: italic }
+.lean.no-figure { font-style: italic }
 
 .lean.hunch { color: var(--amber) }
 
