@@ -60,7 +60,7 @@ Strips help most when she has few wishes. These are the print's marks over the f
 
 ## Fingers, presses and the browser
 
-A swipe that scrolls leaves every slider, and what's saved, as it was. So does a finger that only stops a coasting page. A tap sets a slider when the finger lifts, and a sideways drag as it goes.
+A swipe that scrolls leaves every slider, and what's saved, as it was. So does a finger that only stops a coasting page. A tap sets a slider when the finger lifts, and a sideways drag as it goes. A drag that the browser cuts short is put back.
 
 For 0.6 s after their dialog opens, "Begin" and "Press the shutter" do nothing, and a press that starts in that time doesn't count when it's let go. "Begin" waits again if the tab turns out to be out of date, since its warning is then a new one. For 0.6 s after any dialog closes, no click or tap moves a slider, whether on the slider, on a button that poses or jiggles, or on Undo. The keys still work then, and cancelling always works at once.
 
@@ -165,6 +165,6 @@ The marks are statistics, and so can be wrong. Now and then chance earns a "!". 
 
 ## The code
 
-Under site/src, rules/ has the game with no page in it, drawing/ has the face's geometry and paint, and views/ has the markup and its styles. game.stet holds the state, evidence.stet what follows from it, and one_sheet.stet the switch that narrows what the plates and the sliders show.
+Under site/src, rules/ has the game with no page in it, drawing/ has the face's geometry and paint, and views/ has the markup and its styles. game.stet holds the state, evidence.stet what follows from it, and one_sheet.stet the switch that narrows what the plates and the sliders show. A new slider should be a `Slider`, a button that can't be undone a `FinalButton`, and a button that moves sliders needs the class `moves-sliders`. second_press.stet has their pauses.
 
 The page uses Stet's look, icons, dialogs, tabs and toasts. It leaves extra/data_table, since nothing here is rows to sort or filter: the pair map is a triangle of radio buttons, and the studio is a list of sliders. A strip's choices are short fixed lists, so they're plain selects and not comboboxes. It leaves tooltips too, since every figure is written out, where a finger can find it.

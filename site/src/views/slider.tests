@@ -87,6 +87,16 @@ test "a touch sets nothing if the page moves under it, or if the browser cuts it
   expect settings(tab) == before
 }
 
+test "a sideways drag that the browser takes over is put back" {
+  tab = open_on_phone(8)
+  before = settings(tab)
+  (x, y) = touch(tab, "Smile pose", 0.5)
+  tab.finger_move("Smile pose", x + 40.0, y)
+  expect settings(tab) != before
+  tab.cancel_touch()
+  expect settings(tab) == before
+}
+
 test "a tap, a sideways drag, the keys and the mouse each set a slider, even after a scroll" {
   set_time_limit(120s)
   (slider, low, high) = each(("Smile pose", -10, 10), ("Smile jiggle", 0, 10), ("Contrast", 1, 4))
