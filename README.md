@@ -72,7 +72,16 @@ If the browser's graphics restart, each picture is painted again as soon as the 
 
 The browser keeps the sitting, its strips and its sliders. A sitting that was saved before there were strips has all six. It also keeps the contrast, which starts at 2, is shared by every tab, and carries into the next sitting. The contrast isn't work, so changing it never makes a link or a new sitting warn.
 
-There are two limits. A first sitting in which nothing but the contrast or "This sheet only" has been touched may be forgotten at a reload. And a browser that's killed may lose its last minute of moves. If the contrast can't be saved, the page warns, and it holds in that tab.
+If the contrast can't be saved, the page warns, and it holds in that tab.
+
+## Limits
+
+- A tip can say to turn down half of a pair that isn't printed yet, or spend strips on a feature whose strips tie.
+- The tips that say "red bars" go by the whole roll, while the bars on show may be one sheet's.
+- Starting the same sitting again keeps the last one's unsent strip. It also reopens a last look that was open when another tab took the portrait.
+- A move in another tab turns this tab back to the latest sheet.
+- A first sitting in which nothing but the contrast or "This sheet only" has been touched may be forgotten at a reload.
+- A browser that's killed may lose its last minute of moves.
 
 ## The rules, and how each is checked
 
