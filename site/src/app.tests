@@ -1,12 +1,11 @@
 import test_tabs { BrowserTab, css, open_blank_tab, open_tab, role, wait }
 import ./helpers {
-  confirm, ask_levels, choose_levels, circled_on_strip, open_strips, open_words, circled_numbers,
-  open_pairs, open_sitting, send_sheet, sheet_faces, take_portrait,
+  ask_levels, choose_levels, circled_numbers, circled_on_strip, confirm, heading, open_pairs,
+  open_sitting, open_strips, open_words, print_label, saved_in, send_sheet, sheet_faces,
+  take_portrait, verdict_mark,
 }
 
 with test_tabs
-
-fn heading(tab: BrowserTab) -> Text { tab.texts(css(".terms"))[0] }
 
 test "a reload keeps the sheets, the sliders and the verdict" {
   tab = open_sitting(42)
@@ -19,7 +18,7 @@ test "a reload keeps the sheets, the sliders and the verdict" {
 
   take_portrait(tab)
   tab.reload()
-  expect tab.texts(css("#verdict h2")) == ["37 out of 100"]
+  expect verdict_mark(tab) == "37 out of 100"
 }
 
 test "a new sitting starts clean, even while she's circling" {
@@ -116,7 +115,7 @@ test "opening one's own challenge keeps a portrait that was taken without a shee
   tab.type("Smile pose", "7")
   take_portrait(tab)
   tab.visit("/?sitting=42&mood=patient")
-  expect tab.texts(css("#verdict h2")) == ["37 out of 100"]
+  expect verdict_mark(tab) == "37 out of 100"
 }
 
 test "no link erases anything that the player has made, until they agree" {
@@ -262,7 +261,7 @@ test "a tab that hasn't heard that the film ran out can't send another sheet, or
   tab = open_sitting(42)
   tab.store(:local, "perfect-smile", saved_text(8), is_heard: false)
   tab.click("Send her a sheet")
-  expect tab.is_visible("No film left") and tab.stored(:local, "perfect-smile") == saved_text(8)
+  expect tab.is_visible("No film left") and saved_in(tab) == saved_text(8)
   expect tab.is_visible("192 faces judged")
 }
 
@@ -280,7 +279,7 @@ test "a tab that hasn't heard of the portrait can't take another" {
   perfect = saved_text(1, portrait: `,"portrait":{"levels":[6,-4,0,0,0,7,0,6,0]}`)
   tab.store(:local, "perfect-smile", perfect, is_heard: false)
   take_portrait(tab)
-  expect tab.texts(css("#verdict h2")) == ["100 out of 100"]
+  expect verdict_mark(tab) == "100 out of 100"
 }
 
 test "a tab that still shows an old sitting can't take the portrait in the new one" {
@@ -288,7 +287,7 @@ test "a tab that still shows an old sitting can't take the portrait in the new o
   tab.type("Smile pose", "7")
   tab.store(:local, "perfect-smile", saved_text(2), is_heard: false)
   take_portrait(tab)
-  expect tab.stored(:local, "perfect-smile") == saved_text(2)
+  expect saved_in(tab) == saved_text(2)
   expect heading(tab).starts_with("Sitting 42,") and tab.count(css("#verdict")) == 0
 }
 
@@ -343,10 +342,6 @@ fn after(missed: Missed, saved: Str) -> Text {
     :sheet => saved.replace(`"sent":[`, "\"sent\":[{still},")
     :slider => saved.replace(`"setup":{"pose":{"levels":[0,`, `"setup":{"pose":{"levels":[-9,`)
   }
-}
-
-fn saved_in(tab: BrowserTab) -> Text {
-  tab.stored(:local, "perfect-smile") else panic("nothing is saved")
 }
 
 test "a tab changes only the sitting that it shows, and otherwise catches up and says so" {
@@ -410,11 +405,11 @@ test "an old save has contrast 2, as does one whose contrast is damaged" {
 test "the contrast that was kept develops the print" {
   tab = open_sitting(42)
   send_sheet(tab)
-  usual = tab.name_of(css(".tray canvas"))
+  usual = print_label(tab)
   tab.type("Contrast", "4")
-  stretched = tab.name_of(css(".tray canvas"))
+  stretched = print_label(tab)
   tab.reload()
-  expect stretched != usual and tab.name_of(css(".tray canvas")) == stretched
+  expect stretched != usual and print_label(tab) == stretched
 }
 
 test "the contrast disturbs no sitting, in another tab or from one that's out of date" {

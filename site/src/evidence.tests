@@ -1,7 +1,8 @@
 import test_tabs { BrowserTab, css, wait }
 import ./helpers {
-  choose_corners, choose_levels, survey, circled_numbers, color_on_plate, face_in, has_bars,
-  jiggle_only, open_pairs, open_sitting, send_sheet, sheet_faces,
+  choose_corners, choose_levels, circled_numbers, color_on_plate, corner_counts, has_bars,
+  jiggle_only, lean, open_pairs, open_sitting, print_caption, print_label, printed_face, send_sheet,
+  sheet_faces, survey, tip_text,
 }
 import ./rules/face { Face, Feature }
 import ./words
@@ -16,9 +17,9 @@ fn conclusions(tab: BrowserTab) -> Map<Text, Text> {
   seen["leans"] = tab.texts(css(".lean")).join("\n")
   seen["open"] = tab.texts(css(".open-words")).join("\n")
   seen["bars"] = "{tab.count(css(".histogram rect[height='0']"))}"
-  seen["print"] = tab.name_of(css(".tray canvas"))
-  seen["caption"] = tab.texts(css(".tray figcaption")).join("\n")
-  seen["tip"] = tab.texts(css(".tip")).join("\n")
+  seen["print"] = print_label(tab)
+  seen["caption"] = print_caption(tab)
+  seen["tip"] = tip_text(tab)
   seen["captions"] = tab.texts(css(".sum figcaption")).join("\n")
   seen["plate"] = "{color_on_plate(tab, "The rejected faces, averaged", 22.0, -32.0).b}"
 
@@ -56,6 +57,7 @@ test "a strip counts for nothing until she has circled it, and then stays out of
   tab = open_sitting(8)
   survey(tab)
   before = conclusions(tab)
+  open_pairs(tab)
   counts = corner_counts(tab)
   if is_of_corners {
     choose_corners(tab, "Gaze and Lips")
@@ -70,20 +72,14 @@ test "a strip counts for nothing until she has circled it, and then stays out of
   after = conclusions(tab)
   expect before.keys().filter(name => after[name] != before[name])
     == if is_of_corners { ["print", "caption", "tip", "corners"] } else { ["open", "print"] }
-  expect corner_counts(tab) == counts
-}
-
-fn corner_counts(tab: BrowserTab) -> List<Text> {
   open_pairs(tab)
-  counts = tab.texts(css(".corners strong"))
-  tab.click("The average")
-  counts
+  expect corner_counts(tab) == counts
 }
 
 test "the tip doesn't take the first sheet as judged while she's circling it" {
   tab = open_sitting(42)
   tab.click("Send her a sheet")
-  expect tab.has_text(css(".tip"), "Choose what to jiggle")
+  expect tip_text(tab).contains("Choose what to jiggle")
 }
 
 // A frame as it's read from the contact sheet, with the features that were jiggled for it.
@@ -110,14 +106,13 @@ test "after a whole roll, every figure is what the contact sheets add up to" {
   set_time_limit(120s)
   tab = open_sitting(42)
   roll = send_whole_roll(tab)
-  printed = face_in(tab.name_of(css(".tray canvas")))
+  printed = printed_face(tab)
   for feature in Feature.all[..8] {
     tests = roll.filter(seen => seen.jiggled.has(feature))
     levels = tests.map(seen => Int(seen.shown.level(feature)))
     chosen = tests.filter(seen => seen.is_circled).map(seen => Int(seen.shown.level(feature)))
     (circled, rejected) = (F64(chosen.sum()) / 42.0, F64(levels.sum() - chosen.sum()) / 126.0)
-    lean = tab.texts(css("[data-feature={feature.name}] .lean"))[0]
-    expect lean.cut_last(' ').1 == words.signed_tenths(circled - rejected)
+    expect lean(tab, feature).cut_last(' ').1 == words.signed_tenths(circled - rejected)
 
     tallest = levels.map(level => levels.count(other => other == level)).max() else 0
     expect has_bars(tab, feature, "shown", levels, tallest)
@@ -128,7 +123,7 @@ test "after a whole roll, every figure is what the contact sheets add up to" {
       == if is_paired { 6.0 } else { (2.0 * circled - rejected).round().clamp(-10.0, 10.0) }
   }
 
-  expect tab.texts(css("[data-feature=tilt] .lean")) == ["untested"]
+  expect lean(tab, :tilt) == "untested"
   expect has_bars(tab, :tilt, "shown", [], 1) and printed.level(:tilt) == 0
 
   open_pairs(tab)
@@ -141,5 +136,5 @@ test "after a whole roll, every figure is what the contact sheets add up to" {
     "{inside.count(seen => seen.is_circled)} of {inside.size}"
   })
 
-  expect tab.texts(css(".corners strong")) == corners
+  expect corner_counts(tab) == corners
 }

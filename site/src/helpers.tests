@@ -94,7 +94,7 @@ pub fn use_all_film(tab: BrowserTab) {
 }
 
 // Reads a face back from a label such as "Circled: Eyes −2, Smile +4".
-pub fn face_in(label: Str) -> Face {
+fn face_in(label: Str) -> Face {
   (levels, _) = label.cut('.')
   var shown = Face {}
   for feature in Feature.all {
@@ -103,6 +103,55 @@ pub fn face_in(label: Str) -> Face {
   }
 
   shown
+}
+
+// The text of the one element that the selector matches.
+fn text_of(tab: BrowserTab, selector: Str) -> Text {
+  [text] = tab.texts(css(selector)) else panic("there should be just one {selector}")
+  text
+}
+
+pub fn heading(tab: BrowserTab) -> Text { text_of(tab, ".terms") }
+
+pub fn tip_text(tab: BrowserTab) -> Text { text_of(tab, ".tip") }
+
+pub fn verdict_mark(tab: BrowserTab) -> Text { text_of(tab, "#verdict h2") }
+
+// The words and the figure under a feature's name in the studio.
+pub fn lean(tab: BrowserTab, feature: Feature) -> Text {
+  text_of(tab, "[data-feature={feature.name}] .lean")
+}
+
+pub const print_canvas = ".tray canvas"
+
+pub fn print_caption(tab: BrowserTab) -> Text { text_of(tab, ".tray figcaption") }
+
+// What a screen reader hears in place of the print.
+pub fn print_label(tab: BrowserTab) -> Text { tab.name_of(css(print_canvas)) }
+
+pub fn printed_face(tab: BrowserTab) -> Face { face_in(print_label(tab)) }
+
+pub fn printed_levels(tab: BrowserTab, features: [Feature]) -> List<Int> {
+  shown = printed_face(tab)
+  features.map(feature => Int(shown.level(feature)))
+}
+
+// The counts of the pair that's open under Pairs, in the order of `Corner.all`.
+pub fn corner_counts(tab: BrowserTab) -> List<Text> { tab.texts(css(".corners strong")) }
+
+pub const slider_labels: List<Text> =
+  Feature.all.flat_map(feature => ["{feature.label} pose", "{feature.label} jiggle"]) + ["Contrast"]
+
+// Where every slider is, or each one of a kind such as "pose", in the order of `slider_labels`.
+pub fn slider_values(tab: BrowserTab, kind: Str = "") -> List<Int> {
+  slider_labels
+    .filter(label => label.ends_with(kind))
+    .map(label => tab.value(label).to_int() else panic("{label} has no number"))
+}
+
+// The sitting, as the browser holds it.
+pub fn saved_in(tab: BrowserTab) -> Text {
+  tab.stored(:local, "perfect-smile") else panic("nothing is saved")
 }
 
 // The faces on the open sheet.

@@ -1,8 +1,8 @@
 import test_tabs { BrowserTab, css, open_tab, role, wait }
 import ./helpers {
-  confirm, jiggle_only, circled_numbers, color_on_plate, has_bars, open_pairs, open_sitting,
-  send_sheet, sheet_faces, survey, ask_levels, take_portrait, face_in, open_strips,
-  circled_on_strip, send_strip,
+  ask_levels, circled_numbers, circled_on_strip, color_on_plate, confirm, has_bars, jiggle_only,
+  lean, open_pairs, open_sitting, open_strips, print_caption, print_label, printed_face, saved_in,
+  send_sheet, send_strip, sheet_faces, survey, take_portrait, tip_text,
 }
 import ./rules/face { Feature }
 
@@ -31,10 +31,6 @@ fn open_five_sheets() -> BrowserTab {
 }
 
 fn turn_to(tab: BrowserTab, number: Int) { tab.click(role(:tab, "Sheet {number}")) }
-
-fn lean(tab: BrowserTab, feature: Feature) -> Text {
-  tab.texts(css("[data-feature={feature.name}] .lean")).join("\n")
-}
 
 fn has_plates(tab: BrowserTab, circled: Int, rejected: Int) -> Bool {
   tab.texts(css(".sum figcaption"))[..2]
@@ -120,7 +116,7 @@ test "a feature that was held still on this sheet has no figure, even in a print
   tab.click(switch)
   expect lean(tab, :smirk) == "not tried here" and has_bars(tab, :smirk, "shown", [], 1)
   expect lean(tab, :gaze) == "in a pair!"
-  expect tab.texts(css(".tray figcaption")) == ["The print · 1 pair may be reversed"]
+  expect print_caption(tab) == "The print · 1 pair may be reversed"
 }
 
 test "a feature that she has judged on another sheet isn't called untested" {
@@ -286,7 +282,7 @@ test "a tab that catches up turns the switch off only if it had missed a new sit
   tab = open_sitting(42)
   send_sheet(tab)
   tab.click(switch)
-  saved = tab.stored(:local, "perfect-smile") else panic("nothing is saved")
+  saved = saved_in(tab)
   is_new = each(true, false)
   newest = if is_new {
     saved.replace(`"number":42`, `"number":7`)
@@ -297,7 +293,7 @@ test "a tab that catches up turns the switch off only if it had missed a new sit
   tab.store(:local, "perfect-smile", newest, is_heard: false)
   begin_sitting(tab, 5)
   tab.click("Cancel")
-  expect tab.stored(:local, "perfect-smile") == newest and is_off(tab) == is_new
+  expect saved_in(tab) == newest and is_off(tab) == is_new
 }
 
 test "on any sheet, the count, the tip and the print go by all five" {
@@ -307,8 +303,8 @@ test "on any sheet, the count, the tip and the print go by all five" {
   for number in 1..=5 {
     turn_to(tab, number)
     expect tab.is_visible("120 faces judged")
-    expect tab.has_text(css(".tip"), "Send her a corner strip of Gaze and Lips.")
-    printed = face_in(tab.name_of(css(".tray canvas")))
+    expect tip_text(tab).contains("Send her a corner strip of Gaze and Lips.")
+    printed = printed_face(tab)
     tab.click("Pose like the print")
     for (feature, level) in [
       (Feature.gaze, 6),
@@ -337,7 +333,7 @@ fn play_through(is_on: Bool) -> List<Text> {
     seen.push(circled_numbers(tab).map(number => "{number}").join(" "))
     turn_to(tab, 1)
     seen.extend(tab.texts(css(".work > header, .tip")))
-    seen.push(tab.name_of(css(".tray canvas")))
+    seen.push(print_label(tab))
     tab.click("Jiggle all")
   }
 
@@ -357,7 +353,7 @@ fn play_through(is_on: Bool) -> List<Text> {
   expect tab.count(css(".going-by")) == (if is_on { 1 } else { 0 })
   confirm(tab, "Press the shutter")
   seen.extend(tab.texts(css("#verdict h2, #verdict li")))
-  seen.push(tab.stored(:local, "perfect-smile") else panic("nothing is saved"))
+  seen.push(saved_in(tab))
   tab.close()
   seen
 }

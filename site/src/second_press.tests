@@ -1,10 +1,7 @@
 import test_tabs { BrowserTab, css, role, wait }
-import ./helpers { open_on_phone, open_pairs, open_sitting, send_sheet }
-import ./rules/face { Feature }
+import ./helpers { open_on_phone, open_pairs, open_sitting, saved_in, send_sheet, slider_values }
 
 with test_tabs
-
-fn saved_in(tab: BrowserTab) -> Text? { tab.stored(:local, "perfect-smile") }
 
 test "Enter twice on New sitting keeps the sitting, and Enter a second later begins another" {
   tab = open_sitting(8)
@@ -107,7 +104,7 @@ test "no press in a dialog's first 0.6 s ends the sitting, and any press after t
 
 test "a double click on Begin doesn't abandon a sitting that the tab has only just heard of" {
   tab = open_sitting(8)
-  newest = (saved_in(tab) else "").replace(`"number":8`, `"number":7`)
+  newest = saved_in(tab).replace(`"number":8`, `"number":7`)
   tab.click("New sitting")
   wait(1s)
   tab.store(:local, "perfect-smile", newest, is_heard: false)
@@ -116,11 +113,6 @@ test "a double click on Begin doesn't abandon a sitting that the tab has only ju
   wait(1s)
   tab.click("Begin")
   expect saved_in(tab) != newest
-}
-
-fn sliders(tab: BrowserTab) -> List<Text> {
-  Feature.all.flat_map(it => [tab.value("{it.label} pose"), tab.value("{it.label} jiggle")])
-    + [tab.value("Contrast")]
 }
 
 // Presses wherever there's a slider or a button, apart from those that send, ask or turn a page.
@@ -163,10 +155,10 @@ test "for 0.6 s after any dialog closes, no click or tap moves a slider, though 
   if closer == "Begin" { wait(1s) }
   if closer == "escape" { tab.press(closer) } else { tab.click(closer) }
   expect tab.count(role(:dialog)) == 0
-  before = sliders(tab)
+  before = slider_values(tab)
   wait(590ms)
   press_everywhere(tab, is_by_finger)
-  expect sliders(tab) == before
+  expect slider_values(tab) == before
 
   tab.press_in("Gaze pose", "right")
   expect tab.value("Gaze pose") == "1"

@@ -1,9 +1,9 @@
 import test_tabs { BrowserTab, css, open_tab, role }
 import ../helpers {
-  circled_numbers, color_on_plate, face_in, is_painted_smiling, jiggle_only, mouth_colors,
-  ask_levels, circled_on_strip, open_pairs, open_sitting, open_strips, send_sheet, send_strip,
-  sheet_faces, survey, choose_corners, choose_levels, use_all_film, ask_corners, open_words,
-  take_portrait,
+  ask_corners, ask_levels, choose_corners, choose_levels, circled_numbers, circled_on_strip,
+  color_on_plate, is_painted_smiling, jiggle_only, mouth_colors, open_pairs, open_sitting,
+  open_strips, open_words, print_canvas, print_caption, print_label, printed_face, printed_levels,
+  send_sheet, send_strip, sheet_faces, survey, take_portrait, tip_text, use_all_film, verdict_mark,
 }
 import ../rules/face { Feature }
 import ../rules/sitting { Mood }
@@ -48,8 +48,6 @@ test "the plates have every judged face, from the first sheet of the roll to the
   }
 }
 
-const print = ".tray canvas"
-
 test "the print starts at the circled average, and contrast adds the difference" {
   tab = open_sitting(42)
   jiggle_only(tab, [:brow_slant])
@@ -59,10 +57,9 @@ test "the print starts at the circled average, and contrast adds the difference"
   (circled, rejected) = (F64(circled_total) / 6.0, F64(levels.sum() - circled_total) / 18.0)
 
   tab.type("Contrast", "1")
-  expect F64(face_in(tab.name_of(css(print))).level(:brow_slant)) == circled.round()
+  expect F64(printed_face(tab).level(:brow_slant)) == circled.round()
   tab.type("Contrast", "2")
-  expect F64(face_in(tab.name_of(css(print))).level(:brow_slant))
-    == (2.0 * circled - rejected).round()
+  expect F64(printed_face(tab).level(:brow_slant)) == (2.0 * circled - rejected).round()
 }
 
 test "the print is painted with the face that it describes, at each contrast" {
@@ -75,8 +72,9 @@ test "the print is painted with the face that it describes, at each contrast" {
   var smiles = List<Int>()
   for contrast in 1..=4 {
     tab.type("Contrast", "{contrast}")
-    smile = face_in(tab.name_of(css(print))).level(:smile)
-    expect is_painted_smiling(tab, print, smile) and not is_painted_smiling(tab, print, smile - 4)
+    smile = printed_face(tab).level(:smile)
+    expect is_painted_smiling(tab, print_canvas, smile)
+      and not is_painted_smiling(tab, print_canvas, smile - 4)
     smiles.push(smile)
   }
 
@@ -85,19 +83,18 @@ test "the print is painted with the face that it describes, at each contrast" {
 
 test "the print leaves out what's untested, and says so" {
   tab = open_sitting(42)
-  expect tab.texts(css(".tray figcaption")) == ["The print · 9 untested"]
-  expect not is_painted_smiling(tab, print, 0)
-  sketched = mouth_colors(tab, print)
+  expect print_caption(tab) == "The print · 9 untested"
+  expect not is_painted_smiling(tab, print_canvas, 0)
+  sketched = mouth_colors(tab, print_canvas)
   jiggle_only(tab, [:brow_slant, :eyes])
   send_sheet(tab)
-  expect tab.name_of(css(print))
+  expect print_label(tab)
     .ends_with("Untested: Brow height, Gaze, Blush, Smile, Lips, Smirk, Head tilt")
-  expect mouth_colors(tab, print) == sketched
+  expect mouth_colors(tab, print_canvas) == sketched
 
   tab.click("Jiggle all")
   send_sheet(tab)
-  expect tab.texts(css(".tray figcaption")) == ["The print"]
-    and mouth_colors(tab, print) != sketched
+  expect print_caption(tab) == "The print" and mouth_colors(tab, print_canvas) != sketched
 }
 
 test "posing like the print keeps untested features, and can be undone" {
@@ -108,7 +105,7 @@ test "posing like the print keeps untested features, and can be undone" {
   tab.type("Smile pose", "-2")
   tab.type("Gaze pose", "3")
   tab.click("Pose like the print")
-  expect tab.value("Smile pose") == "{face_in(tab.name_of(css(print))).level(:smile)}"
+  expect tab.value("Smile pose") == "{printed_face(tab).level(:smile)}"
   expect tab.value("Gaze pose") == "3"
   tab.click("Undo")
   expect tab.value("Smile pose") == "-2"
@@ -116,22 +113,22 @@ test "posing like the print keeps untested features, and can be undone" {
 
 test "the tip follows the evidence and the sliders" {
   tab = open_sitting(42)
-  expect tab.has_text(css(".tip"), "Choose what to jiggle")
+  expect tip_text(tab).contains("Choose what to jiggle")
   send_sheet(tab)
-  expect tab.has_text(css(".tip"), "Still untested: Gaze, Blush, Lips, Smirk.")
+  expect tip_text(tab).contains("Still untested: Gaze, Blush, Lips, Smirk.")
   tab.click("Jiggle all")
   send_sheet(tab)
-  expect tab.has_text(css(".tip"), "Smile: she clearly cares")
+  expect tip_text(tab).contains("Smile: she clearly cares")
   jiggle_only(tab, [:brow_height, :smirk])
-  expect tab.has_text(css(".tip"), "A pair is still hiding.")
+  expect tip_text(tab).contains("A pair is still hiding.")
 
   // The pair's two best corners have 9 of 15 and 8 of 16, and later 18 of 26 and 11 of 26.
   for _ in 0..2 { send_sheet(tab) }
-  expect tab.has_text(css(".tip"), "Send her a corner strip of Brow height and Smirk.")
+  expect tip_text(tab).contains("Send her a corner strip of Brow height and Smirk.")
   for _ in 0..2 { send_sheet(tab) }
-  expect tab.has_text(css(".tip"), "To fine-tune")
+  expect tip_text(tab).contains("To fine-tune")
   for _ in 0..2 { send_sheet(tab) }
-  expect tab.has_text(css(".tip"), "Send her a level strip of Smile,")
+  expect tip_text(tab).contains("Send her a level strip of Smile,")
 }
 
 // In sitting 8 she wants the gaze at -6 and the lips at 6. That corner has 11 circles in 26, and
@@ -139,11 +136,10 @@ test "the tip follows the evidence and the sliders" {
 test "the tip doesn't say to hold still a pair whose corners are too close to call" {
   tab = open_sitting(8)
   survey(tab)
-  printed = face_in(tab.name_of(css(print)))
+  printed = printed_face(tab)
   expect printed.level(:gaze) == 6 and printed.level(:lips) == -6
-  expect tab.texts(css(".tip")) == [
-    "Send her a corner strip of Gaze and Lips. They go together, but it may be the other way round.",
-  ]
+  expect tip_text(tab)
+    == "Send her a corner strip of Gaze and Lips. They go together, but it may be the other way round."
 }
 
 test "once the film is gone, the tip names each strip, under Pairs too, and Next has it ready" {
@@ -151,20 +147,20 @@ test "once the film is gone, the tip names each strip, under Pairs too, and Next
   tab.click("Jiggle all")
   for _ in 0..8 { send_sheet(tab) }
   open_pairs(tab)
-  expect tab.has_text(css(".tip"), "Send her a corner strip of Gaze and Lips.")
+  expect tip_text(tab).contains("Send her a corner strip of Gaze and Lips.")
   open_strips(tab)
   send_strip(tab)
   expect circled_on_strip(tab) == ["Gaze −6 Lips +6"]
 
   // The smile and the blush have 21 open levels too.
-  expect tab.has_text(css(".tip"), "Send her a level strip of Smirk,")
+  expect tip_text(tab).contains("Send her a level strip of Smirk,")
   tab.click(role(:tab, "Next strip"))
   expect tab.value("Feature to test") == "smirk"
   ask_levels(tab, :smirk, [-9, -7, -5, -3])
-  expect tab.has_text(css(".tip"), "Send her a level strip of Smile,")
+  expect tip_text(tab).contains("Send her a level strip of Smile,")
 
   for _ in 0..4 { send_strip(tab) }
-  expect tab.has_text(css(".tip"), "That’s all the film.")
+  expect tip_text(tab).contains("That’s all the film.")
 }
 
 const last_tip = "That’s all the film. Pose like the print, nudge each feature toward its red bars, and take the portrait."
@@ -176,7 +172,7 @@ test "after level strips, the last tip keeps a nudge within the open levels, and
   use_all_film(tab)
   choose_levels(tab, :smile, [1, 3, 5, 7])
   for _ in 0..6 { send_strip(tab) }
-  expect tab.texts(css(".tip")) == ["{last_tip} {nudge_limit} Gaze and Lips may be reversed."]
+  expect tip_text(tab) == "{last_tip} {nudge_limit} Gaze and Lips may be reversed."
 }
 
 test "corner strips add nothing to the last tip, and nor does a level strip that may have tied" {
@@ -186,7 +182,7 @@ test "corner strips add nothing to the last tip, and nor does a level strip that
   for _ in 0..tied { ask_levels(tab, :smile, [3, 5, 7, 9]) }
   choose_corners(tab, "Gaze and Lips")
   for _ in tied..6 { send_strip(tab) }
-  expect tab.texts(css(".tip")) == [last_tip]
+  expect tip_text(tab) == last_tip
 }
 
 test "one level strip among corner strips is enough for the last tip to mention open levels" {
@@ -195,17 +191,12 @@ test "one level strip among corner strips is enough for the last tip to mention 
   ask_levels(tab, :smile, [1, 3, 5, 7])
   choose_corners(tab, "Gaze and Lips")
   for _ in 0..5 { send_strip(tab) }
-  expect tab.texts(css(".tip")) == ["{last_tip} {nudge_limit}"]
-}
-
-fn printed(tab: BrowserTab, features: [Feature]) -> List<Int> {
-  shown = face_in(tab.name_of(css(print)))
-  features.map(feature => Int(shown.level(feature)))
+  expect tip_text(tab) == "{last_tip} {nudge_limit}"
 }
 
 // The features that the tip's sentence on green boxes names.
 fn boxes_named(tab: BrowserTab) -> List<Feature> {
-  sentences = tab.texts(css(".tip"))[0].split('.').list().filter(it => it.contains("green box"))
+  sentences = tip_text(tab).split('.').list().filter(it => it.contains("green box"))
   Feature.all.filter(feature => sentences.any(it => it.contains(feature.label)))
 }
 
@@ -217,7 +208,7 @@ fn send_next_strip(tab: BrowserTab) {
 fn verdict_on_print(tab: BrowserTab) -> Text {
   tab.click("Pose like the print")
   take_portrait(tab)
-  tab.texts(css("#verdict h2"))[0]
+  verdict_mark(tab)
 }
 
 // Plays a whole roll, and sends the six strips that the tip names.
@@ -235,7 +226,7 @@ fn follow_the_tips(number: Int, mood: Mood) -> BrowserTab {
 test "strips that tie don't ruin the print, and the last tip leaves out their boxes" {
   set_time_limit(120s)
   tab = follow_the_tips(173, :fussy)
-  expect printed(tab, [:eyes, :gaze, :smile, :lips, :smirk]) == [5, -4, 8, 8, -5]
+  expect printed_levels(tab, [:eyes, :gaze, :smile, :lips, :smirk]) == [5, -4, 8, 8, -5]
   expect open_words(tab, :lips).ends_with("from −10 to −7.")
   expect boxes_named(tab) == [:eyes, :gaze, :smile]
   expect verdict_on_print(tab) == "88 out of 100"
@@ -244,19 +235,19 @@ test "strips that tie don't ruin the print, and the last tip leaves out their bo
 test "nor do they when she's patient" {
   set_time_limit(120s)
   tab = follow_the_tips(328, :patient)
-  expect printed(tab, [:blush]) == [4] and verdict_on_print(tab) == "71 out of 100"
+  expect printed_levels(tab, [:blush]) == [4] and verdict_on_print(tab) == "71 out of 100"
 }
 
 test "a strip with the first face circled counts once she has circled another face" {
   set_time_limit(120s)
   tab = open_sitting(8)
   use_all_film(tab)
-  expect printed(tab, [:smile]) == [7]
+  expect printed_levels(tab, [:smile]) == [7]
   ask_levels(tab, :smile, [4, 6, 8, 10])
-  expect circled_on_strip(tab) == ["Smile +4"] and printed(tab, [:smile]) == [7]
+  expect circled_on_strip(tab) == ["Smile +4"] and printed_levels(tab, [:smile]) == [7]
   expect open_words(tab, :smile).ends_with("from −10 to +5.")
   ask_levels(tab, :smile, [-10, -5, 0, 5])
-  expect circled_on_strip(tab) == ["Smile +5"] and printed(tab, [:smile]) == [5]
+  expect circled_on_strip(tab) == ["Smile +5"] and printed_levels(tab, [:smile]) == [5]
   expect open_words(tab, :smile).ends_with("from +3 to +5.")
 }
 
@@ -267,7 +258,7 @@ test "the last tip doesn't send half of a printed pair to its green box" {
   ask_corners(tab, "Gaze and Lips")
   for feature in [Feature.gaze, :lips] { ask_levels(tab, feature, []) }
   for _ in 0..3 { send_next_strip(tab) }
-  expect printed(tab, [:gaze, :blush, :smile, :lips, :smirk]) == [-6, -3, 5, 6, -7]
+  expect printed_levels(tab, [:gaze, :blush, :smile, :lips, :smirk]) == [-6, -3, 5, 6, -7]
   expect boxes_named(tab) == [:smile, :smirk]
   expect verdict_on_print(tab) == "98 out of 100"
 }

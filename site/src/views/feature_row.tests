@@ -1,7 +1,7 @@
 import test_tabs { BrowserTab, css }
 import ../helpers {
-  ask_levels, circled_numbers, circled_on_strip, face_in, level_under, open_sitting, open_words,
-  send_sheet, send_strip, survey,
+  ask_levels, circled_numbers, circled_on_strip, level_under, open_sitting, open_words, print_label,
+  printed_face, send_sheet, send_strip, survey,
 }
 
 with test_tabs
@@ -19,7 +19,7 @@ test "each strip narrows its own slider, and the next sheet is as it would have 
   ask_levels(tab, :smile, [-10, -9, -8, -7])
   expect circled_on_strip(tab) == ["Smile −7"] and boxed_levels(tab, :smile) == (-7.0, 10.0)
   expect open_words(tab, :smile) == "If she wants Smile by itself, it’s from −7 to +10."
-  expect face_in(tab.name_of(css(".tray canvas"))).level(:smile) == 7
+  expect printed_face(tab).level(:smile) == 7
 
   ask_levels(tab, :smile, [3, 5, 7, 9])
   expect boxed_levels(tab, :smile) == (-7.0, 4.0) and tab.count(css(".scale .open")) == 1
@@ -43,7 +43,7 @@ test "half of a pair is left with no open level, and keeps its corner in the pri
   send_strip(tab)
   expect circled_on_strip(tab) == ["Gaze −6"] and tab.count(css(".scale .open")) == 0
   expect open_words(tab, :gaze) == "She doesn’t want Gaze by itself."
-  expect tab.name_of(css(".tray canvas")).ends_with("1 pair may be reversed")
-  printed = face_in(tab.name_of(css(".tray canvas")))
+  expect print_label(tab).ends_with("1 pair may be reversed")
+  printed = printed_face(tab)
   expect printed.level(:gaze) == 6 and printed.level(:lips) == -6
 }

@@ -1,7 +1,8 @@
 import test_tabs { BrowserTab, css, role }
 import ../helpers {
-  circled_numbers, color_in_portrait, face_in, jiggle_only, meter_reading, open_pairs, open_sitting,
-  send_sheet, sheet_faces, survey, take_portrait,
+  circled_numbers, color_in_portrait, corner_counts, jiggle_only, meter_reading, open_pairs,
+  open_sitting, print_caption, print_label, printed_face, send_sheet, sheet_faces, survey,
+  take_portrait, tip_text,
 }
 
 with test_tabs
@@ -22,7 +23,7 @@ test "the pair that she likes lights up, with the right counts, and can be posed
 
   expect tab.is_visible("1 found")
   expect tab.count(css(".lean"), showing: "in a pair!") == 2
-  printed = face_in(tab.name_of(css(".tray canvas")))
+  printed = printed_face(tab)
   expect printed.level(:brow_height) == 6 and printed.level(:smirk) == 6
 
   open_pairs(tab)
@@ -129,15 +130,11 @@ test "a pair that never varied together is shown as untested" {
   expect tab.count(css(".corners")) == 0
 }
 
-// The open pair's counts, in the order of `Corner.all`.
-fn corner_counts(tab: BrowserTab) -> List<Text> { tab.texts(css(".corners strong")) }
-
 fn sentence(tab: BrowserTab) -> Text { tab.texts(css(".detail p"))[0] }
 
 // The print's caption and its spoken label both end with this.
 fn is_print_warning(tab: BrowserTab, warning: Str) -> Bool {
-  tab.texts(css(".tray figcaption")) == ["The print · {warning}"]
-    and tab.name_of(css(".tray canvas")).ends_with(". {warning}")
+  print_caption(tab) == "The print · {warning}" and print_label(tab).ends_with(". {warning}")
 }
 
 test "a pair that's printed the wrong way round is warned of" {
@@ -154,9 +151,9 @@ test "a pair that's printed the wrong way round is warned of" {
 test "a pair with a lead of 0.263, where 0.251 is needed, has no warning anywhere" {
   tab = open_sitting(14)
   survey(tab)
-  expect tab.texts(css(".tip"))[0].starts_with("To fine-tune")
-  expect tab.texts(css(".tray figcaption")) == ["The print"]
-  expect not tab.name_of(css(".tray canvas")).contains("reversed")
+  expect tip_text(tab).starts_with("To fine-tune")
+  expect print_caption(tab) == "The print"
+  expect not print_label(tab).contains("reversed")
   open_pairs(tab)
   expect tab.is_checked("Smirk and Head tilt: clear")
   expect corner_counts(tab) == ["17 of 35", "3 of 20", "0 of 16", "4 of 18"]
@@ -167,8 +164,7 @@ test "a pair with a lead of 0.263, where 0.251 is needed, has no warning anywher
 test "a pair with a lead of 0.250, where 0.271 is needed, is warned of although it's right" {
   tab = open_sitting(38)
   survey(tab)
-  expect tab.texts(css(".tip"))[0]
-    .starts_with("Send her a corner strip of Brow height and Head tilt.")
+  expect tip_text(tab).starts_with("Send her a corner strip of Brow height and Head tilt.")
   expect is_print_warning(tab, "1 pair may be reversed")
   open_pairs(tab)
   expect corner_counts(tab) == ["14 of 28", "4 of 26", "0 of 18", "4 of 16"]
@@ -185,5 +181,5 @@ test "the print counts each pair that may be reversed, and the tip names the str
   tab = open_sitting(30)
   survey(tab)
   expect is_print_warning(tab, "2 pairs may be reversed")
-  expect tab.texts(css(".tip"))[0].starts_with("Send her a corner strip of Blush and Head tilt.")
+  expect tip_text(tab).starts_with("Send her a corner strip of Blush and Head tilt.")
 }

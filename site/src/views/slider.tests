@@ -1,6 +1,7 @@
 import test_tabs { BrowserTab, css }
-import ../helpers { open_on_phone, take_portrait, use_all_film }
-import ../rules/face { Feature }
+import ../helpers {
+  open_on_phone, slider_labels, slider_values, take_portrait, use_all_film, verdict_mark,
+}
 
 with test_tabs
 
@@ -40,16 +41,13 @@ test "scrolling from Smile's bars, Lips' jiggle or Contrast doesn't spoil the po
   tab.reload()
   for (slider, _, level) in swiped { expect tab.value(slider) == level }
   take_portrait(tab)
-  expect tab.texts(css("#verdict h2")) == ["85 out of 100"]
+  expect verdict_mark(tab) == "85 out of 100"
 }
-
-const sliders: List<Text> =
-  Feature.all.flat_map(feature => ["{feature.label} pose", "{feature.label} jiggle"]) + ["Contrast"]
 
 // Where every slider is, and all that's saved.
 fn settings(tab: BrowserTab) -> List<Text> {
-  expect tab.count(css("input[type=range]")) == sliders.size
-  sliders.map(slider => tab.value(slider))
+  expect tab.count(css("input[type=range]")) == slider_labels.size
+  slider_values(tab).map(value => "{value}")
     + tab.stored_keys(:local).filter_map(key => tab.stored(:local, key))
 }
 
@@ -61,7 +59,7 @@ test "no swipe that scrolls moves or saves a slider, wherever it starts and howe
   before = settings(tab)
   tab.set_storage_full(true)
   warning = "Your changes couldn't be saved on this device."
-  for i, slider in sliders {
+  for i, slider in slider_labels {
     expect swipe(tab, slider, F64(i % 5) / 4.0, right, down)
     expect tab.value(slider) == before[i]
   }

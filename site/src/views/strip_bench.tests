@@ -1,7 +1,8 @@
 import test_tabs { BrowserTab, css, role, wait }
 import ../helpers {
-  ask_corners, ask_levels, choose_levels, circled_on_strip, color_in_portrait, face_in, open_words,
-  open_pairs, open_sitting, open_strips, send_sheet, send_strip, survey, take_portrait,
+  ask_corners, ask_levels, choose_levels, circled_on_strip, color_in_portrait, corner_counts,
+  open_pairs, open_sitting, open_strips, open_words, print_caption, print_label, printed_levels,
+  send_sheet, send_strip, survey, take_portrait, tip_text, verdict_mark,
 }
 
 with test_tabs
@@ -20,43 +21,35 @@ fn remark(tab: BrowserTab) -> Text { tab.texts(css(".answer .speech p"))[0] }
 
 fn chosen_levels(tab: BrowserTab) -> List<Text> { [1, 2, 3, 4].map(i => tab.value("Level {i}")) }
 
-// The print's levels for these features.
-fn printed(tab: BrowserTab, features: [face.Feature]) -> List<Int> {
-  shown = face_in(tab.name_of(css(".tray canvas")))
-  features.map(feature => Int(shown.level(feature)))
-}
-
-fn print_caption(tab: BrowserTab) -> Text { tab.texts(css(".tray figcaption"))[0] }
-
 test "three strips turn a print that's reversed and overshoots into a perfect portrait" {
   set_time_limit(120s)
   tab = open_sitting(8)
   survey(tab)
-  expect printed(tab, [:gaze, :smile, :lips, :smirk]) == [6, 7, -6, -9]
+  expect printed_levels(tab, [:gaze, :smile, :lips, :smirk]) == [6, 7, -6, -9]
   open_strips(tab)
   send_strip(tab)
   expect circled_on_strip(tab) == ["Gaze −6 Lips +6"]
-  expect printed(tab, [:gaze, :lips]) == [-6, 6] and print_caption(tab) == "The print"
+  expect printed_levels(tab, [:gaze, :lips]) == [-6, 6] and print_caption(tab) == "The print"
   expect tab.is_visible("96 faces judged") and tab.is_visible("4 sheets left")
   expect has_left(tab, "5 strips left")
 
   open_pairs(tab)
   expect tab.texts(css(".detail p"))
     == ["These go together! On a test strip she chose a glance left with an open mouth."]
-  expect tab.texts(css(".corners strong")) == ["11 of 26", "2 of 26", "1 of 22", "7 of 16"]
+  expect corner_counts(tab) == ["11 of 26", "2 of 26", "1 of 22", "7 of 16"]
   expect tab.texts(css(".favorite strong")) == ["11 of 26"]
 
   ask_levels(tab, :smile, [1, 3, 7, 5])
   expect circled_on_strip(tab) == ["Smile +3"] and remark(tab).contains("The second")
   tab.type("Contrast", "1")
-  expect printed(tab, [:smile]) == [3]
+  expect printed_levels(tab, [:smile]) == [3]
   tab.type("Contrast", "2")
   ask_levels(tab, :smirk, [-9, -7, -5, -3])
   for _ in 0..2 {
     expect circled_on_strip(tab) == ["Smirk −7"] and has_left(tab, "3 strips left")
     expect open_words(tab, :smile).ends_with("from +3 to +4.")
     expect open_words(tab, :smirk).ends_with("from −7 to −6.")
-    expect printed(tab, [:gaze, :smile, :lips, :smirk]) == [-6, 4, 6, -7]
+    expect printed_levels(tab, [:gaze, :smile, :lips, :smirk]) == [-6, 4, 6, -7]
     expect print_caption(tab) == "The print"
     tab.reload()
     open_strips(tab)
@@ -64,7 +57,7 @@ test "three strips turn a print that's reversed and overshoots into a perfect po
 
   tab.click("Pose like the print")
   take_portrait(tab)
-  expect tab.texts(css("#verdict h2")) == ["100 out of 100"]
+  expect verdict_mark(tab) == "100 out of 100"
   expect tab.is_disabled("Send her the strip")
 }
 
@@ -72,19 +65,19 @@ test "a corner strip makes no pair clear, and there's no seventh strip" {
   set_time_limit(120s)
   tab = open_sitting(8)
   survey(tab)
-  before = tab.name_of(css(".tray canvas"))
+  before = print_label(tab)
   ask_corners(tab, "Smile and Smirk")
   expect tab.name_of(css(".strip li:nth-child(4) canvas")) == "Circled: Smile +6, Smirk −6"
   open_pairs(tab)
   tab.click(role(:radio, "Smile and Smirk: unclear"))
   expect tab.has_text(css(".detail"), "On a test strip she chose a smile with a smirk left.")
-  expect tab.name_of(css(".tray canvas")) == before
+  expect print_label(tab) == before
 
   choose_levels(tab, :smile, [3, 5, 7, 9])
   for _ in 0..5 { send_strip(tab) }
   expect has_left(tab, "No strips left") and tab.count(css(".sent [role=tab]")) == 6
   expect tab.is_disabled("Send her the strip")
-  expect tab.texts(css(".tip"))[0].starts_with("Gaze and Lips go together")
+  expect tip_text(tab).starts_with("Gaze and Lips go together")
   send_sheet(tab)
   expect tab.is_visible("120 faces judged")
 }
@@ -95,7 +88,7 @@ test "a corner strip settles one of two pairs that may be reversed" {
   expect print_caption(tab) == "The print · 2 pairs may be reversed"
   ask_corners(tab, "Blush and Head tilt")
   expect tab.count(css(".strip li:nth-child(3) .pencil")) == 1
-  expect printed(tab, [:blush, :tilt]) == [-6, -6]
+  expect printed_levels(tab, [:blush, :tilt]) == [-6, -6]
   expect print_caption(tab) == "The print · 1 pair may be reversed"
 }
 

@@ -1,9 +1,8 @@
 import test_tabs { BrowserTab, css, wait }
 import ../helpers {
-  circled_numbers, color_in_portrait, level_under, jiggle_only, mouth_colors, open_pairs,
-  open_sitting, send_sheet, sheet_faces,
+  circled_numbers, color_in_portrait, jiggle_only, lean, level_under, mouth_colors, open_pairs,
+  open_sitting, send_sheet, sheet_faces, slider_values,
 }
-import ../rules/face { Feature }
 
 with test_tabs
 
@@ -57,11 +56,6 @@ test "Undo takes back just what a button did to the pose, however often it was p
   }
 }
 
-// Where each feature's slider of this kind is.
-fn sliders(tab: BrowserTab, kind: Str) -> List<Int> {
-  Feature.all.filter_map(feature => tab.value("{feature.label} {kind}").to_int())
-}
-
 test "Undo puts back the jiggles that Jiggle none moved, and no other slider" {
   tab = open_sitting(42)
   tab.type("Smile jiggle", "3")
@@ -69,8 +63,8 @@ test "Undo puts back the jiggles that Jiggle none moved, and no other slider" {
   tab.type("Gaze jiggle", "2")
   tab.type("Gaze pose", "5")
   tab.click("Undo")
-  expect sliders(tab, "jiggle") == [10, 10, 10, 2, 0, 3, 0, 0, 10]
-  expect sliders(tab, "pose") == [0, 0, 0, 5, 0, 0, 0, 0, 0]
+  expect slider_values(tab, kind: "jiggle") == [10, 10, 10, 2, 0, 3, 0, 0, 10]
+  expect slider_values(tab, kind: "pose") == [0, 0, 0, 5, 0, 0, 0, 0, 0]
 }
 
 test "Undo puts back the jiggles that Jiggle all moved, even one that has been moved again" {
@@ -80,7 +74,7 @@ test "Undo puts back the jiggles that Jiggle all moved, even one that has been m
   tab.type("Eyes jiggle", "4")
   tab.type("Gaze jiggle", "2")
   tab.click("Undo")
-  expect sliders(tab, "jiggle") == [10, 10, 4, 0, 0, 3, 0, 0, 10]
+  expect slider_values(tab, kind: "jiggle") == [10, 10, 4, 0, 0, 3, 0, 0, 10]
 }
 
 test "the offer of Undo covers none of the studio's buttons, on a desk or a phone" {
@@ -94,7 +88,7 @@ test "the offer of Undo covers none of the studio's buttons, on a desk or a phon
   }
 
   tab.click("Send her a sheet")
-  expect sliders(tab, "jiggle") == [10; 9] and tab.is_visible("7 sheets left")
+  expect slider_values(tab, kind: "jiggle") == [10; 9] and tab.is_visible("7 sheets left")
 }
 
 test "the posing and jiggling buttons share one offer, of the last press that moved something" {
@@ -105,12 +99,14 @@ test "the posing and jiggling buttons share one offer, of the last press that mo
   tab.click("Jiggle none")
   tab.type("Gaze jiggle", "2")
   tab.click("Undo")
-  expect tab.value("Smile pose") == "7" and sliders(tab, "jiggle") == [0, 0, 0, 2, 0, 0, 0, 0, 0]
+  expect tab.value("Smile pose") == "7"
+    and slider_values(tab, kind: "jiggle") == [0, 0, 0, 2, 0, 0, 0, 0, 0]
 
   tab.click("Relax the face")
   tab.click("Jiggle all")
   tab.click("Undo")
-  expect tab.value("Smile pose") == "0" and sliders(tab, "jiggle") == [0, 0, 0, 2, 0, 0, 0, 0, 0]
+  expect tab.value("Smile pose") == "0"
+    and slider_values(tab, kind: "jiggle") == [0, 0, 0, 2, 0, 0, 0, 0, 0]
   expect not tab.is_visible("Undo")
 }
 
@@ -128,10 +124,6 @@ test "the sitter twitches only while something jiggles and the twitching isn't s
   wait(2s)
   expect mouth_colors(tab, mirror) == at_rest
   expect tab.count(css(".jiggle span", text: "still")) == 9
-}
-
-fn lean(tab: BrowserTab, feature: Str) -> Text {
-  tab.texts(css("[data-feature={feature}] .lean"))[0]
 }
 
 // The smile's levels on the open sheet, in the circled frames or else in the others.
@@ -161,9 +153,9 @@ test "a row shows the circled average minus the rejected one, from the sheets th
   jiggle_only(tab, [:brow_slant])
   send_sheet(tab)
   difference = F64(circled.sum()) / 12.0 - F64(rejected.sum()) / 36.0
-  expect lean(tab, "smile") == "happier! +{difference.to_fixed(1)}"
-  expect lean(tab, "brow_slant").starts_with("sterner! −")
-    and lean(tab, "eyes").starts_with("unclear")
+  expect lean(tab, :smile) == "happier! +{difference.to_fixed(1)}"
+  expect lean(tab, :brow_slant).starts_with("sterner! −")
+    and lean(tab, :eyes).starts_with("unclear")
   for level in -10..=10 {
     expect bar_height(tab, "circled", level) == circled.count(other => other == level)
     expect bar_height(tab, "shown", level) == (circled + rejected).count(other => other == level)
@@ -176,7 +168,7 @@ test "a lean is unclear, then a hunch, and then clear, as the evidence grows" {
   // The slant's strength is 1.7 after one sheet, 2.4 after two and 3.4 after three.
   for (word, class) in [("unclear", "unclear"), ("sterner?", "hunch"), ("sterner!", "clear")] {
     send_sheet(tab)
-    expect lean(tab, "brow_slant").cut(' ').0 == word
+    expect lean(tab, :brow_slant).cut(' ').0 == word
     expect tab.count(css("[data-feature=brow_slant] .lean.{class}")) == 1
   }
 }
@@ -187,7 +179,7 @@ test "a feature is untested until she has finished judging a sheet on which it v
   tab.click("Send her a sheet")
   expect tab.count(css(".lean", text: "untested")) == 9
   wait(2s)
-  expect lean(tab, "smile") != "untested"
+  expect lean(tab, :smile) != "untested"
 
   // Neither a new pose nor a jiggle that's never sent is a test.
   tab.type("Eyes pose", "8")

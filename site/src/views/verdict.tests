@@ -1,7 +1,7 @@
 import test_tabs { BrowserTab, becomes_true, css, open_tab, role }
 import ../helpers {
-  confirm, color_in_portrait, is_painted_smiling, level_under, meter_reading, open_sitting,
-  send_sheet, survey, take_portrait, choose_levels, send_strip, use_all_film,
+  choose_levels, color_in_portrait, confirm, is_painted_smiling, level_under, meter_reading,
+  open_sitting, send_sheet, send_strip, survey, take_portrait, use_all_film, verdict_mark,
 }
 
 with test_tabs
@@ -19,7 +19,7 @@ test "the verdict marks the portrait, wish by wish" {
   take_portrait(tab)
 
   // A blank face costs 5 × 33 + 4 × 15 + 6 × 36 = 441. This one costs 5 × 4 + 0 + 6 × 36 = 236.
-  expect tab.texts(css("#verdict h2")) == ["46 out of 100"]
+  expect verdict_mark(tab) == "46 out of 100"
   expect tab.texts(css("#verdict li")) == [
     "A smile She wanted +7. You posed +5. 87%",
     "Stern brows She wanted −4. You posed −4. 100%",
@@ -41,7 +41,7 @@ test "a pair that was posed the wrong way round has each level named" {
   survey(tab)
   tab.click("Pose like the print")
   take_portrait(tab)
-  expect tab.texts(css("#verdict h2")) == ["60 out of 100"]
+  expect verdict_mark(tab) == "60 out of 100"
   expect tab.texts(css("#verdict li:last-child small"))
     == ["She wanted Gaze −6 and Lips +6, or beyond. You posed Gaze +6 and Lips −6."]
 }
@@ -51,7 +51,7 @@ test "her ideal is perfect, whatever is done with the features that she ignores"
   pose(tab, 7, -4, 6, 6)
   tab.type("Gaze pose", "-9")
   take_portrait(tab)
-  expect tab.texts(css("#verdict h2")) == ["100 out of 100"]
+  expect verdict_mark(tab) == "100 out of 100"
 
   tab.click("Save the portrait")
   expect becomes_true(10s, () => not tab.downloads().is_empty())
