@@ -1,8 +1,9 @@
-import test_tabs { BrowserTab, css, open_blank_tab, open_tab, role, wait }
+import test_tabs { BrowserTab, css, role, wait }
 import ./helpers {
-  ask_levels, choose_levels, circled_numbers, circled_on_strip, confirm, heading, open_pairs,
-  open_sitting, open_strips, open_words, print_label, saved_in, send_sheet, sheet_faces,
-  take_portrait, verdict_mark,
+  ask_levels, begin_sitting, choose_levels, circled_numbers, circled_on_strip, confirm, heading,
+  new_tab, open_address, open_another_tab, open_pairs, open_sitting, open_strips, open_words,
+  print_label, save, save_unheard, saved_in, send_sheet, sheet_faces, take_portrait, turn_to,
+  verdict_mark,
 }
 
 with test_tabs
@@ -53,12 +54,12 @@ test "a bad number or a change of mind leaves the sitting alone" {
 }
 
 test "a friend who opens the link faces the same taste" {
-  tab = open_tab("/?sitting=9&mood=fussy")
+  tab = open_address("/?sitting=9&mood=fussy")
   take_portrait(tab)
   tab.click("Challenge a friend")
   (_, some(query)) = (tab.copied() else "").cut('?') else panic("no link was copied")
 
-  friend = open_tab("/?{query}", browser: "friend")
+  friend = open_address("/?{query}", browser: "friend")
   expect heading(friend).starts_with("Sitting 9, fussy:") and friend.count(css("#verdict")) == 0
   take_portrait(friend)
   expect friend.name_of(css(".hers canvas")) == tab.name_of(css(".hers canvas"))
@@ -142,8 +143,7 @@ test "no link erases anything that the player has made, until they agree" {
 
 test "a sitting that another tab starts isn't touched by what this one was doing" {
   first = open_sitting(42)
-  second = open_tab("/")
-  second.set_frame_rate(2)
+  second = open_another_tab()
   send_sheet(first)
   first.type("Smile pose", "7")
   first.click("Relax the face")
@@ -161,8 +161,7 @@ test "a sitting that another tab starts isn't touched by what this one was doing
 
 test "two tabs that send at once play one sitting" {
   first = open_sitting(42)
-  second = open_tab("/")
-  second.set_frame_rate(2)
+  second = open_another_tab()
   first.click("Send her a sheet")
   second.click("Send her a sheet")
   wait(2s)
@@ -182,10 +181,10 @@ fn saved_text(sheets: Int, portrait: Str = "") -> Text {
 }
 
 test "a sitting that an earlier version saved comes back with the same faces and circles" {
-  tab = open_blank_tab()
-  tab.store(:local, "perfect-smile", saved_text(2))
+  tab = new_tab()
+  save(tab, saved_text(2))
   tab.visit("/")
-  tab.click(role(:tab, "Sheet 1"))
+  turn_to(tab, 1)
   expect circled_numbers(tab) == [1, 4, 5, 7, 13, 19]
   expect sheet_faces(tab)[23].levels == [2, 8, -9, 0, 0, 8, 0, 0, 1]
   expect tab.is_visible("48 faces judged") and tab.is_visible("6 strips left")
@@ -203,11 +202,8 @@ fn with_strips(saved: Str, strips: [Str]) -> Text {
 }
 
 test "strips that were saved come back with the same faces and circles" {
-  tab = open_blank_tab()
-  tab.store(:local, "perfect-smile", with_strips(saved_text(1), [
-    saved_level_strip,
-    saved_corner_strip,
-  ]))
+  tab = new_tab()
+  save(tab, with_strips(saved_text(1), [saved_level_strip, saved_corner_strip]))
   tab.visit("/")
   open_strips(tab)
   expect tab.name_of(css(".strip li:has(.pencil) canvas")) == "Circled: Eyes −6, Gaze +2, Smile +6"
@@ -219,7 +215,7 @@ test "a tab that hasn't heard of a strip can't send another, or hide the last" {
   send_sheet(tab)
   choose_levels(tab, :eyes, [1, 2, 3, 4])
   newest = with_strips(saved_text(1), List.filled(each(1, 6), saved_level_strip))
-  tab.store(:local, "perfect-smile", newest, is_heard: false)
+  save_unheard(tab, newest)
   tab.click("Send her the strip")
   expect saved_in(tab) == newest and tab.has_text(css("body"), "moved on in another tab")
   expect open_words(tab, :smile).ends_with("from +7 to +8.") and open_words(tab, :eyes) == ""
@@ -228,8 +224,7 @@ test "a tab that hasn't heard of a strip can't send another, or hide the last" {
 test "two tabs that send strips at once share the six" {
   first = open_sitting(42)
   send_sheet(first)
-  second = open_tab("/")
-  second.set_frame_rate(2)
+  second = open_another_tab()
   choose_levels(first, :smile, [3, 5, 7, 9])
   choose_levels(second, :brow_slant, [-6, -4, -2, 0])
   first.click("Send her the strip")
@@ -249,9 +244,7 @@ test "starting the same sitting again gives six strips, even while she's circlin
   ask_levels(tab, :smile, [3, 5, 7, 9])
   tab.click("Ask the same again")
   tab.click(role(:tab, "Strip 2"))
-  tab.click("New sitting")
-  tab.type("Sitting number", "42")
-  confirm(tab, "Begin")
+  begin_sitting(tab, 42)
   expect tab.texts(css(".orders .strips")) == ["6 strips left"]
   expect circled_on_strip(tab) == [] and open_words(tab, :smile) == ""
   expect not tab.has_text(css(".answer"), "Hush.")
@@ -259,7 +252,7 @@ test "starting the same sitting again gives six strips, even while she's circlin
 
 test "a tab that hasn't heard that the film ran out can't send another sheet, or hide the last" {
   tab = open_sitting(42)
-  tab.store(:local, "perfect-smile", saved_text(8), is_heard: false)
+  save_unheard(tab, saved_text(8))
   tab.click("Send her a sheet")
   expect tab.is_visible("No film left") and saved_in(tab) == saved_text(8)
   expect tab.is_visible("192 faces judged")
@@ -268,7 +261,7 @@ test "a tab that hasn't heard that the film ran out can't send another sheet, or
 test "a tab that's out of date catches up even if the press would move nothing that it shows" {
   tab = open_sitting(42)
   tab.click("Jiggle none")
-  tab.store(:local, "perfect-smile", saved_text(2), is_heard: false)
+  save_unheard(tab, saved_text(2))
   tab.click("Jiggle none")
   expect saved_in(tab) == saved_text(2) and tab.value("Smile jiggle") == "10"
   expect tab.has_text(css("body"), "moved on in another tab") and not tab.is_visible("Undo")
@@ -277,7 +270,7 @@ test "a tab that's out of date catches up even if the press would move nothing t
 test "a tab that hasn't heard of the portrait can't take another" {
   tab = open_sitting(42)
   perfect = saved_text(1, portrait: `,"portrait":{"levels":[6,-4,0,0,0,7,0,6,0]}`)
-  tab.store(:local, "perfect-smile", perfect, is_heard: false)
+  save_unheard(tab, perfect)
   take_portrait(tab)
   expect verdict_mark(tab) == "100 out of 100"
 }
@@ -285,7 +278,7 @@ test "a tab that hasn't heard of the portrait can't take another" {
 test "a tab that still shows an old sitting can't take the portrait in the new one" {
   tab = open_sitting(7)
   tab.type("Smile pose", "7")
-  tab.store(:local, "perfect-smile", saved_text(2), is_heard: false)
+  save_unheard(tab, saved_text(2))
   take_portrait(tab)
   expect saved_in(tab) == saved_text(2)
   expect heading(tab).starts_with("Sitting 42,") and tab.count(css("#verdict")) == 0
@@ -347,17 +340,16 @@ fn after(missed: Missed, saved: Str) -> Text {
 test "a tab changes only the sitting that it shows, and otherwise catches up and says so" {
   set_time_limit(120s)
   change = each(Change.all)
-  tab = open_blank_tab()
-  tab.set_frame_rate(2)
+  tab = new_tab()
   for missed in Missed.all {
-    tab.store(:local, "perfect-smile", saved_text(1))
+    save(tab, saved_text(1))
     tab.visit("/")
     tab.type("Smile pose", "7")
 
     var newest = ""
     make_change(tab, change, () => {
       newest = after(missed, saved_in(tab))
-      tab.store(:local, "perfect-smile", newest, is_heard: false)
+      save_unheard(tab, newest)
     })
 
     expect (saved_in(tab) == newest) == (missed != :nothing)
@@ -393,8 +385,8 @@ test "the contrast is kept over a reload and into the next sitting, and isn't wo
 }
 
 test "an old save has contrast 2, as does one whose contrast is damaged" {
-  tab = open_blank_tab()
-  tab.store(:local, "perfect-smile", saved_text(2))
+  tab = new_tab()
+  save(tab, saved_text(2))
   damaged = each("", "0", "5", "high")
   if not damaged.is_empty() { tab.store(:local, "perfect-smile-contrast", damaged) }
   tab.visit("/")
@@ -414,8 +406,7 @@ test "the contrast that was kept develops the print" {
 
 test "the contrast disturbs no sitting, in another tab or from one that's out of date" {
   first = open_sitting(42)
-  second = open_tab("/")
-  second.set_frame_rate(2)
+  second = open_another_tab()
   first.type("Smile pose", "7")
   first.click("Relax the face")
   first.click("Send her a sheet")
@@ -424,17 +415,16 @@ test "the contrast disturbs no sitting, in another tab or from one that's out of
   first.click("Undo")
   expect first.value("Smile pose") == "7"
 
-  first.store(:local, "perfect-smile", saved_text(2), is_heard: false)
+  save_unheard(first, saved_text(2))
   first.type("Contrast", "4")
   expect shows_contrast(first, 4) and saved_in(first) == saved_text(2)
 }
 
 test "damaged or full storage doesn't stop the game" {
-  tab = open_blank_tab()
-  tab.store(:local, "perfect-smile", `{"diary":{"number":-3}}`)
+  tab = new_tab()
+  save(tab, `{"diary":{"number":-3}}`)
   tab.set_storage_full(true)
   tab.visit("/")
-  tab.set_frame_rate(2)
   send_sheet(tab)
   send_sheet(tab)
   expect tab.is_visible("48 faces judged")

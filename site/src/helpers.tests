@@ -3,17 +3,29 @@ import ./rules/face { Face, Feature }
 import ./words
 
 // Few frames are enough for a test, and each one paints two dozen faces.
-pub fn open_sitting(number: Int) -> BrowserTab {
-  tab = open_tab("/?sitting={number}")
+fn slowed(tab: BrowserTab) -> BrowserTab {
   tab.set_frame_rate(2)
   tab
 }
 
+// A tab that hasn't loaded the page yet.
+pub fn new_tab() -> BrowserTab { slowed(open_blank_tab()) }
+
+// Tabs of one browser share what's saved.
+pub fn open_address(address: Str, browser: Str = "tab") -> BrowserTab {
+  slowed(open_tab(address, browser: browser))
+}
+
+// She's patient, since the link has no mood.
+pub fn open_sitting(number: Int) -> BrowserTab { open_address("/?sitting={number}") }
+
+// A second look at the sitting that's already open.
+pub fn open_another_tab() -> BrowserTab { open_address("/") }
+
 pub fn open_on_phone(number: Int) -> BrowserTab {
-  tab = open_blank_tab()
+  tab = new_tab()
   tab.add_touch_screen()
   tab.resize(390, 664)
-  tab.set_frame_rate(2)
   tab.visit("/?sitting={number}")
   tab
 }
@@ -30,10 +42,18 @@ pub fn confirm(tab: BrowserTab, button: Str) {
   wait(600ms)
 }
 
+pub fn begin_sitting(tab: BrowserTab, number: Int) {
+  tab.click("New sitting")
+  tab.type("Sitting number", "{number}")
+  confirm(tab, "Begin")
+}
+
 pub fn take_portrait(tab: BrowserTab) {
   tab.click("Take the portrait")
   confirm(tab, "Press the shutter")
 }
+
+pub fn turn_to(tab: BrowserTab, number: Int) { tab.click(role(:tab, "Sheet {number}")) }
 
 pub fn open_pairs(tab: BrowserTab) { tab.click(css(".baths [role=tab]:nth-of-type(2)")) }
 
@@ -149,9 +169,19 @@ pub fn slider_values(tab: BrowserTab, kind: Str = "") -> List<Int> {
     .map(label => tab.value(label).to_int() else panic("{label} has no number"))
 }
 
+const sitting_key = "perfect-smile"
+
 // The sitting, as the browser holds it.
 pub fn saved_in(tab: BrowserTab) -> Text {
-  tab.stored(:local, "perfect-smile") else panic("nothing is saved")
+  tab.stored(:local, sitting_key) else panic("nothing is saved")
+}
+
+// Saves a sitting as an earlier visit would have, for the next visit to find.
+pub fn save(tab: BrowserTab, saved: Str) { tab.store(:local, sitting_key, saved) }
+
+// Saves a sitting as another tab would, and leaves this one out of date.
+pub fn save_unheard(tab: BrowserTab, saved: Str) {
+  tab.store(:local, sitting_key, saved, is_heard: false)
 }
 
 // The faces on the open sheet.

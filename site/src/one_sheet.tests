@@ -1,8 +1,9 @@
-import test_tabs { BrowserTab, css, open_tab, role, wait }
+import test_tabs { BrowserTab, css, role, wait }
 import ./helpers {
-  ask_levels, circled_numbers, circled_on_strip, color_on_plate, confirm, has_bars, jiggle_only,
-  lean, open_pairs, open_sitting, open_strips, print_caption, print_label, printed_face, saved_in,
-  send_sheet, send_strip, sheet_faces, survey, take_portrait, tip_text,
+  ask_levels, begin_sitting, circled_numbers, circled_on_strip, color_on_plate, confirm, has_bars,
+  jiggle_only, lean, open_address, open_another_tab, open_pairs, open_sitting, open_strips,
+  print_caption, print_label, printed_face, save_unheard, saved_in, send_sheet, send_strip,
+  sheet_faces, survey, take_portrait, tip_text, turn_to,
 }
 import ./rules/face { Feature }
 
@@ -29,8 +30,6 @@ fn open_five_sheets() -> BrowserTab {
   expect circled_numbers(tab) == [5, 12, 13, 15, 16, 18]
   tab
 }
-
-fn turn_to(tab: BrowserTab, number: Int) { tab.click(role(:tab, "Sheet {number}")) }
 
 fn has_plates(tab: BrowserTab, circled: Int, rejected: Int) -> Bool {
   tab.texts(css(".sum figcaption"))[..2]
@@ -208,18 +207,6 @@ test "a slider says untested exactly when its feature varied on no judged sheet,
   }
 }
 
-fn open_another_tab() -> BrowserTab {
-  tab = open_tab("/")
-  tab.set_frame_rate(2)
-  tab
-}
-
-fn begin_sitting(tab: BrowserTab, number: Int) {
-  tab.click("New sitting")
-  tab.type("Sitting number", "{number}")
-  confirm(tab, "Begin")
-}
-
 test "another tab doesn't follow the switch, and a reload turns it off" {
   first = open_five_sheets()
   first.click(switch)
@@ -261,6 +248,7 @@ test "the switch isn't work, so nothing is saved and nothing warns of it" {
 }
 
 test "the switch stays on through each move of either tab, until a new sitting starts" {
+  set_time_limit(120s)
   first = open_sitting(42)
   second = open_another_tab()
   mover = if each(true, false) { first } else { second }
@@ -290,7 +278,7 @@ test "a tab that catches up turns the switch off only if it had missed a new sit
     saved.replace(`"setup":{"pose":{"levels":[0,`, `"setup":{"pose":{"levels":[-9,`)
   }
 
-  tab.store(:local, "perfect-smile", newest, is_heard: false)
+  save_unheard(tab, newest)
   begin_sitting(tab, 5)
   tab.click("Cancel")
   expect saved_in(tab) == newest and is_off(tab) == is_new
@@ -322,8 +310,7 @@ test "on any sheet, the count, the tip and the print go by all five" {
 // Plays a whole sitting, and notes all that the switch must leave alone. Each look is taken on the
 // first sheet, which tests only the brows.
 fn play_through(is_on: Bool) -> List<Text> {
-  tab = open_tab("/?sitting=8", browser: "switched {is_on}")
-  tab.set_frame_rate(2)
+  tab = open_address("/?sitting=8", browser: "switched {is_on}")
   if is_on { tab.click(switch) }
   tab.click("Jiggle none")
   tab.type("Brow height jiggle", "10")

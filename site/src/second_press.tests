@@ -1,5 +1,7 @@
 import test_tabs { BrowserTab, css, role, wait }
-import ./helpers { open_on_phone, open_pairs, open_sitting, saved_in, send_sheet, slider_values }
+import ./helpers {
+  open_on_phone, open_pairs, open_sitting, save_unheard, saved_in, send_sheet, slider_values,
+}
 
 with test_tabs
 
@@ -107,7 +109,7 @@ test "a double click on Begin doesn't abandon a sitting that the tab has only ju
   newest = saved_in(tab).replace(`"number":8`, `"number":7`)
   tab.click("New sitting")
   wait(1s)
-  tab.store(:local, "perfect-smile", newest, is_heard: false)
+  save_unheard(tab, newest)
   tab.double_click("Begin")
   expect saved_in(tab) == newest and tab.count(role(:dialog)) == 1
   wait(1s)

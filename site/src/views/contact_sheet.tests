@@ -1,6 +1,6 @@
 import test_tabs { css, role, wait }
 import ../helpers {
-  circled_numbers, color_in_portrait, jiggle_only, open_sitting, send_sheet, sheet_faces,
+  circled_numbers, color_in_portrait, jiggle_only, open_sitting, send_sheet, sheet_faces, turn_to,
 }
 
 with test_tabs
@@ -75,13 +75,13 @@ test "an earlier sheet can be looked at again, and the preview has no circles" {
   (faces, circled) = (sheet_faces(tab), circled_numbers(tab))
   send_sheet(tab)
   expect sheet_faces(tab) != faces
-  tab.click(role(:tab, "Sheet 1"))
+  turn_to(tab, 1)
   expect sheet_faces(tab) == faces and circled_numbers(tab) == circled
   tab.click(role(:tab, "Next"))
   expect circled_numbers(tab) == [] and tab.count(css(".preview canvas")) == 24
 
   // Sending a sheet brings it up, whichever one was open.
-  tab.click(role(:tab, "Sheet 1"))
+  turn_to(tab, 1)
   send_sheet(tab)
   expect tab.attribute(role(:tab, "Sheet 3"), "aria-selected") == "true"
   expect tab.count(css(".film .roll .unused")) == 5

@@ -1,9 +1,10 @@
-import test_tabs { BrowserTab, css, open_tab, role }
+import test_tabs { BrowserTab, css, role }
 import ../helpers {
   ask_corners, ask_levels, choose_corners, choose_levels, circled_numbers, circled_on_strip,
-  color_on_plate, is_painted_smiling, jiggle_only, mouth_colors, open_pairs, open_sitting,
-  open_strips, open_words, print_canvas, print_caption, print_label, printed_face, printed_levels,
-  send_sheet, send_strip, sheet_faces, survey, take_portrait, tip_text, use_all_film, verdict_mark,
+  color_on_plate, is_painted_smiling, jiggle_only, mouth_colors, open_address, open_pairs,
+  open_sitting, open_strips, open_words, print_canvas, print_caption, print_label, printed_face,
+  printed_levels, send_sheet, send_strip, sheet_faces, survey, take_portrait, tip_text,
+  use_all_film, verdict_mark,
 }
 import ../rules/face { Feature }
 import ../rules/sitting { Mood }
@@ -213,8 +214,7 @@ fn verdict_on_print(tab: BrowserTab) -> Text {
 
 // Plays a whole roll, and sends the six strips that the tip names.
 fn follow_the_tips(number: Int, mood: Mood) -> BrowserTab {
-  tab = open_tab("/?sitting={number}&mood={mood.name}")
-  tab.set_frame_rate(2)
+  tab = open_address("/?sitting={number}&mood={mood.name}")
   tab.click("Jiggle all")
   for _ in 0..mood.film { send_sheet(tab) }
   open_strips(tab)

@@ -1,7 +1,8 @@
-import test_tabs { BrowserTab, becomes_true, css, open_tab, role }
+import test_tabs { BrowserTab, becomes_true, css, role }
 import ../helpers {
   choose_levels, color_in_portrait, confirm, is_painted_smiling, level_under, meter_reading,
-  open_sitting, send_sheet, send_strip, survey, take_portrait, use_all_film, verdict_mark,
+  open_address, open_sitting, send_sheet, send_strip, survey, take_portrait, use_all_film,
+  verdict_mark,
 }
 
 with test_tabs
@@ -61,7 +62,7 @@ test "her ideal is perfect, whatever is done with the features that she ignores"
 
 test "the portrait that's saved is the player's own" {
   pictures = ["-8", "8"].map(smile => {
-    tab = open_tab("/?sitting=42", browser: "smile {smile}")
+    tab = open_address("/?sitting=42", browser: "smile {smile}")
     tab.type("Smile pose", smile)
     take_portrait(tab)
     tab.click("Save the portrait")
