@@ -1,5 +1,5 @@
 import ./rules/face { Face, Level, posed }
-import ./rules/helpers { smile_strip, taste_in }
+import ./rules/helpers { after_wide_sheets, smile_strip, taste_in, wide_setup }
 import ./rules/sitting { Sitting }
 import ./rules/strip { Question, Request }
 
@@ -17,8 +17,7 @@ test "the tip doesn't take half of a printed pair for a feature that she likes a
   printed = print.develop(played.sheets, [], 2)
   expect printed.is_paired(:smirk) and average.reading(played.sheets, :smirk)?.confidence == :clear
 
-  everything = Setup { jiggles: [10; 9] }
-  expect tip(played.sheets, [], printed, everything, :patient).starts_with("To fine-tune")
+  expect tip(played.sheets, [], printed, wide_setup, :patient).starts_with("To fine-tune")
 }
 
 // The tip that's due for the print's pairs, once no other tip is.
@@ -68,7 +67,7 @@ test "fine-tuning waits for every printed pair to settle, and the other tips com
   strips = [smile_strip(4, [3, 5, 7, 9])].repeat(each(5, 6))
   var played = Sitting(number, mood)
   while played.can_send() {
-    played.send(Setup { jiggles: [10; 9] })
+    played.send(wide_setup)
     printed = print.develop(played.sheets, strips, 2)
     given = tip(played.sheets, strips, printed, Setup {}, mood)
     if not played.can_send() {
@@ -110,8 +109,7 @@ fn strip_due(played: Sitting, printed: Print) -> Question? {
 
 test "once the film is gone, the tip names each strip in turn, and none that would be refused" {
   (number, mood) = (each(1..=40), each(Mood.all))
-  var played = Sitting(number, mood)
-  while played.can_send() { played.send(Setup { jiggles: [10; 9] }) }
+  var played = after_wide_sheets(number, mood, mood.film)
   loop {
     printed = print.develop(played.sheets, played.strips, 2)
     given = tip(played.sheets, played.strips, printed, Setup {}, mood)
@@ -137,8 +135,7 @@ test "after any six level strips, the last tip names just the boxes that can be 
   asked: [(u8, [Level; 4], Face); 6],
 ) {
   features = taste_in(number, mood).wishes.flat_map(wish => wish.liking.features()) + [Feature.tilt]
-  var played = Sitting(number, mood)
-  while played.can_send() { played.send(Setup { jiggles: [10; 9] }) }
+  var played = after_wide_sheets(number, mood, mood.film)
   for (rank, levels, pose) in asked {
     played.send_strip(Request { question: :levels(features[rank % features.size], levels), pose })
   }
@@ -151,8 +148,7 @@ test "after any six level strips, the last tip names just the boxes that can be 
 // The print's mark for a player who jiggles everything for a whole roll, and may then send each
 // strip that the tip names.
 fn mark_of_print(number: sitting.Number, mood: Mood, uses_strips: Bool) -> Int {
-  var played = Sitting(number, mood)
-  while played.can_send() { played.send(Setup { jiggles: [10; 9] }) }
+  var played = after_wide_sheets(number, mood, mood.film)
   while uses_strips and played.can_send_strip() {
     question = strip_due(played, print.develop(played.sheets, played.strips, 2)) else break
     played.send_strip(Request { question, pose: Face {} })
@@ -176,8 +172,7 @@ test "following the tip's strips improves the print, and can earn 100" {
 
 // The stronger pair has 16 of 28 against 4 of 18, and the weaker 13 of 29 against 10 of 31.
 test "the tip passes over a stronger pair that's settled" {
-  var played = Sitting(379, :patient)
-  for _ in 0..5 { played.send(Setup { jiggles: [10; 9] }) }
+  played = after_wide_sheets(379, :patient, 5)
   printed = print.develop(played.sheets, [], 2)
   expect printed.pairs.map(found => found.pair.first) == [:brow_slant, :brow_height]
   expect tip(played.sheets, [], printed, Setup {}, :patient)

@@ -2,7 +2,7 @@ import test_tabs { BrowserTab, css, wait }
 import ./helpers {
   choose_corners, choose_levels, circled_numbers, color_on_plate, corner_counts, has_bars,
   jiggle_only, lean, open_pairs, open_sitting, print_caption, print_label, printed_face, send_sheet,
-  sheet_faces, survey, tip_text,
+  send_wide_sheets, sheet_faces, tip_text,
 }
 import ./rules/face { Face, Feature }
 import ./words
@@ -55,7 +55,8 @@ test "a sheet counts for nothing until she has finished circling it, and then co
 test "a strip counts for nothing until she has circled it, and then stays out of the averages" {
   is_of_corners = each(true, false)
   tab = open_sitting(8)
-  survey(tab)
+  send_wide_sheets(tab, 4)
+  tab.click("Jiggle none")
   before = conclusions(tab)
   open_pairs(tab)
   counts = corner_counts(tab)

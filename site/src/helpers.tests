@@ -35,6 +35,17 @@ pub fn send_sheet(tab: BrowserTab) {
   wait(2s)
 }
 
+pub fn send_sheets(tab: BrowserTab, count: Int) {
+  for _ in 0..count { send_sheet(tab) }
+}
+
+// Jiggles everything for this many sheets, and leaves it jiggling. Four are often enough for a pair
+// to be printed, and eight are a whole roll when she's patient.
+pub fn send_wide_sheets(tab: BrowserTab, count: Int) {
+  tab.click("Jiggle all")
+  send_sheets(tab, count)
+}
+
 // Reads a dialog's warning and presses its button, and then waits for the sliders to take clicks.
 pub fn confirm(tab: BrowserTab, button: Str) {
   wait(600ms)
@@ -98,19 +109,6 @@ pub fn circled_on_strip(tab: BrowserTab) -> List<Text> { tab.texts(css(".strip l
 pub fn jiggle_only(tab: BrowserTab, features: [Feature]) {
   tab.click("Jiggle none")
   for feature in features { tab.type("{feature.label} jiggle", "10") }
-}
-
-// Sends four sheets that jiggle everything, which is often enough for a pair to be printed.
-pub fn survey(tab: BrowserTab) {
-  tab.click("Jiggle all")
-  for _ in 0..4 { send_sheet(tab) }
-  tab.click("Jiggle none")
-}
-
-// Jiggles everything for the whole roll of a patient sitting.
-pub fn use_all_film(tab: BrowserTab) {
-  tab.click("Jiggle all")
-  for _ in 0..8 { send_sheet(tab) }
 }
 
 // Reads a face back from a label such as "Circled: Eyes −2, Smile +4".

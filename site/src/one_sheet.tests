@@ -2,8 +2,8 @@ import test_tabs { BrowserTab, css, role, wait }
 import ./helpers {
   ask_levels, begin_sitting, circled_numbers, circled_on_strip, color_on_plate, confirm, has_bars,
   jiggle_only, lean, open_address, open_another_tab, open_pairs, open_sitting, open_strips,
-  print_caption, print_label, printed_face, save_unheard, saved_in, send_sheet, send_strip,
-  sheet_faces, survey, take_portrait, tip_text, turn_to,
+  print_caption, print_label, printed_face, save_unheard, saved_in, send_sheet, send_sheets,
+  send_strip, send_wide_sheets, sheet_faces, take_portrait, tip_text, turn_to,
 }
 import ./rules/face { Feature }
 
@@ -14,8 +14,7 @@ const switch = "This sheet only"
 // Four wide sheets, and then a narrow one on which she circles the six smallest smiles.
 fn open_five_sheets() -> BrowserTab {
   tab = open_sitting(8)
-  tab.click("Jiggle all")
-  for _ in 0..4 { send_sheet(tab) }
+  send_wide_sheets(tab, 4)
   for (feature, level, jiggle) in [
     (Feature.smile, 7, 3),
     (Feature.smirk, -7, 1),
@@ -109,8 +108,8 @@ test "the plates have the ink of just the sheet on show" {
 
 test "a feature that was held still on this sheet has no figure, even in a printed pair" {
   tab = open_sitting(8)
-  survey(tab)
-  tab.type("Smile jiggle", "10")
+  send_wide_sheets(tab, 4)
+  jiggle_only(tab, [:smile])
   send_sheet(tab)
   tab.click(switch)
   expect lean(tab, :smirk) == "not tried here" and has_bars(tab, :smirk, "shown", [], 1)
@@ -120,8 +119,7 @@ test "a feature that was held still on this sheet has no figure, even in a print
 
 test "a feature that she has judged on another sheet isn't called untested" {
   tab = open_sitting(8)
-  tab.click("Jiggle all")
-  for _ in 0..4 { send_sheet(tab) }
+  send_wide_sheets(tab, 4)
   for label in ["Smile", "Gaze"] { tab.type("{label} jiggle", "0") }
   send_sheet(tab)
   tab.click(switch)
@@ -254,7 +252,7 @@ test "the switch stays on through each move of either tab, until a new sitting s
   mover = if each(true, false) { first } else { second }
   first.click(switch)
   mover.type("Smile pose", "7")
-  for _ in 0..2 { send_sheet(mover) }
+  send_sheets(mover, 2)
   ask_levels(mover, :smile, [3, 5, 7, 9])
   take_portrait(mover)
   first.click("The average")
@@ -262,7 +260,7 @@ test "the switch stays on through each move of either tab, until a new sitting s
 
   begin_sitting(mover, each(42, 7))
   expect is_off(first)
-  for _ in 0..2 { send_sheet(mover) }
+  send_sheets(mover, 2)
   expect is_off(first) and has_plates(first, 12, 36)
 }
 

@@ -1,13 +1,14 @@
 import test_tabs { BrowserTab, css, role, wait }
 import ./helpers {
-  open_on_phone, open_pairs, open_sitting, save_unheard, saved_in, send_sheet, slider_values,
+  open_on_phone, open_pairs, open_sitting, save_unheard, saved_in, send_sheet, send_sheets,
+  slider_values,
 }
 
 with test_tabs
 
 test "Enter twice on New sitting keeps the sitting, and Enter a second later begins another" {
   tab = open_sitting(8)
-  for _ in 0..3 { send_sheet(tab) }
+  send_sheets(tab, 3)
   tab.press_in("New sitting", "enter")
   wait(150ms)
   tab.press("enter")
@@ -19,7 +20,7 @@ test "Enter twice on New sitting keeps the sitting, and Enter a second later beg
 
 test "a second tap doesn't press the shutter, and a tap a second later does" {
   tab = open_on_phone(8)
-  for _ in 0..3 { send_sheet(tab) }
+  send_sheets(tab, 3)
   tab.tap("Take the portrait")
   wait(450ms)
   tab.tap("Press the shutter")
@@ -32,7 +33,7 @@ test "a second tap doesn't press the shutter, and a tap a second later does" {
 test "a double click on Not yet closes the last look, and leaves the slider behind it" {
   tab = open_sitting(8)
   tab.resize(720, 450)
-  for _ in 0..3 { send_sheet(tab) }
+  send_sheets(tab, 3)
   saved = saved_in(tab)
   tab.click("Take the portrait")
 

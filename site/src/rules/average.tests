@@ -1,5 +1,5 @@
 import random
-import ./helpers { likes_smile, sheet_of, smiles }
+import ./helpers { likes_smile, sheet_of, smiles, wide_setup }
 import ./sheet { Setup }
 
 // She circles the six faces at 6, and the others average -2.
@@ -69,11 +69,10 @@ test "the histogram counts the faces at each level" {
 
 test "a feature that she doesn't care about is seldom called clear" {
   var rng = random.new(1), clear = 0
-  setup = Setup { jiggles: [10; 9] }
   for _ in 0..200 {
     sheets = List.filled_by(
       3,
-      _ => sheet_of(likes_smile(6), List.filled_by(24, _ => setup.twitch(edit rng))),
+      _ => sheet_of(likes_smile(6), List.filled_by(24, _ => wide_setup.twitch(edit rng))),
     )
     expect reading(sheets, :smile)?.confidence == :clear
     if reading(sheets, :eyes)?.confidence == :clear { clear += 1 }
@@ -86,11 +85,10 @@ test "a feature that she doesn't care about is seldom called clear" {
 // about one time in 22, which is 45 times in 1,000, give or take 7.
 test "a feature that she doesn't care about gets a mark about one time in twenty" {
   var rng = random.new(2), marked = 0
-  setup = Setup { jiggles: [10; 9] }
   for _ in 0..1000 {
     sheets = List.filled_by(
       2,
-      _ => sheet_of(likes_smile(6), List.filled_by(24, _ => setup.twitch(edit rng))),
+      _ => sheet_of(likes_smile(6), List.filled_by(24, _ => wide_setup.twitch(edit rng))),
     )
     if reading(sheets, :eyes)?.confidence != :unclear { marked += 1 }
   }

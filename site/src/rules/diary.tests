@@ -1,3 +1,5 @@
+import ./helpers { wide_setup }
+
 type Move = send(Setup) | send_strip(Request) | take_portrait(Face)
 
 test "a saved diary replays to the sitting that was played" (
@@ -31,12 +33,11 @@ test "a diary that has been padded by hand gets no extra film" {
   expect padded.replay().sheets.size == 6
 }
 
-const everything = Setup { jiggles: [10; 9] }
 const smile_strip = Request { question: :levels(:smile, [3, 5, 7, 9]), pose: Face {} }
 
 test "there are six strips, even in a diary that has been padded by hand" {
   var diary = Diary(8, :patient)
-  diary.record_sheet(everything)
+  diary.record_sheet(wide_setup)
   for _ in 0..7 { diary.record_strip(smile_strip) }
   expect diary.strips.size == 6 and diary.replay().sheets_left() == 7
   expect Diary { ..diary, strips: List.filled(20, smile_strip) }.replay().strips.size == 6
@@ -45,7 +46,7 @@ test "there are six strips, even in a diary that has been padded by hand" {
 test "a strip that's refused, or comes after the portrait, spends nothing" {
   var diary = Diary(8, :patient)
   diary.record_strip(smile_strip)
-  diary.record_sheet(everything)
+  diary.record_sheet(wide_setup)
   diary.record_strip(Request { ..smile_strip, question: :levels(:smile, [4, 4, 6, 8]) })
   diary.record_portrait(Face {})
   diary.record_strip(smile_strip)
@@ -67,7 +68,7 @@ test "a diary doesn't continue one with another number or mood, or with a move t
     Diary { ..earlier, number: 9 },
     Diary { ..earlier, mood: :fussy },
     Diary { ..earlier, sent: [] },
-    Diary { ..earlier, sent: [Setup { jiggles: [10; 9] }, Setup {}] },
+    Diary { ..earlier, sent: [wide_setup, Setup {}] },
     Diary { ..earlier, strips: [] },
     Diary { ..earlier, portrait: none },
   ] {

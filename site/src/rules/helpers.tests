@@ -15,11 +15,20 @@ pub fn sheet_of(wanted: Taste, faces: [Face]) -> Sheet {
 
 pub fn smiles(levels: [Level]) -> List<Face> { levels.map(level => posed([(:smile, level)])) }
 
-// The sheets of a real sitting. Generated jiggles are mostly small, so two sheets that jiggle
-// everything come first, to give her pairs a chance to show.
-pub fn sheets_after(number: Number, mood: Mood, setups: [Setup]) -> List<Sheet> {
+// Everything jiggles as far as it can, as after "Jiggle all".
+pub const wide_setup = Setup { jiggles: [10; 9] }
+
+pub fn after_wide_sheets(number: Number, mood: Mood, count: Int) -> Sitting {
   var played = Sitting(number, mood)
-  for setup in [Setup { jiggles: [10; 9] }].repeat(2) + setups { played.send(setup) }
+  for _ in 0..count { played.send(wide_setup) }
+  played
+}
+
+// The sheets of a real sitting. Generated jiggles are mostly small, so two wide sheets come first,
+// to give her pairs a chance to show.
+pub fn sheets_after(number: Number, mood: Mood, setups: [Setup]) -> List<Sheet> {
+  var played = after_wide_sheets(number, mood, 2)
+  for setup in setups { played.send(setup) }
   played.sheets
 }
 

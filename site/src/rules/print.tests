@@ -1,5 +1,7 @@
 import ./face { posed }
-import ./helpers { likes_smile, sheet_of, smile_strip, smiles }
+import ./helpers {
+  after_wide_sheets, likes_smile, sheet_of, smile_strip, smiles, taste_in, wide_setup,
+}
 import ./pairs { Pair }
 import ./sheet { Setup }
 import ./sitting { Mood, Number, Sitting }
@@ -106,7 +108,7 @@ type Player = idle | careful
 // The idle player jiggles everything on every sheet. The careful one holds still whatever is clear,
 // and spends the last two sheets on small jiggles around the print.
 fn next_setup(player: Player, game: Sitting) -> Setup {
-  var setup = Setup { jiggles: [10; 9] }
+  var setup = wide_setup
   if player == :idle or game.sheets.size < 2 { return setup }
 
   printed = develop(game.sheets, [], 2)
@@ -149,10 +151,8 @@ type Truth = right | reversed | imagined
 fn printed_pairs(mood: Mood, last: Number) -> List<(Finding, Truth)> {
   var printed = List<(Finding, Truth)>()
   for number in 1..=last {
-    var game = Sitting(number, mood)
-    while game.can_send() { game.send(next_setup(:idle, game)) }
-    game.take_portrait(Face {})
-    wanted = game.revealed_taste() else panic("the portrait has been taken")
+    game = after_wide_sheets(number, mood, mood.film)
+    wanted = taste_in(number, mood)
     for found in develop(game.sheets, [], 2).pairs {
       printed.push((found, truth_of(found, wanted)))
     }

@@ -1,5 +1,5 @@
 import ./face { posed }
-import ./helpers { likes_smile, smiles }
+import ./helpers { likes_smile, smiles, wide_setup }
 import ./taste
 
 test "she circles the six nearest to her ideal, and breaks the tie for sixth by position" {
@@ -31,7 +31,7 @@ test "a jiggled feature reaches every level in its range, which stops at the end
 
 test "every feature jiggles evenly over its range, whatever the others do" {
   var rng = random.new(1)
-  faces = List.filled_by(4200, _ => Setup { jiggles: [10; 9] }.twitch(edit rng))
+  faces = List.filled_by(4200, _ => wide_setup.twitch(edit rng))
 
   // Each count should be 200, give or take 14.
   for feature in Feature.all {

@@ -1,10 +1,9 @@
 import ./face { posed }
-
-const everything = Setup { jiggles: [10; 9] }
+import ./helpers { wide_setup }
 
 test "the film runs out" {
   var sitting = Sitting(7, :fussy)
-  for _ in 0..9 { sitting.send(everything) }
+  for _ in 0..9 { sitting.send(wide_setup) }
   expect sitting.sheets.size == 6 and sitting.sheets_left() == 0
 }
 
@@ -12,7 +11,7 @@ test "no face comes up twice on a whole roll, or in the next sitting" {
   var seen = Set<Face>()
   for number in [7, 8] {
     var sitting = Sitting(number, :patient)
-    for _ in 0..8 { sitting.send(everything) }
+    for _ in 0..8 { sitting.send(wide_setup) }
     for frame in sitting.sheets.flat_map(judged => judged.frames) { seen.add(frame.face) }
   }
 
@@ -24,7 +23,7 @@ test "the portrait ends the sitting, and reveals her taste" {
   expect sitting.revealed_taste() is none
   sitting.take_portrait(posed([(:smile, 3)]))
   sitting.take_portrait(posed([(:smile, 9)]))
-  sitting.send(everything)
+  sitting.send(wide_setup)
   expect sitting.portrait == posed([(:smile, 3)]) and sitting.sheets.is_empty()
   expect sitting.revealed_taste() == sitting.taste
 }
@@ -35,8 +34,8 @@ test "a number always gives the same sitting, in which each sheet is new" (
 ) {
   var first = Sitting(number, mood), second = Sitting(number, mood)
   for _ in 0..2 {
-    first.send(everything)
-    second.send(everything)
+    first.send(wide_setup)
+    second.send(wide_setup)
   }
 
   expect first == second
@@ -57,7 +56,7 @@ fn fingerprint(mood: Mood) -> Int {
   var figures = List<Int>()
   for number in 1..=50 {
     var sitting = Sitting(number, mood)
-    sitting.send(everything)
+    sitting.send(wide_setup)
     narrow = Setup { pose: sitting.sheets[0].frames[0].face, jiggles: [0, 1, 2, 3, 4, 5, 6, 7, 8] }
     while sitting.can_send() { sitting.send(narrow) }
     for frame in sitting.sheets.flat_map(judged => judged.frames) {
@@ -83,8 +82,8 @@ test "later sheets are as they would have been with no strips" (
   var plain = Sitting(number, mood), asked = Sitting(number, mood)
   for request in requests {
     asked.send_strip(request)
-    asked.send(everything)
-    plain.send(everything)
+    asked.send(wide_setup)
+    plain.send(wide_setup)
   }
 
   expect asked.sheets == plain.sheets and asked.strips_left() == 3

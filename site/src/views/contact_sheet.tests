@@ -1,6 +1,7 @@
 import test_tabs { css, role, wait }
 import ../helpers {
-  circled_numbers, color_in_portrait, jiggle_only, open_sitting, send_sheet, sheet_faces, turn_to,
+  circled_numbers, color_in_portrait, jiggle_only, open_sitting, send_sheet, send_sheets,
+  sheet_faces, turn_to,
 }
 
 with test_tabs
@@ -89,7 +90,7 @@ test "an earlier sheet can be looked at again, and the preview has no circles" {
 
 test "the film runs out after eight sheets" {
   tab = open_sitting(42)
-  for _ in 0..8 { send_sheet(tab) }
+  send_sheets(tab, 8)
   expect tab.is_visible("No film left") and tab.is_disabled("Send her a sheet")
   expect tab.count(css(".picker [role=tab]")) == 8
 }

@@ -3,8 +3,8 @@ import ../helpers {
   ask_corners, ask_levels, choose_corners, choose_levels, circled_numbers, circled_on_strip,
   color_on_plate, is_painted_smiling, jiggle_only, mouth_colors, open_address, open_pairs,
   open_sitting, open_strips, open_words, print_canvas, print_caption, print_label, printed_face,
-  printed_levels, send_sheet, send_strip, sheet_faces, survey, take_portrait, tip_text,
-  use_all_film, verdict_mark,
+  printed_levels, send_sheet, send_sheets, send_strip, send_wide_sheets, sheet_faces, take_portrait,
+  tip_text, verdict_mark,
 }
 import ../rules/face { Feature }
 import ../rules/sitting { Mood }
@@ -15,7 +15,7 @@ test "the difference is red where she wants the mouth, blue where she doesn't, a
   tab = open_sitting(42)
   expect tab.count(css(".blank", text: "Nothing judged yet")) == 3
   jiggle_only(tab, [:smile])
-  for _ in 0..3 { send_sheet(tab) }
+  send_sheets(tab, 3)
   expect tab.is_visible("72 faces judged") and tab.count(css(".blank")) == 0
   expect tab.texts(css("figcaption"))[..2] == ["18 circled, averaged", "54 rejected, averaged"]
 
@@ -93,8 +93,7 @@ test "the print leaves out what's untested, and says so" {
     .ends_with("Untested: Brow height, Gaze, Blush, Smile, Lips, Smirk, Head tilt")
   expect mouth_colors(tab, print_canvas) == sketched
 
-  tab.click("Jiggle all")
-  send_sheet(tab)
+  send_wide_sheets(tab, 1)
   expect print_caption(tab) == "The print" and mouth_colors(tab, print_canvas) != sketched
 }
 
@@ -117,18 +116,17 @@ test "the tip follows the evidence and the sliders" {
   expect tip_text(tab).contains("Choose what to jiggle")
   send_sheet(tab)
   expect tip_text(tab).contains("Still untested: Gaze, Blush, Lips, Smirk.")
-  tab.click("Jiggle all")
-  send_sheet(tab)
+  send_wide_sheets(tab, 1)
   expect tip_text(tab).contains("Smile: she clearly cares")
   jiggle_only(tab, [:brow_height, :smirk])
   expect tip_text(tab).contains("A pair is still hiding.")
 
   // The pair's two best corners have 9 of 15 and 8 of 16, and later 18 of 26 and 11 of 26.
-  for _ in 0..2 { send_sheet(tab) }
+  send_sheets(tab, 2)
   expect tip_text(tab).contains("Send her a corner strip of Brow height and Smirk.")
-  for _ in 0..2 { send_sheet(tab) }
+  send_sheets(tab, 2)
   expect tip_text(tab).contains("To fine-tune")
-  for _ in 0..2 { send_sheet(tab) }
+  send_sheets(tab, 2)
   expect tip_text(tab).contains("Send her a level strip of Smile,")
 }
 
@@ -136,7 +134,8 @@ test "the tip follows the evidence and the sliders" {
 // its reverse has 7 in 16.
 test "the tip doesn't say to hold still a pair whose corners are too close to call" {
   tab = open_sitting(8)
-  survey(tab)
+  send_wide_sheets(tab, 4)
+  tab.click("Jiggle none")
   printed = printed_face(tab)
   expect printed.level(:gaze) == 6 and printed.level(:lips) == -6
   expect tip_text(tab)
@@ -145,8 +144,7 @@ test "the tip doesn't say to hold still a pair whose corners are too close to ca
 
 test "once the film is gone, the tip names each strip, under Pairs too, and Next has it ready" {
   tab = open_sitting(8)
-  tab.click("Jiggle all")
-  for _ in 0..8 { send_sheet(tab) }
+  send_wide_sheets(tab, 8)
   open_pairs(tab)
   expect tip_text(tab).contains("Send her a corner strip of Gaze and Lips.")
   open_strips(tab)
@@ -170,7 +168,7 @@ const nudge_limit = "Keep a nudge within the open levels, in the green boxes, fo
 
 test "after level strips, the last tip keeps a nudge within the open levels, and still warns" {
   tab = open_sitting(8)
-  use_all_film(tab)
+  send_wide_sheets(tab, 8)
   choose_levels(tab, :smile, [1, 3, 5, 7])
   for _ in 0..6 { send_strip(tab) }
   expect tip_text(tab) == "{last_tip} {nudge_limit} Gaze and Lips may be reversed."
@@ -178,7 +176,7 @@ test "after level strips, the last tip keeps a nudge within the open levels, and
 
 test "corner strips add nothing to the last tip, and nor does a level strip that may have tied" {
   tab = open_sitting(8)
-  use_all_film(tab)
+  send_wide_sheets(tab, 8)
   tied = each(0, 1)
   for _ in 0..tied { ask_levels(tab, :smile, [3, 5, 7, 9]) }
   choose_corners(tab, "Gaze and Lips")
@@ -188,7 +186,7 @@ test "corner strips add nothing to the last tip, and nor does a level strip that
 
 test "one level strip among corner strips is enough for the last tip to mention open levels" {
   tab = open_sitting(8)
-  use_all_film(tab)
+  send_wide_sheets(tab, 8)
   ask_levels(tab, :smile, [1, 3, 5, 7])
   choose_corners(tab, "Gaze and Lips")
   for _ in 0..5 { send_strip(tab) }
@@ -215,8 +213,7 @@ fn verdict_on_print(tab: BrowserTab) -> Text {
 // Plays a whole roll, and sends the six strips that the tip names.
 fn follow_the_tips(number: Int, mood: Mood) -> BrowserTab {
   tab = open_address("/?sitting={number}&mood={mood.name}")
-  tab.click("Jiggle all")
-  for _ in 0..mood.film { send_sheet(tab) }
+  send_wide_sheets(tab, mood.film)
   open_strips(tab)
   for _ in 0..6 { send_next_strip(tab) }
   tab
@@ -241,7 +238,7 @@ test "nor do they when she's patient" {
 test "a strip with the first face circled counts once she has circled another face" {
   set_time_limit(120s)
   tab = open_sitting(8)
-  use_all_film(tab)
+  send_wide_sheets(tab, 8)
   expect printed_levels(tab, [:smile]) == [7]
   ask_levels(tab, :smile, [4, 6, 8, 10])
   expect circled_on_strip(tab) == ["Smile +4"] and printed_levels(tab, [:smile]) == [7]
@@ -254,7 +251,7 @@ test "a strip with the first face circled counts once she has circled another fa
 test "the last tip doesn't send half of a printed pair to its green box" {
   set_time_limit(120s)
   tab = open_sitting(8)
-  use_all_film(tab)
+  send_wide_sheets(tab, 8)
   ask_corners(tab, "Gaze and Lips")
   for feature in [Feature.gaze, :lips] { ask_levels(tab, feature, []) }
   for _ in 0..3 { send_next_strip(tab) }

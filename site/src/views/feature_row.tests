@@ -1,7 +1,7 @@
 import test_tabs { BrowserTab, css }
 import ../helpers {
   ask_levels, circled_numbers, circled_on_strip, level_under, open_sitting, open_words, print_label,
-  printed_face, send_sheet, send_strip, survey,
+  printed_face, send_sheet, send_strip, send_wide_sheets,
 }
 
 with test_tabs
@@ -14,7 +14,7 @@ fn boxed_levels(tab: BrowserTab, feature: Feature) -> (F64, F64) {
 
 test "each strip narrows its own slider, and the next sheet is as it would have been" {
   tab = open_sitting(8)
-  survey(tab)
+  send_wide_sheets(tab, 4)
   expect tab.count(css(".scale .open, .open-words")) == 0
   ask_levels(tab, :smile, [-10, -9, -8, -7])
   expect circled_on_strip(tab) == ["Smile −7"] and boxed_levels(tab, :smile) == (-7.0, 10.0)
@@ -26,14 +26,13 @@ test "each strip narrows its own slider, and the next sheet is as it would have 
   expect tab.texts(css(".open-words")) == ["If she wants Smile by itself, it’s from −7 to +4."]
   expect tab.attribute("Smile pose", "aria-describedby") == tab.attribute(css(".open-words"), "id")
 
-  tab.click("Jiggle all")
   send_sheet(tab)
   expect circled_numbers(tab) == [3, 7, 19, 20, 22, 24]
 }
 
 test "half of a pair is left with no open level, and keeps its corner in the print" {
   tab = open_sitting(8)
-  survey(tab)
+  send_wide_sheets(tab, 4)
   tab.type("Lips pose", "-6")
   ask_levels(tab, :gaze, [-6, -2, 2, 6])
   expect circled_on_strip(tab) == ["Gaze +6"]

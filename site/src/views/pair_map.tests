@@ -1,8 +1,8 @@
 import test_tabs { BrowserTab, css, role }
 import ../helpers {
   circled_numbers, color_in_portrait, corner_counts, jiggle_only, meter_reading, open_pairs,
-  open_sitting, print_caption, print_label, printed_face, send_sheet, sheet_faces, survey,
-  take_portrait, tip_text,
+  open_sitting, print_caption, print_label, printed_face, send_sheet, send_sheets, send_wide_sheets,
+  sheet_faces, take_portrait, tip_text,
 }
 
 with test_tabs
@@ -42,7 +42,7 @@ test "the pair that she likes lights up, with the right counts, and can be posed
 test "each corner has its own picture, meter and pose, until the portrait is taken" {
   tab = open_sitting(42)
   jiggle_only(tab, [:brow_height, :smirk, :gaze])
-  for _ in 0..3 { send_sheet(tab) }
+  send_sheets(tab, 3)
   open_pairs(tab)
   expect tab.attribute(role(:radio, "Brow height and Smirk: clear"), "style")
     == "background-color: rgb(255, 97, 82);"
@@ -81,8 +81,7 @@ test "a double click on a corner can be undone" {
 
 test "a hunch is called one, and isn't counted as found or printed" {
   tab = open_sitting(5)
-  tab.click("Jiggle all")
-  for _ in 0..2 { send_sheet(tab) }
+  send_wide_sheets(tab, 2)
   expect tab.count(css(".baths .badge")) == 0 and tab.count(css(".lean.paired")) == 0
 
   // Its strength is 3.1, which would be clear for one feature.
@@ -139,7 +138,7 @@ fn is_print_warning(tab: BrowserTab, warning: Str) -> Bool {
 
 test "a pair that's printed the wrong way round is warned of" {
   tab = open_sitting(8)
-  survey(tab)
+  send_wide_sheets(tab, 4)
   expect is_print_warning(tab, "1 pair may be reversed")
   open_pairs(tab)
   expect tab.is_checked("Gaze and Lips: clear")
@@ -150,7 +149,8 @@ test "a pair that's printed the wrong way round is warned of" {
 
 test "a pair with a lead of 0.263, where 0.251 is needed, has no warning anywhere" {
   tab = open_sitting(14)
-  survey(tab)
+  send_wide_sheets(tab, 4)
+  tab.click("Jiggle none")
   expect tip_text(tab).starts_with("To fine-tune")
   expect print_caption(tab) == "The print"
   expect not print_label(tab).contains("reversed")
@@ -163,7 +163,8 @@ test "a pair with a lead of 0.263, where 0.251 is needed, has no warning anywher
 
 test "a pair with a lead of 0.250, where 0.271 is needed, is warned of although it's right" {
   tab = open_sitting(38)
-  survey(tab)
+  send_wide_sheets(tab, 4)
+  tab.click("Jiggle none")
   expect tip_text(tab).starts_with("Send her a corner strip of Brow height and Head tilt.")
   expect is_print_warning(tab, "1 pair may be reversed")
   open_pairs(tab)
@@ -179,7 +180,8 @@ test "a pair with a lead of 0.250, where 0.271 is needed, is warned of although 
 
 test "the print counts each pair that may be reversed, and the tip names the strongest" {
   tab = open_sitting(30)
-  survey(tab)
+  send_wide_sheets(tab, 4)
+  tab.click("Jiggle none")
   expect is_print_warning(tab, "2 pairs may be reversed")
   expect tip_text(tab).starts_with("Send her a corner strip of Blush and Head tilt.")
 }

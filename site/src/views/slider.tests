@@ -1,6 +1,6 @@
 import test_tabs { BrowserTab, css }
 import ../helpers {
-  open_on_phone, slider_labels, slider_values, take_portrait, use_all_film, verdict_mark,
+  open_on_phone, send_wide_sheets, slider_labels, slider_values, take_portrait, verdict_mark,
 }
 
 with test_tabs
@@ -30,7 +30,7 @@ fn swipe(tab: BrowserTab, slider: Str, along: F64, right: F64, down: F64) -> Boo
 test "scrolling from Smile's bars, Lips' jiggle or Contrast doesn't spoil the portrait" {
   set_time_limit(120s)
   tab = open_on_phone(8)
-  use_all_film(tab)
+  send_wide_sheets(tab, 8)
   tab.click("Pose like the print")
   swiped = [("Smile pose", 0.2, "7"), ("Lips jiggle", 0.0, "10"), ("Contrast", 1.0, "2")]
   for (slider, along, level) in swiped {

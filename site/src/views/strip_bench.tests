@@ -2,7 +2,7 @@ import test_tabs { BrowserTab, css, role, wait }
 import ../helpers {
   ask_corners, ask_levels, choose_levels, circled_on_strip, color_in_portrait, corner_counts,
   open_pairs, open_sitting, open_strips, open_words, print_caption, print_label, printed_levels,
-  send_sheet, send_strip, survey, take_portrait, tip_text, verdict_mark,
+  send_sheet, send_strip, send_wide_sheets, take_portrait, tip_text, verdict_mark,
 }
 
 with test_tabs
@@ -24,7 +24,7 @@ fn chosen_levels(tab: BrowserTab) -> List<Text> { [1, 2, 3, 4].map(i => tab.valu
 test "three strips turn a print that's reversed and overshoots into a perfect portrait" {
   set_time_limit(120s)
   tab = open_sitting(8)
-  survey(tab)
+  send_wide_sheets(tab, 4)
   expect printed_levels(tab, [:gaze, :smile, :lips, :smirk]) == [6, 7, -6, -9]
   open_strips(tab)
   send_strip(tab)
@@ -64,7 +64,8 @@ test "three strips turn a print that's reversed and overshoots into a perfect po
 test "a corner strip makes no pair clear, and there's no seventh strip" {
   set_time_limit(120s)
   tab = open_sitting(8)
-  survey(tab)
+  send_wide_sheets(tab, 4)
+  tab.click("Jiggle none")
   before = print_label(tab)
   ask_corners(tab, "Smile and Smirk")
   expect tab.name_of(css(".strip li:nth-child(4) canvas")) == "Circled: Smile +6, Smirk −6"
@@ -84,7 +85,7 @@ test "a corner strip makes no pair clear, and there's no seventh strip" {
 
 test "a corner strip settles one of two pairs that may be reversed" {
   tab = open_sitting(30)
-  survey(tab)
+  send_wide_sheets(tab, 4)
   expect print_caption(tab) == "The print · 2 pairs may be reversed"
   ask_corners(tab, "Blush and Head tilt")
   expect tab.count(css(".strip li:nth-child(3) .pencil")) == 1
@@ -130,8 +131,7 @@ test "a feature is untested for a strip while she's still circling its first she
 
 test "a strip is four faces in the pose with no jiggle, lowest first, each painted as it's named" {
   tab = open_sitting(8)
-  tab.click("Jiggle all")
-  send_sheet(tab)
+  send_wide_sheets(tab, 1)
   tab.type("Eyes pose", "-2")
   ask_levels(tab, :blush, [10, -10, 5, -4])
   expect [1, 2, 3, 4].map(i => tab.name_of(css(".strip li:nth-child({i}) canvas"))) == [
@@ -148,7 +148,7 @@ test "a strip is four faces in the pose with no jiggle, lowest first, each paint
 
 test "each strip can be looked at again, with its choices, after a reload and after the portrait" {
   tab = open_sitting(8)
-  survey(tab)
+  send_wide_sheets(tab, 4)
   ask_corners(tab, "Gaze and Lips")
   ask_levels(tab, :smile, [9, 3, 7, 5])
   tab.type("Eyes pose", "5")
@@ -173,7 +173,7 @@ test "each strip can be looked at again, with its choices, after a reload and af
 
 test "the page suggests levels, and a draft outlasts a look at Pairs" {
   tab = open_sitting(8)
-  survey(tab)
+  send_wide_sheets(tab, 4)
   choose_levels(tab, :smirk, [])
   expect chosen_levels(tab) == ["-9", "-7", "-4", "-2"]
   send_strip(tab)

@@ -1,8 +1,7 @@
 import test_tabs { BrowserTab, becomes_true, css, role }
 import ../helpers {
   choose_levels, color_in_portrait, confirm, is_painted_smiling, level_under, meter_reading,
-  open_address, open_sitting, send_sheet, send_strip, survey, take_portrait, use_all_film,
-  verdict_mark,
+  open_address, open_sitting, send_sheet, send_strip, send_wide_sheets, take_portrait, verdict_mark,
 }
 
 with test_tabs
@@ -39,7 +38,7 @@ test "the verdict marks the portrait, wish by wish" {
 
 test "a pair that was posed the wrong way round has each level named" {
   tab = open_sitting(8)
-  survey(tab)
+  send_wide_sheets(tab, 4)
   tab.click("Pose like the print")
   take_portrait(tab)
   expect verdict_mark(tab) == "60 out of 100"
@@ -106,7 +105,7 @@ fn last_look(tab: BrowserTab) -> Text {
 test "the last look counts the unused strips, until there are none" {
   opening = "You get one portrait, and it ends the sitting."
   tab = open_sitting(8)
-  use_all_film(tab)
+  send_wide_sheets(tab, 8)
   expect last_look(tab) == "{opening} 6 strips are unused."
   choose_levels(tab, :smile, [3, 5, 7, 9])
   for _ in 0..5 { send_strip(tab) }
