@@ -174,6 +174,14 @@ pub fn saved_in(tab: BrowserTab) -> Text {
   tab.stored(:local, sitting_key) else panic("nothing is saved")
 }
 
+// What the browser holds for sitting 42, once this many sheets have been sent with the sliders as
+// they start. Players have this text saved, so it has to go on meaning the same.
+pub fn saved_text(sheets: Int, portrait: Str = "") -> Text {
+  setup = `{"pose":{"levels":[0,0,0,0,0,0,0,0,0]},"jiggles":[10,10,10,0,0,10,0,0,10]}`
+  sent = List.filled(sheets, Text(setup)).join(",")
+  "\{\"diary\":\{\"number\":42,\"mood\":\"patient\",\"sent\":[{sent}]{portrait}},\"setup\":{setup}}"
+}
+
 // Saves a sitting as an earlier visit would have, for the next visit to find.
 pub fn save(tab: BrowserTab, saved: Str) { tab.store(:local, sitting_key, saved) }
 

@@ -1,4 +1,5 @@
 // The best guess at her ideal so far, which the player can copy to the pose.
+import ../contrast
 import ../evidence
 import ../game
 import ../words
@@ -30,10 +31,10 @@ pub view PrintTray() {
         class="slider"
         min="1"
         max="4"
-        setting={evidence.contrast}
-        on.set={evidence.set_contrast(value)}
+        setting={contrast.current}
+        on.set={contrast.set(value)}
       />
-      <span aria-hidden="true">"{evidence.contrast}"</span>
+      <span aria-hidden="true">"{contrast.current}"</span>
     </label>
     <button
       class="moves-sliders small"
