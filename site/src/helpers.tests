@@ -182,6 +182,17 @@ pub fn saved_text(sheets: Int, portrait: Str = "") -> Text {
   "\{\"diary\":\{\"number\":42,\"mood\":\"patient\",\"sent\":[{sent}]{portrait}},\"setup\":{setup}}"
 }
 
+// Players have these saved too. In sitting 42 she wants the smile at 7.
+pub const saved_level_strip =
+  `{"question":{"levels":["smile",[9,3,7,5]]},"pose":{"levels":[0,0,0,0,0,0,0,0,0]}}`
+
+pub const saved_corner_strip =
+  `{"question":{"corners":{"first":"eyes","second":"smile"}},"pose":{"levels":[0,0,0,2,0,0,0,0,0]}}`
+
+pub fn with_strips(saved: Str, strips: [Str]) -> Text {
+  saved.replace(`]},"setup"`, "],\"strips\":[{strips.join(",")}]},\"setup\"")
+}
+
 // Saves a sitting as an earlier visit would have, for the next visit to find.
 pub fn save(tab: BrowserTab, saved: Str) { tab.store(:local, sitting_key, saved) }
 
