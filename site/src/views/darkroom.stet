@@ -1,7 +1,5 @@
 // Where the rejected faces are subtracted from the circled ones.
-import icons { Icon }
 import widgets/tabs
-import ../advice
 import ../evidence
 import ../game
 import ../rules/sheet { sheet_size }
@@ -9,6 +7,7 @@ import ./pair_map { PairMap }
 import ./print_tray { PrintTray }
 import ./strip_bench { Showing, StripBench }
 import ./subtraction { Subtraction }
+import ./tip { Tip }
 
 table Bath | label: Str {
   average  | "The average"
@@ -56,13 +55,4 @@ pub view Darkroom() {
     </div>
     <PrintTray/>
   </section>
-}
-
-view Tip() {
-  <p class="tip">
-    <Icon name={icons.lightbulb}/>
-    {advice.tip(
-      evidence.sheets, evidence.strips, evidence.best_guess, game.setup, game.current.mood,
-    )}
-  </p>
 }
