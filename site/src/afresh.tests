@@ -1,7 +1,8 @@
-import test_tabs { css, role }
+import test_tabs { css, role, wait }
 import ./helpers {
-  ask_levels, begin_sitting, circled_on_strip, confirm, heading, open_another_tab, open_sitting,
-  open_words, send_sheet, sheet_faces,
+  ask_levels, begin_sitting, choose_levels, circled_numbers, circled_on_strip, confirm, heading,
+  open_another_tab, open_sitting, open_strips, open_words, send_sheet, send_sheets, sheet_faces,
+  take_portrait, turn_to, verdict_mark,
 }
 
 with test_tabs
@@ -52,4 +53,56 @@ test "a sitting that another tab starts isn't touched by what this one was doing
   expect not first.is_visible("Undo") and first.is_visible("24 faces judged")
   expect heading(first) == heading(second) and sheet_faces(first) == sheet_faces(second)
   expect not first.has_text(css(".speech"), "Hush.")
+}
+
+test "the portrait doesn't wait for her to finish circling, and the sheet then counts at once" {
+  tab = open_sitting(42)
+  tab.type("Smile pose", "7")
+  tab.click("Send her a sheet")
+  tab.click("Take the portrait")
+  expect tab.has_text(role(:dialog), "You still have 7 sheets of film.")
+  expect tab.has_text(
+    role(:dialog),
+    "Untested: Brow height, Brow slant, Eyes, Gaze, Blush, Smile, Lips, Smirk, Head tilt.",
+  )
+
+  wait(700ms)
+  expect tab.has_text(css(".speech"), "Hush.")
+  tab.click("Press the shutter")
+  expect verdict_mark(tab) == "37 out of 100"
+  expect circled_numbers(tab).size == 6 and tab.is_visible("24 faces judged")
+}
+
+test "any move in another tab turns this one back to the latest sheet, and takes away its Undo" {
+  first = open_sitting(42)
+  send_sheets(first, 2)
+  second = open_another_tab()
+  turn_to(first, 1)
+  first.click("Jiggle none")
+  expect first.is_visible("Undo")
+  second.type("Gaze pose", "3")
+  expect first.attribute(role(:tab, "Sheet 2"), "aria-selected") == "true"
+  expect not first.is_visible("Undo")
+}
+
+// The README gives this and the next as limits.
+test "an unsent strip is dropped for another sitting, but not for the same one again" {
+  number = each(8, 9)
+  tab = open_sitting(8)
+  send_sheet(tab)
+  choose_levels(tab, :tilt, [])
+  begin_sitting(tab, number)
+  open_strips(tab)
+  expect tab.value("Feature to test") == (if number == 8 { "tilt" } else { "smile" })
+}
+
+test "a last look that another tab's portrait closed comes back only in the same sitting" {
+  number = each(8, 9)
+  first = open_sitting(8)
+  send_sheet(first)
+  first.click("Take the portrait")
+  take_portrait(open_another_tab())
+  expect first.count(role(:dialog)) == 0
+  begin_sitting(first, number)
+  expect first.is_visible("Hold it right there") == (number == 8)
 }

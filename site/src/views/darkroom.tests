@@ -2,7 +2,7 @@ import test_tabs { css }
 import ../helpers {
   ask_levels, circled_numbers, circled_on_strip, color_on_plate, is_painted_smiling, jiggle_only,
   mouth_colors, open_sitting, open_words, print_canvas, print_caption, print_label, printed_face,
-  printed_levels, send_sheet, send_sheets, send_wide_sheets, sheet_faces,
+  printed_levels, send_sheet, send_sheets, send_wide_sheets, sheet_faces, tip_text,
 }
 
 with test_tabs
@@ -91,6 +91,16 @@ test "the print leaves out what's untested, and says so" {
 
   send_wide_sheets(tab, 1)
   expect print_caption(tab) == "The print" and mouth_colors(tab, print_canvas) != sketched
+}
+
+test "the print can warn of an untested feature and of a pair at once, and the tip takes the first" {
+  tab = open_sitting(8)
+  tab.click("Jiggle all")
+  tab.type("Head tilt jiggle", "0")
+  send_sheets(tab, 4)
+  expect print_caption(tab) == "The print · 1 untested · 1 pair may be reversed"
+  expect print_label(tab).ends_with("Untested: Head tilt. 1 pair may be reversed")
+  expect tip_text(tab) == "Still untested: Head tilt. She can only judge what you jiggle."
 }
 
 test "posing like the print keeps untested features, and can be undone" {

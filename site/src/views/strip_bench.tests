@@ -129,6 +129,26 @@ test "a feature is untested for a strip while she's still circling its first she
   expect has_left(tab, "6 strips left") and tab.count(css("#strip-bench [role=alert]")) == 0
 }
 
+test "she circles a sheet and a strip at once, and each counts as soon as it's done" {
+  tab = open_sitting(8)
+  send_sheet(tab)
+  choose_levels(tab, :smile, [2, 4, 6, 8])
+  tab.click("Send her a sheet")
+  wait(1s)
+  tab.click("Send her the strip")
+  hush = "“Hush. I’m looking.”"
+  expect tab.texts(css(".speech p")) == [hush, hush] and tab.is_visible("24 faces judged")
+
+  wait(1s)
+  expect tab.is_visible("48 faces judged") and remark(tab) == hush
+  expect tab.count(css(".speech p", text: hush)) == 1 and tab.count(css(".scale .open")) == 0
+
+  wait(1s)
+  expect circled_on_strip(tab) == ["Smile +4"] and remark(tab) != hush
+  expect open_words(tab, :smile).ends_with("from +4 to +5.") and tab.count(css(".scale .open")) == 1
+  expect tab.is_visible("6 sheets left") and has_left(tab, "5 strips left")
+}
+
 test "a strip is four faces in the pose with no jiggle, lowest first, each painted as it's named" {
   tab = open_sitting(8)
   send_wide_sheets(tab, 1)
@@ -169,6 +189,15 @@ test "each strip can be looked at again, with its choices, after a reload and af
     == ["Gaze −6 Lips +6", "Gaze +6 Lips +6", "Gaze −6 Lips −6", "Gaze +6 Lips −6"]
   expect circled_on_strip(tab) == ["Gaze −6 Lips +6"]
     and remark(tab) == "“The first, if I must choose.”"
+}
+
+test "before any sheet, the strip that's ready is of the smile, or else of the first pair" {
+  tab = open_sitting(8)
+  open_strips(tab)
+  expect tab.value("Kind of strip") == "levels" and tab.value("Feature to test") == "smile"
+  expect captions(tab) == ["Smile −8", "Smile −3", "Smile +3", "Smile +8"]
+  tab.type("Kind of strip", "Corner strip")
+  expect captions(tab)[0] == "Brow height −6 Brow slant +6"
 }
 
 test "the page suggests levels, and a draft outlasts a look at Pairs" {

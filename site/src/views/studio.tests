@@ -1,7 +1,7 @@
 import test_tabs { BrowserTab, css, wait }
 import ../helpers {
-  circled_numbers, color_in_portrait, jiggle_only, lean, level_under, mouth_colors, open_pairs,
-  open_sitting, send_sheet, sheet_faces, slider_values,
+  circled_numbers, color_in_portrait, jiggle_only, lean, level_under, mouth_colors, new_tab,
+  open_pairs, open_sitting, send_sheet, sheet_faces, slider_values,
 }
 
 with test_tabs
@@ -27,6 +27,16 @@ test "Undo leaves alone a slider that has been moved since" {
   tab.type("Gaze pose", "3")
   tab.click("Undo")
   expect tab.name_of(css(mirror)) == "The sitter, posed with Gaze +3, Smile +7"
+}
+
+test "Undo is still offered after five seconds, and has gone after seven" {
+  tab = open_sitting(42)
+  tab.type("Smile pose", "7")
+  tab.click("Relax the face")
+  wait(5s)
+  expect tab.is_visible("Undo")
+  wait(2s)
+  expect not tab.is_visible("Undo") and tab.value("Smile pose") == "0"
 }
 
 // Each button that poses several features at once.
@@ -124,6 +134,15 @@ test "the sitter twitches only while something jiggles and the twitching isn't s
   wait(2s)
   expect mouth_colors(tab, mirror) == at_rest
   expect tab.count(css(".jiggle span", text: "still")) == 9
+}
+
+test "the twitching starts out stopped in a browser that asks for reduced motion" {
+  tab = new_tab()
+  tab.set_reduced_motion(true)
+  tab.visit("/")
+  expect tab.attribute("Stop the twitching", "aria-pressed") == "true"
+  tab.click("Stop the twitching")
+  expect tab.attribute("Stop the twitching", "aria-pressed") == "false"
 }
 
 // The smile's levels on the open sheet, in the circled frames or else in the others.

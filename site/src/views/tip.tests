@@ -117,6 +117,23 @@ fn follow_the_tips(number: Int, mood: Mood) -> BrowserTab {
   tab
 }
 
+// The README walks through this sitting.
+test "a whole roll of sitting 8, and the six strips that the tip names, earn 98" {
+  set_time_limit(120s)
+  tab = follow_the_tips(8, :patient)
+  asked = [1, 2, 3, 4, 5, 6].map(number => {
+    tab.click(role(:tab, "Strip {number}"))
+    caption = circled_on_strip(tab).join("\n")
+    Feature.all.filter(feature => caption.contains(feature.label))
+  })
+
+  expect asked == [[:gaze, :lips], [:smirk], [:smile], [:blush], [:blush], [:smirk]]
+  expect printed_levels(tab, [:gaze, :smile, :lips, :smirk]) == [-6, 5, 6, -7]
+  expect tip_text(tab)
+    .ends_with("Keep a nudge within the open levels, in the green boxes, for Smile and Smirk.")
+  expect verdict_on_print(tab) == "98 out of 100"
+}
+
 // She wants Lips only in a pair that hasn't been found, so both of its strips tie.
 test "strips that tie don't ruin the print, and the last tip leaves out their boxes" {
   set_time_limit(120s)

@@ -133,6 +133,19 @@ test "afterward the evidence stays, with stars for what she wanted, and nothing 
   expect tab.count(css(".toast")) == 0
 }
 
+test "a portrait with no sheet leaves nothing to look back over, and the next keeps her mood" {
+  tab = open_address("/?sitting=9&mood=fussy")
+  expect tab.count(css(".benches .panel")) == 3
+  take_portrait(tab)
+  expect verdict_mark(tab) == "0 out of 100"
+  expect tab.has_text(css("#verdict"), "Did you look at my circles at all?")
+  expect tab.count(css(".benches .panel")) == 0
+
+  tab.click("Another sitting")
+  expect tab.is_checked(role(:radio, "Fussy"))
+  expect tab.is_visible("This replaces sitting 9 and its portrait.")
+}
+
 test "each of the two prints is painted with its own face" {
   tab = open_sitting(42)
   tab.type("Blush pose", "10")
