@@ -1,4 +1,5 @@
-// The assistant's next tip. It goes only by what the player can see too.
+// Which tip the assistant gives, and which strip comes next. Both go only by what the player can
+// see too. words.stet has each tip's wording.
 import ./rules/average
 import ./rules/face { Feature }
 import ./rules/open_levels
@@ -6,69 +7,56 @@ import ./rules/pairs { Pair }
 import ./rules/print { Print }
 import ./rules/sheet { Setup, Sheet }
 import ./rules/sitting { Mood }
-import ./rules/strip { Strip }
-import ./words
+import ./rules/strip { Question, Strip }
 
 // A jiggle wider than this lets a feature that she cares about decide most of a sheet.
 const loud_jiggle = 5
 
-pub fn tip(sheets: [Sheet], strips: [Strip], printed: Print, setup: Setup, mood: Mood) -> Text {
+// `take_portrait` has the features whose green boxes to keep within, and the pairs to warn of.
+pub type Tip =
+  | first_sheet
+  | untested(List<Feature>)
+  | turn_down(Feature)
+  | pair_hiding
+  | send_strip(Question)
+  | keep_swinging(Pair)
+  | fine_tune
+  | take_portrait(boxed: List<Feature>, unsettled: List<Pair>)
+
+pub fn tip(sheets: [Sheet], strips: [Strip], printed: Print, setup: Setup, mood: Mood) -> Tip {
   // Two tips say to hold something still. Neither covers a printed pair that may be reversed.
   claim every found in printed.pairs {
-    if found.may_be_reversed() { not result.starts_with("To fine-tune") }
+    if found.may_be_reversed() { result != :fine_tune }
   }
 
   claim every feature: Feature {
-    if printed.is_paired(feature) { not result.starts_with("{feature.label}: ") }
+    if printed.is_paired(feature) { result != :turn_down(feature) }
   }
 
-  if sheets.is_empty() {
-    return "Choose what to jiggle, and send her a sheet. Her choices pile up here."
-  }
+  if sheets.is_empty() { return :first_sheet }
 
   has_strip = strips.size < sitting.strip_count
   if sheets.size == mood.film {
-    if has_strip and pair_to_test(printed) is some(pair) { return suggest_corners(pair) }
-    if has_strip and feature_to_test(sheets, strips, printed) is some(feature) {
-      return "Send her a level strip of {feature.label}, to narrow down where she wants it. A strip uses no film."
-    }
-
-    boxed = trusted_boxes(strips, printed)
-    limit = if boxed.is_empty() {
-      ""
-    } else {
-      " Keep a nudge within the open levels, in the green boxes, for {words.listed(boxed)}."
-    }
-
-    doubts = printed.unsettled().map(found => " {words.both(found.pair)} may be reversed.").join("")
-    return "That’s all the film. Pose like the print, nudge each feature toward its red bars, and take the portrait.{limit}{doubts}"
+    if has_strip and next_strip(sheets, strips, printed) is some(due) { return :send_strip(due) }
+    unsettled = printed.unsettled().map(found => found.pair)
+    return :take_portrait(trusted_boxes(strips, printed), unsettled)
   }
 
   neglected = printed.untested.filter(feature => setup.jiggle(feature) == 0)
-  if not neglected.is_empty() {
-    return "Still untested: {words.names(neglected)}. She can only judge what you jiggle."
-  }
+  if not neglected.is_empty() { return :untested(neglected) }
+  if loud_feature(sheets, printed, setup) is some(feature) { return :turn_down(feature) }
+  if printed.pairs.size < mood.pairs { return :pair_hiding }
+  pair = pair_to_test(printed) else return :fine_tune
+  if has_strip { :send_strip(:corners(pair)) } else { :keep_swinging(pair) }
+}
 
-  loud = Feature.all.first_where(feature => {
+// The first feature that she clearly wants by itself, and that's still jiggling widely.
+fn loud_feature(sheets: [Sheet], printed: Print, setup: Setup) -> Feature? {
+  Feature.all.first_where(feature => {
     setup.jiggle(feature) > loud_jiggle
       and not printed.is_paired(feature)
       and average.reading(sheets, feature)?.confidence == :clear
   })
-
-  if loud is some(feature) {
-    return "{feature.label}: she clearly cares, and it drowns out the rest. Pose it at its red bars, and turn its jiggle down."
-  }
-
-  if printed.pairs.size < mood.pairs {
-    return "A pair is still hiding. Keep the unclear features swinging both ways, and watch Pairs."
-  }
-
-  if pair_to_test(printed) is some(pair) {
-    if has_strip { return suggest_corners(pair) }
-    return "{pair.first.label} and {pair.second.label} go together, but it may be the other way round. Pose both at 0, and keep them swinging both ways."
-  }
-
-  "To fine-tune, hold the pairs still in their best corner, and jiggle the rest around the print."
 }
 
 // The features whose green boxes the print goes by.
@@ -80,8 +68,16 @@ fn trusted_boxes(strips: [Strip], printed: Print) -> List<Feature> {
   })
 }
 
-fn suggest_corners(pair: Pair) -> Text {
-  "Send her a corner strip of {words.both(pair)}. They go together, but it may be the other way round."
+// The strip that's most worth sending. The tip names it, and the bench has it ready.
+pub fn next_strip(sheets: [Sheet], strips: [Strip], printed: Print) -> Question? {
+  if pair_to_test(printed) is some(pair) { return :corners(pair) }
+  level_strip(sheets, strips, try feature_to_test(sheets, strips, printed))
+}
+
+// A strip of the feature, at the suggested levels.
+pub fn level_strip(sheets: [Sheet], strips: [Strip], feature: Feature) -> Question {
+  open = open_levels.of(strips, feature)
+  :levels(feature, open_levels.suggest(open, average.reading(sheets, feature)))
 }
 
 // The strongest printed pair that may be reversed.

@@ -1,7 +1,13 @@
 import ./rules/face { Face, Level, posed }
 import ./rules/helpers { after_wide_sheets, smile_strip, taste_in, wide_setup }
 import ./rules/sitting { Sitting }
-import ./rules/strip { Question, Request }
+import ./rules/strip { Request }
+import ./words
+
+// The slow models below give the words that a player reads, so they check the wording too.
+fn worded_tip(sheets: [Sheet], strips: [Strip], printed: Print, setup: Setup, mood: Mood) -> Text {
+  words.tip(tip(sheets, strips, printed, setup, mood))
+}
 
 // In sitting 42 she likes raised brows only with a smirk to the right.
 test "the tip doesn't take half of a printed pair for a feature that she likes alone" {
@@ -17,7 +23,7 @@ test "the tip doesn't take half of a printed pair for a feature that she likes a
   printed = print.develop(played.sheets, [], 2)
   expect printed.is_paired(:smirk) and average.reading(played.sheets, :smirk)?.confidence == :clear
 
-  expect tip(played.sheets, [], printed, wide_setup, :patient).starts_with("To fine-tune")
+  expect worded_tip(played.sheets, [], printed, wide_setup, :patient).starts_with("To fine-tune")
 }
 
 // The tip that's due for the print's pairs, once no other tip is.
@@ -69,7 +75,7 @@ test "fine-tuning waits for every printed pair to settle, and the other tips com
   while played.can_send() {
     played.send(wide_setup)
     printed = print.develop(played.sheets, strips, 2)
-    given = tip(played.sheets, strips, printed, Setup {}, mood)
+    given = worded_tip(played.sheets, strips, printed, Setup {}, mood)
     if not played.can_send() {
       // The next test has the strip that's named when one is left.
       if strips.size == 6 { expect given == last_tip(printed, strips) }
@@ -112,12 +118,13 @@ test "once the film is gone, the tip names each strip in turn, and none that wou
   var played = after_wide_sheets(number, mood, mood.film)
   loop {
     printed = print.develop(played.sheets, played.strips, 2)
-    given = tip(played.sheets, played.strips, printed, Setup {}, mood)
+    given = worded_tip(played.sheets, played.strips, printed, Setup {}, mood)
     due = (if played.can_send_strip() { strip_due(played, printed) } else { none }) else {
       expect given == last_tip(printed, played.strips)
       return
     }
 
+    expect next_strip(played.sheets, played.strips, printed) == due
     expect due.refusal(played.sheets) is none
     expect given.starts_with(match due {
       :corners(pair) => "Send her a corner strip of {pair.first.label} and {pair.second.label}."
@@ -141,7 +148,7 @@ test "after any six level strips, the last tip names just the boxes that can be 
   }
 
   printed = print.develop(played.sheets, played.strips, 2)
-  expect tip(played.sheets, played.strips, printed, Setup {}, mood)
+  expect worded_tip(played.sheets, played.strips, printed, Setup {}, mood)
     == last_tip(printed, played.strips)
 }
 
@@ -175,6 +182,6 @@ test "the tip passes over a stronger pair that's settled" {
   played = after_wide_sheets(379, :patient, 5)
   printed = print.develop(played.sheets, [], 2)
   expect printed.pairs.map(found => found.pair.first) == [:brow_slant, :brow_height]
-  expect tip(played.sheets, [], printed, Setup {}, :patient)
+  expect worded_tip(played.sheets, [], printed, Setup {}, :patient)
     .starts_with("Send her a corner strip of Brow height and Head tilt.")
 }

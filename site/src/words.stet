@@ -1,4 +1,5 @@
 // Numbers and findings, put into words.
+import ./advice { Tip }
 import ./rules/average { Reading }
 import ./rules/face { Face, Feature, Level }
 import ./rules/pairs { Finding, Pair }
@@ -58,6 +59,31 @@ fn untested_pair(pair: Pair) -> Text {
   "{both(pair)} are untested as a pair. Jiggle each to both sides of 0 on the same sheet."
 }
 
+pub fn tip(given: Tip) -> Text {
+  match given {
+    :first_sheet => "Choose what to jiggle, and send her a sheet. Her choices pile up here."
+    :untested(features) => "Still untested: {names(features)}. She can only judge what you jiggle."
+    :turn_down(feature) => "{feature.label}: she clearly cares, and it drowns out the rest. Pose it at its red bars, and turn its jiggle down."
+    :pair_hiding =>
+      "A pair is still hiding. Keep the unclear features swinging both ways, and watch Pairs."
+    :send_strip(:corners(pair)) => "Send her a corner strip of {both(pair)}. They go together, but it may be the other way round."
+    :send_strip(:levels(feature, _)) => "Send her a level strip of {feature.label}, to narrow down where she wants it. A strip uses no film."
+    :keep_swinging(pair) => "{both(pair)} go together, but it may be the other way round. Pose both at 0, and keep them swinging both ways."
+    :fine_tune => "To fine-tune, hold the pairs still in their best corner, and jiggle the rest around the print."
+    :take_portrait(boxed, unsettled) => portrait_tip(boxed, unsettled)
+  }
+}
+
+fn portrait_tip(boxed: [Feature], unsettled: [Pair]) -> Text {
+  var text = "That’s all the film. Pose like the print, nudge each feature toward its red bars, and take the portrait."
+  if not boxed.is_empty() {
+    text.add(" Keep a nudge within the open levels, in the green boxes, for {listed(boxed)}.")
+  }
+
+  for pair in unsettled { text.add(" {both(pair)} may be reversed.") }
+  text
+}
+
 pub fn refusal(reason: Refusal) -> Text {
   match reason {
     :untested_feature(feature) => "{feature.label} is untested. Jiggle it on a sheet first."
@@ -75,7 +101,7 @@ pub fn both(pair: Pair) -> Text { "{pair.first.label} and {pair.second.label}" }
 pub fn names(features: [Feature]) -> Text { features.map(feature => copy feature.label).join(", ") }
 
 // The names with "and" before the last, as in "Eyes, Gaze and Smile".
-pub fn listed(features: [Feature]) -> Text {
+fn listed(features: [Feature]) -> Text {
   if features.size < 2 { return names(features) }
   last = features.size - 1
   "{names(features[..last])} and {features[last].label}"

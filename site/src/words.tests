@@ -22,8 +22,10 @@ test lean {
   :eyes, reading_of(-12, :clear), true, true   => "in a pair! −1.2"
 }
 
+const gaze_and_lips = Pair { first: :gaze, second: :lips }
+
 fn pairing_after_strip(confidence: Confidence, favorite: pairs.Corner) -> Text {
-  pair = Pair { first: :gaze, second: :lips }
+  pair = gaze_and_lips
   shares = [average.Share { shown: 9, circled: 2 }; 4]
   pairing(pair, Finding { pair, shares, favorite, strength: 9.9, confidence, chosen: :low_high })
 }
@@ -41,4 +43,16 @@ test open_levels {
   :smirk, [-7, -6] => "If she wants Smirk by itself, it’s from −7 to −6."
   :smile, [4]      => "If she wants Smile by itself, it’s at +4."
   :gaze, []        => "She doesn’t want Gaze by itself."
+}
+
+// advice.tests has the last tip, with each mix of boxes and pairs.
+test tip {
+  :first_sheet                               => "Choose what to jiggle, and send her a sheet. Her choices pile up here."
+  :untested([:gaze, :tilt])                  => "Still untested: Gaze, Head tilt. She can only judge what you jiggle."
+  :turn_down(:smile)                         => "Smile: she clearly cares, and it drowns out the rest. Pose it at its red bars, and turn its jiggle down."
+  :pair_hiding                               => "A pair is still hiding. Keep the unclear features swinging both ways, and watch Pairs."
+  :send_strip(:corners(gaze_and_lips))       => "Send her a corner strip of Gaze and Lips. They go together, but it may be the other way round."
+  :send_strip(:levels(:smirk, [1, 2, 3, 4])) => "Send her a level strip of Smirk, to narrow down where she wants it. A strip uses no film."
+  :keep_swinging(gaze_and_lips)              => "Gaze and Lips go together, but it may be the other way round. Pose both at 0, and keep them swinging both ways."
+  :fine_tune                                 => "To fine-tune, hold the pairs still in their best corner, and jiggle the rest around the print."
 }

@@ -56,7 +56,7 @@ view Square(pair: Pair, is_open: Bool, on.pick) {
     type="radio"
     name="pair"
     data-state={@state}
-    aria-label="{pair.first.label} and {pair.second.label}: {@state}"
+    aria-label="{words.both(pair)}: {@state}"
     style.background-color="rgb(255 97 82 / {@glow.round_to(2)})"
     checked={is_open}
     on.change={on.pick()}

@@ -1,9 +1,7 @@
 // The fields that say what a test strip asks.
 import ../advice
 import ../evidence
-import ../rules/average
 import ../rules/face { Feature, Level }
-import ../rules/open_levels
 import ../rules/pairs { Pair }
 import ../rules/strip { Question, strip_size }
 import ../words
@@ -13,23 +11,27 @@ table Kind | label: Str {
   corners  | "Corner strip"
 }
 
+// What the next strip asks, until the player changes it. If none is due, it's of the smile, since
+// she always wants one.
+pub live suggestion = advice.next_strip(evidence.sheets, evidence.strips, evidence.best_guess)
+  else suggested_levels(:smile)
+
 fn suggested_levels(feature: Feature) -> Question {
-  open = open_levels.of(evidence.strips, feature)
-  :levels(feature, open_levels.suggest(open, average.reading(evidence.sheets, feature)))
+  advice.level_strip(evidence.sheets, evidence.strips, feature)
 }
 
-live next_pair = advice.pair_to_test(evidence.best_guess)
-live next_feature = advice.feature_to_test(evidence.sheets, evidence.strips, evidence.best_guess)
-
+// What the strip asks once the player has chosen its kind.
 fn suggested(kind: Kind) -> Question {
+  printed = evidence.best_guess
   match kind {
-    :levels => suggested_levels(@next_feature else :smile)
-    :corners => :corners(@next_pair else evidence.findings.first()?.pair else pairs.all()[0])
+    :levels => suggested_levels(
+      advice.feature_to_test(evidence.sheets, evidence.strips, printed) else :smile
+    )
+    :corners => :corners(
+      advice.pair_to_test(printed) else evidence.findings.first()?.pair else pairs.all()[0]
+    )
   }
 }
-
-// What the next strip asks, until the player changes it. It's the one that a tip would name.
-pub live suggestion = suggested(if @next_pair is none { :levels } else { :corners })
 
 pub view StripChoices(question: Question, is_disabled: Bool, on.choose: Question) {
   live kind = if question is :levels(_, _) { Kind.levels } else { Kind.corners }

@@ -3,12 +3,11 @@ import icons { Icon }
 import ../advice
 import ../evidence
 import ../game
+import ../words
 
 pub view Tip() {
-  <p class="tip">
-    <Icon name={icons.lightbulb}/>
-    {advice.tip(
-      evidence.sheets, evidence.strips, evidence.best_guess, game.setup, game.current.mood,
-    )}
-  </p>
+  live due =
+    advice.tip(evidence.sheets, evidence.strips, evidence.best_guess, game.setup, game.current.mood)
+
+  <p class="tip"><Icon name={icons.lightbulb}/>{words.tip(@due)}</p>
 }
