@@ -3,6 +3,7 @@ import json { Json }
 import storage
 import widgets/toasts
 import ./drawing/sitter { Sitter }
+import ./progress { Progress }
 import ./rules/diary { Diary }
 import ./rules/face { Face, Feature, Level, feature_count }
 import ./rules/sheet { Amount, Setup }
@@ -34,8 +35,20 @@ pub live model = Sitter(@current.number)
 // Whether another sitting could replace this one without throwing any work away.
 pub live is_untouched = @saved.value == fresh(@moves.number, @moves.mood)
 
+pub live sheet_progress = Progress {
+  sent: @current.sheets.size,
+  is_circling: send.running,
+  can_send: @current.can_send(),
+}
+
+pub live strip_progress = Progress {
+  sent: @current.strips.size,
+  is_circling: send_strip.running,
+  can_send: @current.can_send_strip(),
+}
+
 // The sheet that's on show. One past the last is the preview of the next.
-pub live open_sheet = @chosen_sheet else max(@current.sheets.size - 1, 0)
+pub live open_sheet: Int = @chosen_sheet else @sheet_progress.latest()
 
 // This has a name so that a claim in app.stet can rule out replaying any other diary.
 fn replay_saved() -> Sitting { @moves.replay() }
@@ -122,8 +135,6 @@ pub action send() {
   @chosen_sheet = none
   if change_saved(it => it.diary.record_sheet(it.setup)) { await sleep(judging_time) }
 }
-
-pub fn is_being_judged(index: Int) -> Bool { send.running and index == @current.sheets.size - 1 }
 
 // Like `send`, this runs for as long as she's circling.
 pub action send_strip(question: Question) {

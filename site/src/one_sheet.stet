@@ -15,7 +15,7 @@ pub live sheets_read =
 // Which sheet that is, while the switch is on.
 pub live notice: Text = if game.open_sheet >= game.current.sheets.size {
   "Going by the next sheet only, which she hasn’t seen"
-} else if game.is_being_judged(game.open_sheet) {
+} else if game.sheet_progress.is_being_judged(game.open_sheet) {
   "Going by sheet {game.open_sheet + 1} only, which she’s still circling"
 } else {
   "Going by sheet {game.open_sheet + 1} only"

@@ -9,52 +9,37 @@ import ../rules/sheet { Sheet, sheet_size }
 import ../words
 import ./canvas { Canvas }
 import ./pencil_circle { PencilCircle }
+import ./sent_tabs { SentTabs }
 import ./speech { Speech }
 
 const frame_pixels = 220
 
 pub view ContactSheet() {
-  live sent = game.current.sheets.size
-  live indexes = List.filled_by(@sent + (if game.current.can_send() { 1 } else { 0 }), i => i)
-  live remark = if game.current.sheets.get(game.open_sheet) is some(judged) {
-    if game.is_being_judged(game.open_sheet) {
-      remarks.judging
-    } else {
-      remarks.about_sheet(judged, game.open_sheet)
-    }
+  live is_fresh = game.sheet_progress.is_being_judged(game.open_sheet)
+  live remark = if @is_fresh {
+    remarks.judging
+  } else if game.current.sheets.get(game.open_sheet) is some(judged) {
+    remarks.about_sheet(judged, game.open_sheet)
   } else {
-    if @sent == 0 { remarks.greeting } else { remarks.waiting }
+    if game.current.sheets.is_empty() { remarks.greeting } else { remarks.waiting }
   }
 
   <section id="contact-sheet" class="panel" aria-label="Contact sheet">
     <header>
       <Speech remark={@remark}/>
-      if @sent > 0 {
-        <tabs.Tabs
-          id="sheets"
-          class="picker"
-          aria-label="Sheets"
-          items={@indexes}
-          selected={game.open_sheet}
-          on.select={game.look_at(value)}
-        >
-          view label(index) {
-            if index == @sent {
-              "Next"
-            } else {
-              <span class="sr-only">"Sheet "</span> "{index + 1}"
-            }
-          }
-        </tabs.Tabs>
-      }
+      <SentTabs
+        id="sheets"
+        class="picker"
+        aria-label="Sheets"
+        noun="Sheet"
+        progress={game.sheet_progress}
+        selected={game.open_sheet}
+        on.select={game.look_at(value)}
+      />
     </header>
     <tabs.Panel id="sheets" class="film">
       if game.current.sheets.get(game.open_sheet) is some(judged) {
-        <Judged
-          key={game.open_sheet}
-          judged={judged}
-          is_fresh={game.is_being_judged(game.open_sheet)}
-        />
+        <Judged key={game.open_sheet} judged={judged} is_fresh={@is_fresh}/>
       } else {
         <Preview/>
       }

@@ -10,6 +10,7 @@ import ../rules/strip { Place, Question, Request }
 import ../words
 import ./canvas { Canvas }
 import ./pencil_circle { PencilCircle }
+import ./sent_tabs { SentTabs }
 import ./speech { Speech }
 import ./strip_choices { StripChoices }
 
@@ -22,17 +23,15 @@ pub view StripBench(edit showing: Showing) {
   live sent = game.current.strips.size
   live can_send = game.current.can_send_strip()
 
-  // One past the last strip is the preview of the next.
-  live indexes = List.filled_by(@sent + (if @can_send { 1 } else { 0 }), i => i)
   live wanted = match @showing {
     :latest => max(@sent - 1, 0)
     :numbered(index) => index
     :draft(_) => @sent
   }
 
-  live open = min(@wanted, @indexes.last() else 0)
+  live open = min(@wanted, game.strip_progress.indexes().last() else 0)
   live judged = game.current.strips.get(@open)
-  live is_fresh = game.send_strip.running and @open == @sent - 1
+  live is_fresh = game.strip_progress.is_being_judged(@open)
   live is_repeat = @judged is not none and not @is_fresh and @can_send
   live request = @judged?.request else Request {
     question: if @showing is :draft(question) { question } else { strip_choices.suggestion },
@@ -77,24 +76,16 @@ pub view StripBench(edit showing: Showing) {
         if @is_repeat { "Ask the same again" } else { "Send her the strip" }
       </button>
       <p class="muted">{words.strips_left(game.current.strips_left())}</p>
-      if @sent > 0 {
-        <tabs.Tabs
-          id="strips"
-          class="sent"
-          aria-label="Strips sent"
-          items={@indexes}
-          selected={@open}
-          on.select={show(:numbered(value))}
-        >
-          view label(index) {
-            if index == @sent {
-              "Next" <span class="sr-only">" strip"</span>
-            } else {
-              <span class="sr-only">"Strip "</span> "{index + 1}"
-            }
-          }
-        </tabs.Tabs>
-      }
+      <SentTabs
+        id="strips"
+        class="sent"
+        aria-label="Strips sent"
+        noun="Strip"
+        next_noun="strip"
+        progress={game.strip_progress}
+        selected={@open}
+        on.select={show(:numbered(value))}
+      />
     </div>
     if @is_refused and @refusal is some(reason) {
       <p class="warning" role="alert">{words.refusal(reason)}</p>
