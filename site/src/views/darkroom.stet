@@ -5,7 +5,7 @@ import ../game
 import ../rules/sheet { sheet_size }
 import ./pair_map { PairMap }
 import ./print_tray { PrintTray }
-import ./strip_bench { Showing, StripBench }
+import ./strip_bench { Pick, StripBench }
 import ./subtraction { Subtraction }
 import ./tip { Tip }
 
@@ -19,7 +19,7 @@ pub view Darkroom() {
   var bath = Bath.average
 
   // This is kept here so that a draft outlasts a look at Pairs.
-  var strip_showing = Showing.latest
+  var strip_pick = Pick.latest
 
   live clear_pairs = evidence.findings.count(found => found.confidence == :clear)
 
@@ -48,7 +48,7 @@ pub view Darkroom() {
         match @bath {
           :average => <Subtraction/>
           :pairs => <PairMap/>
-          :strips => <StripBench showing={edit @strip_showing}/>
+          :strips => <StripBench pick={edit @strip_pick}/>
         }
         if not game.is_over { <Tip/> }
       </tabs.Panel>

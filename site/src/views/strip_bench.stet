@@ -4,6 +4,7 @@ import widgets/tabs
 import ../drawing/anatomy { Expression }
 import ../evidence
 import ../game
+import ../progress { Progress }
 import ../remarks
 import ../rules/face { Feature }
 import ../rules/strip { Place, Question, Request }
@@ -15,38 +16,35 @@ import ./speech { Speech }
 import ./strip_choices { StripChoices }
 
 // The strip that the player has asked to see. A draft is the next one, with choices of their own.
-pub type Showing = latest | numbered(Int) | draft(Question)
+pub type Pick = latest | numbered(Int) | draft(Question)
 
-pub view StripBench(edit showing: Showing) {
+// The strip that's on show for it. A pick can outlast its strip, since the preview goes once no
+// more can be sent, and so the last one that's there stands in.
+fn Pick.index(self, strips: Progress) -> Int {
+  picked = match self {
+    :latest => strips.latest()
+    :numbered(index) => index
+    :draft(_) => strips.sent
+  }
+
+  min(picked, strips.indexes().last() else 0)
+}
+
+// What the preview shows, and what would be sent from it.
+fn next_request(pick: Pick) -> Request {
+  question = if pick is :draft(drafted) { drafted } else { strip_choices.suggestion }
+  Request { question, pose: game.setup.pose }
+}
+
+pub view StripBench(edit pick: Pick) {
   var is_refused = false
 
-  live sent = game.current.strips.size
-  live can_send = game.current.can_send_strip()
-
-  live wanted = match @showing {
-    :latest => max(@sent - 1, 0)
-    :numbered(index) => index
-    :draft(_) => @sent
-  }
-
-  live open = min(@wanted, game.strip_progress.indexes().last() else 0)
-  live judged = game.current.strips.get(@open)
-  live is_fresh = game.strip_progress.is_being_judged(@open)
-  live is_repeat = @judged is not none and not @is_fresh and @can_send
-  live request = @judged?.request else Request {
-    question: if @showing is :draft(question) { question } else { strip_choices.suggestion },
-    pose: game.setup.pose,
-  }
-
+  live index = @pick.index(game.strip_progress)
+  live request = game.current.strips.get(@index)?.request else next_request(@pick)
   live refusal = @request.question.refusal(evidence.sheets)
-  live remark = if @is_fresh {
-    remarks.judging
-  } else {
-    @judged.map(remarks.about_strip) else remarks.awaiting_strip
-  }
 
-  fn show(chosen: Showing) {
-    @showing = chosen
+  fn show(picked: Pick) {
+    @pick = picked
     @is_refused = false
   }
 
@@ -54,27 +52,18 @@ pub view StripBench(edit showing: Showing) {
     if game.send_strip.running { return }
     @is_refused = @refusal is not none
     if not @is_refused { game.send_strip(@request.question) }
-    if game.send_strip.running { @showing = :latest }
+    if game.send_strip.running { @pick = :latest }
     Window.scroll_into_view("strip-bench")
   }
 
   <div id="strip-bench">
     <StripChoices
       question={@request.question}
-      is_disabled={not @can_send}
+      is_disabled={not game.strip_progress.can_send}
       on.choose={show(:draft(value))}
     />
     <div class="sending">
-      <button
-        class="small"
-        class.primary={not @is_repeat}
-        disabled={not @can_send}
-        aria-busy={game.send_strip.running}
-        on.click={send()}
-      >
-        <Icon name={icons.send}/>
-        if @is_repeat { "Ask the same again" } else { "Send her the strip" }
-      </button>
+      <SendButton index={@index} on.send={send()}/>
       <p class="muted">{words.strips_left(game.current.strips_left())}</p>
       <SentTabs
         id="strips"
@@ -83,18 +72,47 @@ pub view StripBench(edit showing: Showing) {
         noun="Strip"
         next_noun="strip"
         progress={game.strip_progress}
-        selected={@open}
+        selected={@index}
         on.select={show(:numbered(value))}
       />
     </div>
     if @is_refused and @refusal is some(reason) {
       <p class="warning" role="alert">{words.refusal(reason)}</p>
     }
-    <tabs.Panel id="strips" class="answer">
-      <Faces key={@open} request={@request} circled={@judged?.circled} is_fresh={@is_fresh}/>
-      <Speech remark={@remark}/>
-    </tabs.Panel>
+    <Answer index={@index} request={@request}/>
   </div>
+}
+
+view SendButton(index: Int, on.send) {
+  live strips = game.strip_progress
+  live is_repeat = index < @strips.judged() and @strips.can_send
+
+  <button
+    class="small"
+    class.primary={not @is_repeat}
+    disabled={not @strips.can_send}
+    aria-busy={@strips.is_circling}
+    on.click={on.send()}
+  >
+    <Icon name={icons.send}/>
+    if @is_repeat { "Ask the same again" } else { "Send her the strip" }
+  </button>
+}
+
+// The strip on show, and what she says about it.
+view Answer(index: Int, request: Request) {
+  live judged = game.current.strips.get(index)
+  live is_fresh = game.strip_progress.is_being_judged(index)
+  live remark = if @is_fresh {
+    remarks.judging
+  } else {
+    @judged.map(remarks.about_strip) else remarks.awaiting_strip
+  }
+
+  <tabs.Panel id="strips" class="answer">
+    <Faces key={index} request={request} circled={@judged?.circled} is_fresh={@is_fresh}/>
+    <Speech remark={@remark}/>
+  </tabs.Panel>
 }
 
 // No face is circled on a strip that she hasn't seen.
