@@ -1,4 +1,5 @@
 import widgets/toasts
+import ./afresh
 import ./game
 import ./lobby
 import ./rules/diary { Diary }
@@ -51,7 +52,7 @@ view Page() {
       }
       // A portrait that was taken without a single sheet leaves nothing to look back over.
       if not game.is_over or not game.current.sheets.is_empty() {
-        <div class="benches" key={(game.current.number, game.current.mood)}>
+        <div class="benches" key={afresh.benches_key}>
           <ContactSheet/>
           <Studio/>
           <Darkroom/>

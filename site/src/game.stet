@@ -2,6 +2,7 @@
 import json { Json }
 import storage
 import widgets/toasts
+import ./afresh
 import ./drawing/sitter { Sitter }
 import ./progress { Progress }
 import ./rules/diary { Diary }
@@ -21,7 +22,9 @@ data Saved { diary: Diary, setup: Setup }
 Saved is Json
 
 var first_visit = fresh(random_number(), :patient)
-live saved = storage.slot(storage_key, @first_visit, on.outside_change: settle())
+
+live saved =
+  storage.slot(storage_key, @first_visit, on.outside_change: afresh.notice(:moved_elsewhere))
 
 // The sheet that the player has chosen to look at, if it isn't just the latest.
 var chosen_sheet: Int? = none
@@ -84,16 +87,10 @@ fn change_saved(make_change: pure fn(edit Saved)) -> ignorable Bool {
 
 // Returns false if the sitting wasn't started.
 pub fn start(number: Number, mood: Mood) -> ignorable Bool {
-  settle()
-  change_saved(it => it = fresh(number, mood))
-}
-
-// Lets go of everything that was about the sitting as it stood.
-fn settle() {
-  send.stop()
-  send_strip.stop()
-  offer_undo.stop()
-  @chosen_sheet = none
+  afresh.notice(:about_to_start)
+  is_started = change_saved(it => it = fresh(number, mood))
+  if is_started { afresh.notice(:new_sitting) }
+  is_started
 }
 
 pub fn set_level(feature: Feature, level: Level) {
@@ -125,14 +122,18 @@ action offer_undo(before: Setup, after: Setup, notice: Text) {
   }
 }
 
+pub fn withdraw_undo() { offer_undo.stop() }
+
 pub fn look_at(index: Int) { @chosen_sheet = index }
+
+pub fn look_at_latest() { @chosen_sheet = none }
 
 // This runs for as long as she's circling, so a double click doesn't waste a sheet.
 pub action send() {
   skip if running
 
   if not @current.can_send() { return }
-  @chosen_sheet = none
+  look_at_latest()
   if change_saved(it => it.diary.record_sheet(it.setup)) { await sleep(judging_time) }
 }
 
@@ -146,7 +147,13 @@ pub action send_strip(question: Question) {
   }
 }
 
+// Whatever she was circling is judged at once.
+pub fn stop_circling() {
+  send.stop()
+  send_strip.stop()
+}
+
 pub fn take_portrait() {
-  settle()
+  afresh.notice(:about_to_take_portrait)
   change_saved(it => it.diary.record_portrait(it.setup.pose))
 }

@@ -3,7 +3,6 @@ import browser
 import router
 import widgets/toasts
 import ./game
-import ./one_sheet
 import ./rules/sitting { Mood, Number }
 import ./second_press
 
@@ -20,9 +19,7 @@ pub fn close() { @proposal = none }
 
 // If the tab was out of date, the dialog stays open, to say what would now be abandoned.
 pub fn accept(booking: Booking) {
-  if not game.start(booking.number, booking.mood) { return second_press.after_warning() }
-  one_sheet.turn(false)
-  close()
+  if game.start(booking.number, booking.mood) { close() } else { second_press.after_warning() }
 }
 
 // A link such as `?sitting=42&mood=fussy` starts that sitting, but asks first if that would erase

@@ -3,10 +3,8 @@ import ./evidence
 import ./game
 import ./rules/average
 
-// This isn't work, so it's neither saved nor shared with other tabs.
+// This isn't work, so it's neither saved nor shared with other tabs. afresh.stet turns it off.
 pub var is_on = false
-
-var last_moves = game.moves
 
 // What the plates and the sliders go by.
 pub live sheets_read =
@@ -22,12 +20,3 @@ pub live notice: Text = if game.open_sheet >= game.current.sheets.size {
 }
 
 pub fn turn(is_on: Bool) { @is_on = is_on }
-
-// Another tab may start a new sitting, even with the same number. Its other moves leave the switch
-// as it is.
-task notice_new_sitting {
-  restart on game.moves
-
-  if not game.moves.continues(@last_moves) { @is_on = false }
-  @last_moves = game.moves
-}
