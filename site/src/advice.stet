@@ -62,7 +62,7 @@ fn loud_feature(sheets: [Sheet], printed: Print, setup: Setup) -> Feature? {
 // The features whose green boxes the print goes by.
 fn trusted_boxes(strips: [Strip], printed: Print) -> List<Feature> {
   Feature.all.filter(feature => {
-    open_levels.strips_count(strips, feature)
+    open_levels.are_trusted(strips, feature)
       and not open_levels.of(strips, feature).is_empty()
       and not printed.is_paired(feature)
   })

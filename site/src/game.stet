@@ -33,7 +33,7 @@ pub live moves = @saved.value.diary
 pub live setup = @saved.value.setup
 pub live current = replay_saved()
 pub live is_over = @current.portrait is not none
-pub live model = Sitter(@current.number)
+pub live sitter = Sitter(@current.number)
 
 // Whether another sitting could replace this one without throwing any work away.
 pub live is_untouched = @saved.value == fresh(@moves.number, @moves.mood)

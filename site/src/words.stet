@@ -3,6 +3,7 @@ import ./advice { Tip }
 import ./rules/average { Reading }
 import ./rules/face { Face, Feature, Level }
 import ./rules/pairs { Finding, Pair }
+import ./rules/print { Standing }
 import ./rules/sitting { Mood }
 import ./rules/strip { Refusal }
 import ./rules/taste { Wish }
@@ -18,9 +19,10 @@ pub fn signed_tenths(value: F64) -> Text {
 }
 
 // Which way she leans on a feature, and the difference between the two averages. `found` may go by
-// just one sheet, but `is_tested` and `is_paired` go by the whole roll.
-pub fn lean(feature: Feature, found: Reading?, is_tested: Bool, is_paired: Bool) -> Text {
-  if not is_tested { return "untested" }
+// just one sheet, but `standing` goes by the whole roll.
+pub fn lean(feature: Feature, found: Reading?, standing: Standing) -> Text {
+  if standing == :untested { return "untested" }
+  is_paired = standing == :paired
   reading = found else return if is_paired { "in a pair!" } else { "not tried here" }
   difference = reading.averages.difference()
   direction = if difference < 0.0 { feature.low } else { feature.high }

@@ -11,15 +11,15 @@ fn reading_of(tenths: Int, confidence: Confidence) -> Reading {
 }
 
 test lean {
-  :eyes, none, false, false                    => "untested"
-  :eyes, none, true, false                     => "not tried here"
-  :eyes, none, true, true                      => "in a pair!"
-  :eyes, reading_of(-4, :unclear), true, false => "unclear −0.4"
-  :eyes, reading_of(-4, :hunch), true, false   => "sleepier? −0.4"
-  :eyes, reading_of(4, :hunch), true, false    => "wider? +0.4"
-  :eyes, reading_of(-4, :clear), true, false   => "sleepier! −0.4"
-  :eyes, reading_of(52, :clear), true, false   => "wider! +5.2"
-  :eyes, reading_of(-12, :clear), true, true   => "in a pair! −1.2"
+  :eyes, none, :untested                   => "untested"
+  :eyes, none, :tested                     => "not tried here"
+  :eyes, none, :paired                     => "in a pair!"
+  :eyes, reading_of(-4, :unclear), :tested => "unclear −0.4"
+  :eyes, reading_of(-4, :hunch), :tested   => "sleepier? −0.4"
+  :eyes, reading_of(4, :hunch), :tested    => "wider? +0.4"
+  :eyes, reading_of(-4, :clear), :tested   => "sleepier! −0.4"
+  :eyes, reading_of(52, :clear), :tested   => "wider! +5.2"
+  :eyes, reading_of(-12, :clear), :paired  => "in a pair! −1.2"
 }
 
 const gaze_and_lips = Pair { first: :gaze, second: :lips }

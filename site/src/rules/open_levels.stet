@@ -38,9 +38,9 @@ fn rules_out(judged: Strip, feature: Feature, level: Level) -> Bool {
     != judged.circled
 }
 
-// She circles the first face of a strip that ties. So a feature's level strips count only once she
-// has circled another face on one of them, and then they all do.
-pub fn strips_count(strips: [Strip], feature: Feature) -> Bool {
+// She circles the first face of a strip that ties. So a feature's level strips are trusted only once
+// she has circled another face on one of them, and then they all are.
+pub fn are_trusted(strips: [Strip], feature: Feature) -> Bool {
   claim result == not may_all_tie(strips, feature)
 
   strips.any(judged => {

@@ -98,7 +98,7 @@ fn stretch(found: Averages, contrast: Contrast) -> Level {
   level.round().to_int_clamped(-max_level, max_level)
 }
 
-// The averages' level, moved to the nearest open one if the feature's strips count.
+// The averages' level, moved to the nearest open one if the feature's strips are trusted.
 fn corrected(averaged: Level, strips: [Strip], feature: Feature) -> Level {
   claim if open_levels.may_all_tie(strips, feature) {
     result == averaged
@@ -106,7 +106,7 @@ fn corrected(averaged: Level, strips: [Strip], feature: Feature) -> Level {
     is_nearest_open(result, averaged, strips, feature)
   }
 
-  if not open_levels.strips_count(strips, feature) { return averaged }
+  if not open_levels.are_trusted(strips, feature) { return averaged }
   open_levels.of(strips, feature).min_by(open => (open - averaged).abs()) else averaged
 }
 
@@ -132,6 +132,13 @@ pub fn Print.is_paired(self, feature: Feature) -> Bool {
     == any found in @pairs { found.pair.first == feature or found.pair.second == feature }
 
   @pairs.any(found => found.pair.has(feature))
+}
+
+// What the whole roll says of a feature. One that's `paired` is half of a printed pair.
+pub type Standing = untested | tested | paired
+
+pub fn Print.standing(self, feature: Feature) -> Standing {
+  if @untested.has(feature) { :untested } else if @is_paired(feature) { :paired } else { :tested }
 }
 
 // The printed pairs that may be reversed, with the strongest first.

@@ -19,7 +19,7 @@ pub const strip_count = 6
 
 pub const last_number = 9999
 
-// A sitting's number and her mood settle everything that's random in it.
+// A sitting's number and her mood decide everything that's random in it.
 pub type Number = Int where 1 <= it <= last_number, "Choose a number from 1 to 9999."
 
 pub type Sitting {

@@ -56,7 +56,7 @@ view Preview() {
     for slot in 0..sheet_size {
       <li>
         <Canvas
-          scene={:portrait(game.model, twitch.at_time(game.setup, slot, motion.ms))}
+          scene={:portrait(game.sitter, twitch.at_time(game.setup, slot, motion.ms))}
           pixels={frame_pixels}
         />
         <span class="edge">"{slot + 1}"</span>
@@ -72,7 +72,7 @@ view Judged(judged: Sheet, is_fresh: Bool) {
     for i, frame in judged.frames key i {
       <li class.circled={frame.is_circled} class.rejected={not frame.is_circled}>
         <Canvas
-          scene={:portrait(game.model, Expression(frame.face))}
+          scene={:portrait(game.sitter, Expression(frame.face))}
           pixels={frame_pixels}
           label="{if frame.is_circled { "Circled" } else { "Rejected" }}: {words.describe(frame.face)}"
         />

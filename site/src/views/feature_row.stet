@@ -18,16 +18,15 @@ pub view FeatureRow(feature: Feature) {
   live jiggle = game.setup.jiggle(feature)
   live range = game.setup.range(feature)
   live reading = average.reading(one_sheet.sheets_read, feature)
-  live is_tested = not evidence.best_guess.untested.has(feature)
-  live is_paired = evidence.best_guess.is_paired(feature)
+  live standing = evidence.best_guess.standing(feature)
   live open = open_levels.of(evidence.strips, feature)
   live is_narrowed = @open.size < face.all_levels.size
 
   <li data-feature={feature.name}>
     <div class="name">
       <strong>{feature.label}</strong>
-      <span class="lean {@reading?.confidence.name else "no-figure"}" class.paired={@is_paired}>
-        {words.lean(feature, @reading, @is_tested, @is_paired)}
+      <span class="lean {@reading?.confidence.name else "no-figure"}" class.paired={@standing == :paired}>
+        {words.lean(feature, @reading, @standing)}
       </span>
     </div>
     <div class="scale">

@@ -75,7 +75,7 @@ view CornerButton(found: Finding, corner: Corner) {
     on.click={game.replace_pose(found.pair.posed(game.setup.pose, corner), "Posed {@description}.")}
   >
     <Canvas
-      scene={:portrait(game.model, Expression(found.pair.posed(Face {}, corner)))}
+      scene={:portrait(game.sitter, Expression(found.pair.posed(Face {}, corner)))}
       pixels={160}
     />
     <span>

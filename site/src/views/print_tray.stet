@@ -18,7 +18,7 @@ pub view PrintTray() {
 
   <div class="tray">
     <figure class="photo">
-      <Canvas scene={:print(game.model, @printed)} pixels={400} label={@label}/>
+      <Canvas scene={:print(game.sitter, @printed)} pixels={400} label={@label}/>
       <figcaption>
         "The print"
         if not @printed.untested.is_empty() { <span>" · {@printed.untested.size} untested"</span> }

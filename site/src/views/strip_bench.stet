@@ -134,7 +134,7 @@ view Faces(request: Request, circled: Place?, is_fresh: Bool) {
       }
       <li>
         <Canvas
-          scene={:portrait(game.model, Expression(shown))}
+          scene={:portrait(game.sitter, Expression(shown))}
           pixels={240}
           label="{state}: {words.describe(shown)}"
         />

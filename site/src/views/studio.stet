@@ -55,26 +55,26 @@ pub view Studio() {
 
 // The sitter twitches, but holds still for a moment whenever the pose changes, so that it shows.
 view Mirror() {
-  var is_settling = false
+  var is_holding_still = false
 
   live pose = game.setup.pose
-  live expression = if motion.is_paused or game.is_over or @is_settling {
+  live expression = if motion.is_paused or game.is_over or @is_holding_still {
     Expression(@pose)
   } else {
     twitch.at_time(game.setup, sheet_size, motion.ms)
   }
 
-  task settle {
+  task hold_still {
     restart on @pose
 
-    @is_settling = true
+    @is_holding_still = true
     await sleep(1500ms)
-    @is_settling = false
+    @is_holding_still = false
   }
 
   <div class="mirror photo">
     <Canvas
-      scene={:portrait(game.model, @expression)}
+      scene={:portrait(game.sitter, @expression)}
       pixels={400}
       label="The sitter, posed with {words.describe(@pose)}"
     />

@@ -51,7 +51,7 @@ view Framed(shown: Face, caption: Str, ...figure) {
   <figure ...>
     <div class="photo">
       <Canvas
-        scene={:portrait(game.model, Expression(shown))}
+        scene={:portrait(game.sitter, Expression(shown))}
         pixels={portrait_pixels}
         label="{caption}: {words.describe(shown)}"
       />
@@ -79,7 +79,7 @@ view WishLine(wish: Wish, wanted: Taste, portrait: Face) {
 
 fn save_portrait(portrait: Face) {
   name = "portrait-{game.current.number}.png"
-  made = await canvas.png_of(:portrait(game.model, Expression(portrait)), portrait_pixels)
+  made = await canvas.png_of(:portrait(game.sitter, Expression(portrait)), portrait_pixels)
   if made is some(png) {
     Files.download(File([png], name, type: "image/png"))
   } else {

@@ -17,7 +17,7 @@ pub view Viewfinder(on.close) {
     <h2>"Hold it right there"</h2>
     <div class="photo">
       <Canvas
-        scene={:portrait(game.model, Expression(game.setup.pose))}
+        scene={:portrait(game.sitter, Expression(game.setup.pose))}
         pixels={640}
         label="The pose: {words.describe(game.setup.pose)}"
       />
