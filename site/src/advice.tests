@@ -87,7 +87,7 @@ test "fine-tuning waits for every printed pair to settle, and the other tips com
   }
 }
 
-// The strip that the ticket says to name, worked out slowly, with the levels that the page
+// The strip that README.md says the tip names, worked out slowly, with the levels that the page
 // suggests.
 fn strip_due(played: Sitting, printed: Print) -> Question? {
   unsettled = printed.pairs.filter(found => found.may_be_reversed())

@@ -16,6 +16,8 @@ pub action after_dialog() {
   await sleep(pause)
 }
 
+// The wait ends whenever a dialog opens or closes, and if none is left, the last has just closed.
+// Watching the page catches every dialog, however it's closed, with no call in each of them.
 task watch_dialogs {
   loop {
     await Window.wait_for_match("dialog")

@@ -38,8 +38,8 @@ fn rules_out(judged: Strip, feature: Feature, level: Level) -> Bool {
     != judged.circled
 }
 
-// She circles the first face of a strip that ties. So a feature's level strips are trusted only once
-// she has circled another face on one of them, and then they all are.
+// She circles the first face of a strip that ties. So a feature's level strips are trusted only
+// once she has circled another face on one of them, and then they all are.
 pub fn are_trusted(strips: [Strip], feature: Feature) -> Bool {
   claim result == not may_all_tie(strips, feature)
 
@@ -81,7 +81,12 @@ pub fn suggest(open: [Level], reading: Reading?) -> [Level; strip_size] {
   likely = open.filter(level => F64(level) * lean > 0.0)
   if likely.size >= strip_size { return spread_over(likely) }
   if open.size >= strip_size { return spread_over(open) }
+
+  // With none open there's nothing to narrow, so it starts over with the whole scale.
   lowest = open.first() else return spread_over(face.all_levels)
+
+  // A strip needs four different levels, and fewer are open. They're one unbroken run, so four in a
+  // row from the lowest cover them. Those start lower if they'd run off the top of the scale.
   spread_over(face.all_levels.filter(level => level >= min(lowest, max_level - 3))[..strip_size])
 }
 

@@ -78,7 +78,7 @@ view Judged(judged: Sheet, is_fresh: Bool) {
         />
         <span class="edge">"{i + 1}"</span>
         if @circled.find(i + 1) is some(order) {
-          <PencilCircle order={order} turn={i * 67 % 360} is_fresh={is_fresh}/>
+          <PencilCircle place={i} order={order} is_fresh={is_fresh}/>
         }
       </li>
     }

@@ -115,6 +115,10 @@ view Answer(index: Int, request: Request) {
   </tabs.Panel>
 }
 
+// She takes as long over a strip as over a sheet. So its one circle is drawn when a sheet's fourth
+// would be, about halfway through, and not straight away.
+const circle_order = 3
+
 // No face is circled on a strip that she hasn't seen.
 view Faces(request: Request, circled: Place?, is_fresh: Bool) {
   live features: List<Feature> = match request.question {
@@ -140,7 +144,7 @@ view Faces(request: Request, circled: Place?, is_fresh: Bool) {
         />
         for feature in @features { <span>{words.named_level(shown, feature)}</span> }
         if circled == place {
-          <PencilCircle order={3} turn={place * 67} is_fresh={is_fresh}/>
+          <PencilCircle place={place} order={circle_order} is_fresh={is_fresh}/>
         }
       </li>
     }
