@@ -25,7 +25,10 @@ pub view FeatureRow(feature: Feature) {
   <li data-feature={feature.name}>
     <div class="name">
       <strong>{feature.label}</strong>
-      <span class="lean {@reading?.confidence.name else "no-figure"}" class.paired={@standing == :paired}>
+      <span
+        class="lean {@reading?.confidence.name else "no-figure"}"
+        class.paired={@standing == :paired}
+      >
         {words.lean(feature, @reading, @standing)}
       </span>
     </div>
